@@ -1,0 +1,41 @@
+// The routes by which staff publish the catalog, and the application reads it.
+import error
+import server/http { Request, Response, SignedIn, Staff }
+import server/verbs { Verbs }
+import ./catalog { PlanVersion }
+import ./ids { Id }
+import ./state { database }
+
+pub fn add_routes(edit router: http.Router<Text>) {
+  // allow(mass-assignment): staff set every field of what they publish.
+  router.write("PUT /plans/:plan/versions/:version", publish_plan)
+  router.read("GET /plans/:plan/versions/:version", show_plan)
+}
+
+type Version = Int where it >= 1
+
+fn publish_plan(
+  caller: Staff<Text>,
+  request: Request,
+  plan: Id,
+  version: Version,
+  new: PlanVersion,
+) -> Response {
+  database.write(request, caller, (state, _) => {
+    if state.plans.get((plan, version)) is some(published) {
+      if published != new { fail already_published() }
+      return http.json_of(200, new)
+    }
+
+    state.plans.insert((plan, version), new)
+    http.json_of(201, new)
+  })
+}
+
+fn show_plan(_: SignedIn<Text>, request: Request, plan: Id, version: Version) -> PlanVersion {
+  error.found(database.read(request, state => state.plans.get((plan, version))))
+}
+
+fn already_published() -> error.Error {
+  error.conflict("What's published can't change. Publish a new one.", code: "already_published")
+}

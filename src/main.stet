@@ -1,0 +1,57 @@
+// An entitlement service, which decides what to pause when a customer's plan shrinks. NOTES.md
+// lists the rules that must always hold, and README.md says what checks each of them.
+
+import cores
+import settings
+import system
+import server/auth
+import server/config
+import server/http
+import server/saved_state
+import ./catalog_routes
+import ./state { database }
+
+const application_role = 0
+const staff_role = 1
+
+fn add_routes(edit router: http.Router<Text>) {
+  catalog_routes.add_routes(edit router)
+  router.health("/healthz", () => true)
+}
+
+fn sign_in(
+  request: http.SignInRequest,
+  staff: config.Tokens,
+  applications: config.Tokens,
+) -> auth.SignIn<Text> {
+  if auth.verify_token(request.bearer(), staff) is some(verified) {
+    return auth.by_proof(verified, staff_role)
+  }
+
+  auth.by_proof(auth.verify_token(request.bearer(), applications), application_role)
+}
+
+fn main() {
+  system.private_file_modes()  // so that this machine's other users can't read what it saves
+  host = settings.host("HOST") else "127.0.0.1"
+  port = settings.port("PORT") else 8080
+  staff = config.tokens_from_env("STAFF_TOKENS")
+  applications = config.tokens_from_env("APP_TOKENS")
+  http_config = http.Config { max_body: 65_536, staff_role }
+
+  // Check the settings first, since opening the data may upgrade it, and that can't be undone.
+  http_config.validate(host)
+  with saved_state.Store = database.open() {
+    cores.each(config.core_count(port), _ => {
+      http.serve(
+        host,
+        port,
+        http_config,
+        request => sign_in(request, staff, applications),
+        http.coded_errors,
+        add_routes,
+        store: database.upkeep(),
+      )
+    })
+  }
+}

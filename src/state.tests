@@ -1,0 +1,18 @@
+// Each test breaks a rule in `State.rules` on purpose, so that it's noticed if one is weakened.
+import ./limits { Limits }
+
+fn is_allowed(before: State, change: fn(edit State)) -> Bool {
+  var after = copy before, tx = saved_state.fake_tx("", Moment.epoch())
+  change(edit after)
+  saved_state.run_rules(before, after, edit tx)
+  tx.broken_rule is none
+}
+
+test "a plan version can be added, but not edited or removed" {
+  var before = State {}
+  before.plans.insert(("pro", 1), PlanVersion { limits: Limits { projects: 5 } })
+  smaller = PlanVersion { limits: Limits { projects: 4 } }
+  expect is_allowed(before, state => state.plans.put(("pro", 2), smaller))
+  expect not is_allowed(before, state => state.plans.put(("pro", 1), smaller))
+  expect not is_allowed(before, state => state.plans.remove(("pro", 1)))
+}
