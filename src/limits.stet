@@ -8,3 +8,17 @@ pub type Count = Int where 0 <= it <= max_count
 // A limit of none, which is null in JSON, means "unlimited". A kind that's left out gets nothing.
 pub data Limits { projects: Count? = 0, automations: Count? = 0, integrations: Count? = 0 }
 pub Limits is Json { writes_null = true }
+
+pub type Kind = project | automation | integration
+
+pub fn Limits.on(self, kind: Kind) -> Count? {
+  match kind {
+    :project => @projects
+    :automation => @automations
+    :integration => @integrations
+  }
+}
+
+pub fn Limits.has_room(self, kind: Kind, active_count: Int) -> Bool {
+  active_count < (@on(kind) else return true)
+}
