@@ -1,0 +1,96 @@
+// One customer's resources: their ids, what each depends on, and which are favorites.
+import json { Json }
+import ./ids { Id }
+import ./limits { Kind }
+import ./selection { Node }
+
+// These quotas keep the slowest selection well inside the time that one change may take.
+pub const max_resources = 5_000
+pub const max_dependencies = 20_000
+
+// A resource has the same position in `ids` and in `nodes`. `favorites` has positions, with the
+// most wanted first.
+pub data Inventory { ids: List<Text> = [], nodes: List<Node> = [], favorites: List<Size> = [] }
+
+pub data Resource is Json { id: Id, kind: Kind, depends_on: List<Id> = [] }
+
+pub type Refusal =
+  | unknown_resource(Text)
+  | repeated_resource(Text)
+  | kind_changed(Text)
+  | still_needed(by_id: Text)
+  | over_quota
+
+// Adds the resources that are new, and replaces the dependencies of the others. They may name each
+// other in any order.
+pub fn Inventory.with_resources(take self, resources: [Resource]) -> Inventory {
+  refuse_repeats(resources.map(resource => resource.id))
+  var positions = @positions()
+  for resource in resources {
+    if positions.has(resource.id) { continue }
+    positions[resource.id] = @ids.size
+    @ids.push(resource.id)
+    @nodes.push(Node { kind: resource.kind, needs: [] })
+  }
+
+  for resource in resources {
+    edit node = @nodes[positions[resource.id]]
+    if node.kind != resource.kind { fail Refusal.kind_changed(resource.id) }
+    node.needs = look_up(positions, resource.depends_on).sorted()
+    node.needs.dedup()
+  }
+
+  if @ids.size > max_resources or @nodes.sum(node => node.needs.size) > max_dependencies {
+    fail Refusal.over_quota
+  }
+
+  self
+}
+
+// Removes a resource that no other depends on.
+pub fn Inventory.without(take self, removed: Size) -> Inventory {
+  for at, node in @nodes {
+    if at != removed and node.needs.has(removed) { fail Refusal.still_needed(@ids[at]) }
+  }
+
+  @ids.remove(removed)
+  @nodes.remove(removed)
+  renumber(edit @favorites, removed)
+  for edit node in @nodes { renumber(edit node.needs, removed) }
+  self
+}
+
+pub fn Inventory.with_favorites(take self, favorites: [Id]) -> Inventory {
+  refuse_repeats(favorites)
+  @favorites = look_up(@positions(), favorites)
+  self
+}
+
+pub fn Inventory.ids_at(self, positions: [Size]) -> List<Text> {
+  positions.map(at => copy @ids[at])
+}
+
+fn Inventory.positions(self) -> Map<Text, Size> {
+  var positions = Map<Text, Size>()
+  for at, id in @ids { positions[id] = at }
+  positions
+}
+
+fn look_up(positions: Map<Text, Size>, wanted: [Id]) -> List<Size> {
+  wanted.map(id => positions.get(id) else fail Refusal.unknown_resource(id))
+}
+
+fn refuse_repeats(listed: [Id]) {
+  var seen = Set<Text>()
+  for id in listed {
+    if seen.has(id) { fail Refusal.repeated_resource(id) }
+    seen.add(id)
+  }
+}
+
+fn renumber(edit positions: List<Size>, removed: Size) {
+  positions.retain(at => at != removed)
+  for edit at in positions {
+    if at > removed { at -= 1 }
+  }
+}
