@@ -22,3 +22,12 @@ pub fn Limits.on(self, kind: Kind) -> Count? {
 pub fn Limits.has_room(self, kind: Kind, active_count: Int) -> Bool {
   active_count < (@on(kind) else return true)
 }
+
+// A change is a downgrade if it lowers any limit, even if it raises another.
+pub fn is_downgrade(from: Limits, to: Limits) -> Bool {
+  Kind.all.any(kind => to.on(kind) is some(limit) and from.has_room(kind, limit))
+}
+
+expect is_downgrade(Limits { projects: 2 }, Limits { projects: 1, automations: 9 })
+expect is_downgrade(Limits { projects: none }, Limits { projects: max_count })
+expect not is_downgrade(Limits { projects: 2 }, Limits { projects: 2, automations: none })

@@ -12,7 +12,7 @@ pub spec fn active_count(nodes: [Node], active: [Bool], kind: Kind) -> Int {
 pub spec fn has(set: [Bool], at: Int) -> Bool { 0 <= at < set.size and set[at] }
 
 pub spec fn is_within_limits(nodes: [Node], limits: Limits, active: [Bool]) -> Bool {
-  every kind: Kind {
+  every kind in Kind.all {
     if limits.on(kind) is some(limit) { active_count(nodes, active, kind) <= limit }
   }
 }
@@ -29,6 +29,19 @@ pub spec fn is_allowed(nodes: [Node], limits: Limits, active: [Bool]) -> Bool {
   active.size == nodes.size
     and is_within_limits(nodes, limits, active)
     and has_all_needs(nodes, active)
+}
+
+// The set is allowed, and wherever there's room, each paused node waits for another paused one.
+pub spec fn is_settled(nodes: [Node], limits: Limits, active: [Bool]) -> Bool {
+  is_allowed(nodes, limits, active) and every kind in Kind.all {
+    is_full(nodes, limits, active, kind) or every at, node in nodes {
+      node.kind != kind or has(active, at) or any need in node.needs { need != at and not has(active, need) }
+    }
+  }
+}
+
+pub spec fn is_full(nodes: [Node], limits: Limits, active: [Bool], kind: Kind) -> Bool {
+  limits.on(kind) is some(limit) and active_count(nodes, active, kind) >= limit
 }
 
 pub spec fn is_subset(smaller: [Bool], larger: [Bool]) -> Bool {
@@ -66,6 +79,9 @@ pub fn choose(nodes: [Node], limits: Limits, ranking: [Size]) -> List<Bool> {
   // Every count is within its limit, and nothing active depends on something paused.
   claim is_allowed(nodes, limits, result)
 
+  // If every node is ranked, none that's paused could be restored alone.
+  claim if every at in 0..nodes.size { ranking.has(at) } { is_settled(nodes, limits, result) }
+
   // A node is paused only if it can't be active beside the active nodes that rank above it.
   claim every count in 0..=ranking.size { honors(nodes, limits, result, ranking[..count]) }
 
@@ -85,6 +101,11 @@ pub fn choose(nodes: [Node], limits: Limits, ranking: [Size]) -> List<Bool> {
     chosen = with_node(nodes, limits, chosen, wanted) else continue
   }
 
+  prove honors(nodes, limits, chosen.active, ranking)
+  prove every at in 0..nodes.size {
+    if ranking.has(at) { not can_restore_alone(nodes, limits, chosen.active, at) }
+  }
+  proof settled_means_none_can_be_restored(nodes, limits, chosen.active)
   chosen.active
 }
 
@@ -152,8 +173,29 @@ fn with_node(nodes: [Node], limits: Limits, start: Chosen, wanted: Size) -> Chos
   chosen
 }
 
-proof fn one_more_is_counted(nodes: [Node], active: [Bool], added: Size, kind: Kind) {
-  require active.size == nodes.size, added < nodes.size, not active[added]
+pub spec fn can_restore_alone(nodes: [Node], limits: Limits, active: [Bool], at: Int) -> Bool {
+  0 <= at < active.size and not active[at] and is_allowed(nodes, limits, active.with_item_at(at, true))
+}
+
+// `is_settled`, which is quick to test, says just what the specification does.
+pub proof fn settled_means_none_can_be_restored(nodes: [Node], limits: Limits, active: [Bool]) {
+  require is_allowed(nodes, limits, active)
+  claim is_settled(nodes, limits, active) == every at in 0..nodes.size { not can_restore_alone(nodes, limits, active, at) }
+
+  prove every at, node in nodes {
+    if not active[at] {
+      can_restore_alone(nodes, limits, active, at) == (not is_full(nodes, limits, active, node.kind)
+        and every need in node.needs { need == at or has(active, need) })
+    }
+  } by {
+    one_more_is_counted(nodes, active, at, :project)
+    one_more_is_counted(nodes, active, at, :automation)
+    one_more_is_counted(nodes, active, at, :integration)
+  }
+}
+
+proof fn one_more_is_counted(nodes: [Node], active: [Bool], added: Int, kind: Kind) {
+  require active.size == nodes.size, 0 <= added < nodes.size, not active[added]
   claim active_count(nodes, active.with_item_at(added, true), kind)
     == active_count(nodes, active, kind) + if kind == nodes[added].kind { 1 } else { 0 }
 }
