@@ -1,5 +1,6 @@
 // One customer's resources: their ids, what each depends on, and which are favorites.
 import json { Json }
+import server/store
 import ./ids { Id }
 import ./limits { Kind }
 import ./selection { Node }
@@ -10,7 +11,13 @@ pub const max_dependencies = 20_000
 
 // A resource has the same position in `ids` and in `nodes`. `favorites` has positions, with the
 // most wanted first.
-pub data Inventory { ids: List<Text> = [], nodes: List<Node> = [], favorites: List<Size> = [] }
+pub type Inventory { pub readonly ids: List<Text>, pub readonly nodes: List<Node>, pub readonly favorites: List<Size> }
+  // Every dependency and every favorite is a resource that exists.
+  claim @ids.size == @nodes.size
+  claim every node in @nodes { every need in node.needs { need < @nodes.size } }
+  claim every favorite in @favorites { favorite < @nodes.size }
+
+pub Inventory is store.Row
 
 pub data Resource is Json { id: Id, kind: Kind, depends_on: List<Id> = [] }
 
@@ -21,12 +28,17 @@ pub type Refusal =
   | still_needed(by_id: Text)
   | over_quota
 
+pub fn Inventory.new() -> Inventory { Inventory { ids: [], nodes: [], favorites: [] } }
+
 // Adds the resources that are new, and replaces the dependencies of the others. They may name each
 // other in any order.
 pub fn Inventory.with_resources(take self, resources: [Resource]) -> Inventory {
   refuse_repeats(resources.map(resource => resource.id))
   var positions = @positions()
   for resource in resources {
+    invariant every node in @nodes { every need in node.needs { need < @nodes.size } }
+    invariant @ids.size == @nodes.size and every _, at in positions { at < @nodes.size }
+
     if positions.has(resource.id) { continue }
     positions[resource.id] = @ids.size
     @ids.push(resource.id)
@@ -34,10 +46,15 @@ pub fn Inventory.with_resources(take self, resources: [Resource]) -> Inventory {
   }
 
   for resource in resources {
-    edit node = @nodes[positions[resource.id]]
-    if node.kind != resource.kind { fail Refusal.kind_changed(resource.id) }
-    node.needs = look_up(positions, resource.depends_on).sorted()
-    node.needs.dedup()
+    invariant every node in @nodes { every need in node.needs { need < @nodes.size } }
+    invariant @ids.size == @nodes.size and every _, at in positions { at < @nodes.size }
+
+    position = positions[resource.id]
+    if @nodes[position].kind != resource.kind { fail Refusal.kind_changed(resource.id) }
+    var needs = look_up(positions, resource.depends_on).sorted()
+    needs.dedup()
+    prove every need in needs { need < @nodes.size }
+    @nodes[position].needs = needs
   }
 
   if @ids.size > max_resources or @nodes.sum(node => node.needs.size) > max_dependencies {
@@ -71,12 +88,16 @@ pub fn Inventory.ids_at(self, positions: [Size]) -> List<Text> {
 }
 
 fn Inventory.positions(self) -> Map<Text, Size> {
+  claim every _, at in result { at < @nodes.size }
+
   var positions = Map<Text, Size>()
   for at, id in @ids { positions[id] = at }
   positions
 }
 
 fn look_up(positions: Map<Text, Size>, wanted: [Id]) -> List<Size> {
+  claim if succeeds { every found in result { any _, at in positions { at == found } } }
+
   wanted.map(id => positions.get(id) else fail Refusal.unknown_resource(id))
 }
 

@@ -3,7 +3,7 @@ fn project(id: Id, take depends_on: List<Id> = []) -> Resource {
 }
 
 fn sample() -> Inventory {
-  Inventory {}.with_resources([project("a"), project("b", ["c", "c"]), project("c")])
+  Inventory().with_resources([project("a"), project("b", ["c", "c"]), project("c")])
 }
 
 test "dependencies may point forward, and registering again replaces them" {
@@ -29,12 +29,12 @@ test "after a removal, dependencies and favorites name the same resources" {
 
 test "a resource can't be removed while another needs it" {
   expect sample().without(2) fails :still_needed("b")
-  expect Inventory {}.with_resources([project("a", ["a"])]).without(0) == Inventory {}
+  expect Inventory().with_resources([project("a", ["a"])]).without(0) == Inventory()
 }
 
 test "each quota can be reached, but not passed" {
   full =
-    Inventory {}.with_resources(List.filled_by(5_000, i => project("{i}", ["0", "1", "2", "3"])))
+    Inventory().with_resources(List.filled_by(5_000, i => project("{i}", ["0", "1", "2", "3"])))
   expect full.with_resources([project("more")]) fails :over_quota
   expect full.with_resources([project("9", ["0", "1", "2", "3", "4"])]) fails :over_quota
 }

@@ -35,9 +35,13 @@ pub spec fn is_allowed(nodes: [Node], limits: Limits, active: [Bool]) -> Bool {
 pub spec fn is_settled(nodes: [Node], limits: Limits, active: [Bool]) -> Bool {
   is_allowed(nodes, limits, active) and every kind in Kind.all {
     is_full(nodes, limits, active, kind) or every at, node in nodes {
-      node.kind != kind or has(active, at) or any need in node.needs { need != at and not has(active, need) }
+      node.kind != kind or has(active, at) or is_waiting(node, at, active)
     }
   }
+}
+
+spec fn is_waiting(node: Node, at: Int, active: [Bool]) -> Bool {
+  any need in node.needs { need != at and not has(active, need) }
 }
 
 pub spec fn is_full(nodes: [Node], limits: Limits, active: [Bool], kind: Kind) -> Bool {
@@ -63,6 +67,56 @@ pub spec fn is_subset_among(positions: [Size], smaller: [Bool], larger: [Bool]) 
   every at in positions {
     if has(smaller, at) { has(larger, at) }
   }
+}
+
+pub fn count_active(nodes: [Node], active: [Bool], kind: Kind) -> Int {
+  require active.size == nodes.size
+  claim result == active_count(nodes, active, kind)
+
+  var count = 0
+  for at, node in nodes {
+    if active[at] and node.kind == kind { count += 1 }
+  }
+
+  count
+}
+
+// `is_settled` in a form that can run, so that what's read from disk can be tested.
+pub fn check_settled(nodes: [Node], limits: Limits, active: [Bool]) -> Bool {
+  claim result == is_settled(nodes, limits, active)
+  claim never panics
+
+  if active.size != nodes.size { return false }
+  for at, node in nodes {
+    if active[at] and waits_for_another(node, at, active) { return false }
+  }
+
+  for kind in Kind.all {
+    count = count_active(nodes, active, kind)
+    if limits.on(kind) is some(limit) and count > limit { return false }
+    if limits.has_room(kind, count) and not are_paused_waiting(nodes, active, kind) { return false }
+  }
+
+  true
+}
+
+fn are_paused_waiting(nodes: [Node], active: [Bool], kind: Kind) -> Bool {
+  require active.size == nodes.size
+  claim result == every at, node in nodes {
+    node.kind != kind or has(active, at) or is_waiting(node, at, active)
+  }
+
+  for at, node in nodes {
+    if node.kind == kind and not active[at] and not waits_for_another(node, at, active) { return false }
+  }
+
+  true
+}
+
+fn waits_for_another(node: Node, at: Size, active: [Bool]) -> Bool {
+  claim result == is_waiting(node, at, active)
+
+  node.needs.any(need => need != at and (need >= active.size or not active[need]))
 }
 
 // `counts` has the number of active nodes of each kind.

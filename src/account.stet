@@ -1,0 +1,125 @@
+// A customer's resources, their limits, and which resources are active under those limits.
+import graph { Graph }
+import server/store
+import ./ids { Id }
+import ./inventory { Inventory, Resource }
+import ./limits { Limits, is_downgrade }
+import ./ranking { LastUses, honors_favorites, pick }
+import ./selection { check_settled, is_subset }
+
+pub type Account {
+  pub readonly owned: Inventory,
+  pub readonly limits: Limits,
+  pub readonly active: List<Bool>,  // a flag for each resource
+  // How things stood before the last change, if that was a downgrade.
+  pub readonly way_back: Snapshot?,
+}
+  // Every count is within its limit, nothing active depends on something paused, and no paused
+  // resource could be restored alone.
+  claim check_settled(@owned.nodes, @limits, @active)
+  claim if @way_back is some(back) { check_settled(@owned.nodes, back.limits, back.active) }
+
+pub Account is store.Row
+
+pub data Snapshot { limits: Limits, active: List<Bool> }
+
+pub fn Account.new(limits: Limits) -> Account {
+  Account { owned: Inventory(), limits, active: [], way_back: none }
+}
+
+// Returns the account as it would be under other limits.
+pub fn Account.under(self, limits: Limits, last_uses: LastUses) -> Account {
+  claim result.limits == limits and result.owned == @owned
+
+  // Apart from going straight back, a downgrade honors the favorites and an upgrade pauses nothing.
+  claim if @way_back?.limits != limits {
+    if is_downgrade(@limits, limits) {
+      honors_favorites(@owned, limits, result.active)
+    } else {
+      is_subset(@active, result.active)
+    }
+  }
+
+  // A repeated request mustn't lose the way back.
+  if limits == @limits { return self }
+
+  is_shrinking = is_downgrade(@limits, limits)
+  active = if @way_back is some(back) and back.limits == limits {
+    copy back.active
+  } else {
+    protected = if is_shrinking { List<Size>() } else { positions_of(@active) }
+    pick(@owned, limits, protected, @active, last_uses)
+  }
+
+  way_back = if is_shrinking { some(Snapshot { limits: @limits, active: @active }) } else { none }
+  Account { owned: @owned, limits, active, way_back }
+}
+
+// Going straight back after a downgrade restores exactly the same set, whatever was used meanwhile.
+pub proof fn going_back_restores(
+  start: Account,
+  smaller: Limits,
+  earlier: LastUses,
+  later: LastUses,
+) {
+  require is_downgrade(start.limits, smaller)
+  claim if start.under(smaller, earlier) returns downgraded {
+    if downgraded.under(start.limits, later) returns restored { restored.active == start.active }
+  }
+}
+
+// Adds or updates resources. What's active stays so, unless it now depends on something that isn't.
+pub fn Account.with_resources(self, resources: [Resource], last_uses: LastUses) -> Account {
+  claim if succeeds { result.limits == @limits }
+
+  owned = @owned.with_resources(resources)
+  if owned == @owned { return self }
+
+  var running = copy @active
+  running.grow_to(owned.nodes.size, false)
+  dependencies =
+    Graph.of(owned.nodes, (edit edges, node) => for need in node.needs { edges.add(need) })
+  needs_room = dependencies.ancestors(running.map(is_running => not is_running))
+  protected = positions_of(needs_room.map(is_waiting => not is_waiting))
+  Account {
+    owned,
+    limits: @limits,
+    active: pick(owned, @limits, protected, running, last_uses),
+    way_back: none,
+  }
+}
+
+// Removes a resource, and gives any room that it leaves to those that are paused.
+pub fn Account.without(self, removed: Size, last_uses: LastUses) -> Account {
+  claim if succeeds { result.limits == @limits }
+
+  owned = @owned.without(removed)
+  var running = copy @active
+  running.remove(removed)
+  active = pick(owned, @limits, positions_of(running), running, last_uses)
+  Account { owned, limits: @limits, active, way_back: none }
+}
+
+// Replaces the favorites, which take the places of other resources if they have to.
+pub fn Account.with_favorites(self, favorites: [Id], last_uses: LastUses) -> Account {
+  claim if succeeds {
+    result.limits == @limits and honors_favorites(result.owned, @limits, result.active)
+  }
+
+  owned = @owned.with_favorites(favorites)
+  active = pick(owned, @limits, [], @active, last_uses)
+  if owned == @owned and active == @active { return self }
+  Account { owned, limits: @limits, active, way_back: none }
+}
+
+fn positions_of(flags: [Bool]) -> List<Size> {
+  claim every at, is_set in flags { result.has(at) == is_set }
+  claim every at in result { at < flags.size }
+
+  var positions = List<Size>()
+  for at, is_set in flags {
+    if is_set { positions.push(at) }
+  }
+
+  positions
+}
