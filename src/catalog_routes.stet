@@ -2,7 +2,7 @@
 import error
 import server/http { Request, Response, SignedIn, Staff }
 import server/verbs { Verbs }
-import ./catalog { PlanVersion }
+import ./catalog { AddOn, PlanVersion, Version }
 import ./ids { Id }
 import ./state { database }
 
@@ -10,9 +10,11 @@ pub fn add_routes(edit router: http.Router<Text>) {
   // allow(mass-assignment): staff set every field of what they publish.
   router.write("PUT /plans/:plan/versions/:version", publish_plan)
   router.read("GET /plans/:plan/versions/:version", show_plan)
-}
 
-type Version = Int where it >= 1
+  // allow(mass-assignment): staff set every field of what they publish.
+  router.write("PUT /add-ons/:add_on", publish_add_on)
+  router.read("GET /add-ons/:add_on", show_add_on)
+}
 
 fn publish_plan(
   caller: Staff<Text>,
@@ -34,6 +36,22 @@ fn publish_plan(
 
 fn show_plan(_: SignedIn<Text>, request: Request, plan: Id, version: Version) -> PlanVersion {
   error.found(database.read(request, state => state.plans.get((plan, version))))
+}
+
+fn publish_add_on(caller: Staff<Text>, request: Request, add_on: Id, new: AddOn) -> Response {
+  database.write(request, caller, (state, _) => {
+    if state.add_ons.get(add_on) is some(published) {
+      if published != new { fail already_published() }
+      return http.json_of(200, new)
+    }
+
+    state.add_ons.insert(add_on, new)
+    http.json_of(201, new)
+  })
+}
+
+fn show_add_on(_: SignedIn<Text>, request: Request, add_on: Id) -> AddOn {
+  error.found(database.read(request, state => state.add_ons.get(add_on)))
 }
 
 fn already_published() -> error.Error {

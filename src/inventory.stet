@@ -11,10 +11,16 @@ pub const max_dependencies = 20_000
 
 // A resource has the same position in `ids` and in `nodes`. `favorites` has positions, with the
 // most wanted first.
-pub type Inventory { pub readonly ids: List<Text>, pub readonly nodes: List<Node>, pub readonly favorites: List<Size> }
+pub type Inventory {
+  pub readonly ids: List<Text>,
+  pub readonly nodes: List<Node>,
+  pub readonly favorites: List<Size>,
+}
   // Every dependency and every favorite is a resource that exists.
   claim @ids.size == @nodes.size
-  claim every node in @nodes { every need in node.needs { need < @nodes.size } }
+  claim every node in @nodes {
+    every need in node.needs { need < @nodes.size }
+  }
   claim every favorite in @favorites { favorite < @nodes.size }
 
 pub Inventory is store.Row
@@ -36,7 +42,10 @@ pub fn Inventory.with_resources(take self, resources: [Resource]) -> Inventory {
   refuse_repeats(resources.map(resource => resource.id))
   var positions = @positions()
   for resource in resources {
-    invariant every node in @nodes { every need in node.needs { need < @nodes.size } }
+    invariant every node in @nodes {
+      every need in node.needs { need < @nodes.size }
+    }
+
     invariant @ids.size == @nodes.size and every _, at in positions { at < @nodes.size }
 
     if positions.has(resource.id) { continue }
@@ -46,7 +55,10 @@ pub fn Inventory.with_resources(take self, resources: [Resource]) -> Inventory {
   }
 
   for resource in resources {
-    invariant every node in @nodes { every need in node.needs { need < @nodes.size } }
+    invariant every node in @nodes {
+      every need in node.needs { need < @nodes.size }
+    }
+
     invariant @ids.size == @nodes.size and every _, at in positions { at < @nodes.size }
 
     position = positions[resource.id]
@@ -96,7 +108,11 @@ fn Inventory.positions(self) -> Map<Text, Size> {
 }
 
 fn look_up(positions: Map<Text, Size>, wanted: [Id]) -> List<Size> {
-  claim if succeeds { every found in result { any _, at in positions { at == found } } }
+  claim if succeeds {
+    every found in result {
+      any _, at in positions { at == found }
+    }
+  }
 
   wanted.map(id => positions.get(id) else fail Refusal.unknown_resource(id))
 }

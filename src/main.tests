@@ -45,3 +45,14 @@ test "only staff publish a plan, and only a valid one" {
     expect staff().put(path, `{"limits":{"project":1}}`).status() == 400
   })
 }
+
+test "only staff publish an add-on, and it can't be changed" {
+  with_server(() => {
+    pack = `{"adds":{"projects":5}}`
+    expect app().put("/add-ons/pack", pack).status() == 403
+    expect staff().put("/add-ons/pack", pack).status() == 201
+    expect staff().put("/add-ons/pack", pack).status() == 200
+    expect staff().put("/add-ons/pack", `{"adds":{}}`).status() == 409
+    expect app().get("/add-ons/pack").int_at("adds.projects") == 5
+  })
+}

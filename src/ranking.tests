@@ -3,7 +3,8 @@ import ./inventory { Resource }
 
 test "room goes to protected, favorite, running and recently used resources, and then by id" {
   order: List<Id> = ["protected", "wanted-most", "wanted", "running", "recent", "old", "a", "b"]
-  owned = Inventory().with_resources(order.reversed().map(id => Resource { id, kind: :project }))
+  owned = Inventory()
+    .with_resources(order.reversed().map(id => Resource { id, kind: :project }))
     .with_favorites(["wanted-most", "wanted"])
 
   var last_uses = Map<Text, Moment>()

@@ -107,7 +107,9 @@ fn are_paused_waiting(nodes: [Node], active: [Bool], kind: Kind) -> Bool {
   }
 
   for at, node in nodes {
-    if node.kind == kind and not active[at] and not waits_for_another(node, at, active) { return false }
+    if node.kind == kind and not active[at] and not waits_for_another(node, at, active) {
+      return false
+    }
   }
 
   true
@@ -159,6 +161,7 @@ pub fn choose(nodes: [Node], limits: Limits, ranking: [Size]) -> List<Bool> {
   prove every at in 0..nodes.size {
     if ranking.has(at) { not can_restore_alone(nodes, limits, chosen.active, at) }
   }
+
   proof settled_means_none_can_be_restored(nodes, limits, chosen.active)
   chosen.active
 }
@@ -228,18 +231,22 @@ fn with_node(nodes: [Node], limits: Limits, start: Chosen, wanted: Size) -> Chos
 }
 
 pub spec fn can_restore_alone(nodes: [Node], limits: Limits, active: [Bool], at: Int) -> Bool {
-  0 <= at < active.size and not active[at] and is_allowed(nodes, limits, active.with_item_at(at, true))
+  0 <= at < active.size
+    and not active[at]
+    and is_allowed(nodes, limits, active.with_item_at(at, true))
 }
 
 // `is_settled`, which is quick to test, says just what the specification does.
 pub proof fn settled_means_none_can_be_restored(nodes: [Node], limits: Limits, active: [Bool]) {
   require is_allowed(nodes, limits, active)
-  claim is_settled(nodes, limits, active) == every at in 0..nodes.size { not can_restore_alone(nodes, limits, active, at) }
+  claim is_settled(nodes, limits, active)
+    == every at in 0..nodes.size { not can_restore_alone(nodes, limits, active, at) }
 
   prove every at, node in nodes {
     if not active[at] {
-      can_restore_alone(nodes, limits, active, at) == (not is_full(nodes, limits, active, node.kind)
-        and every need in node.needs { need == at or has(active, need) })
+      can_restore_alone(nodes, limits, active, at)
+        == (not is_full(nodes, limits, active, node.kind)
+          and every need in node.needs { need == at or has(active, need) })
     }
   } by {
     one_more_is_counted(nodes, active, at, :project)

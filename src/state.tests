@@ -16,3 +16,10 @@ test "a plan version can be added, but not edited or removed" {
   expect not is_allowed(before, state => state.plans.put(("pro", 1), smaller))
   expect not is_allowed(before, state => state.plans.remove(("pro", 1)))
 }
+
+test "an add-on can't be edited or removed" {
+  var before = State {}
+  before.add_ons.insert("pack", AddOn { adds: Limits { projects: 5 } })
+  expect not is_allowed(before, state => state.add_ons.put("pack", AddOn { adds: Limits {} }))
+  expect not is_allowed(before, state => state.add_ons.remove("pack"))
+}
