@@ -9,6 +9,7 @@ import server/config
 import server/http
 import server/saved_state
 import ./catalog_routes
+import ./customer_routes
 import ./state { database }
 
 const application_role = 0
@@ -16,6 +17,7 @@ const staff_role = 1
 
 fn add_routes(edit router: http.Router<Text>) {
   catalog_routes.add_routes(edit router)
+  customer_routes.add_routes(edit router)
   router.health("/healthz", () => true)
 }
 
@@ -37,7 +39,11 @@ fn main() {
   port = settings.port("PORT") else 8080
   staff = config.tokens_from_env("STAFF_TOKENS")
   applications = config.tokens_from_env("APP_TOKENS")
-  http_config = http.Config { max_body: 65_536, staff_role }
+  http_config = http.Config {
+    max_body: 65_536,
+    staff_role,
+    logged_params: ["plan", "version", "add_on", "customer"],
+  }
 
   // Check the settings first, since opening the data may upgrade it, and that can't be undone.
   http_config.validate(host)

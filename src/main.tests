@@ -1,5 +1,5 @@
 // These tests run the real server on a simulated network, disk and clock.
-import server/scenarios { TestClient, anonymous, as_user, kill, start }
+import server/scenarios { Reply, TestClient, anonymous, as_user, kill, start }
 
 with scenarios
 
@@ -54,5 +54,65 @@ test "only staff publish an add-on, and it can't be changed" {
     expect staff().put("/add-ons/pack", pack).status() == 200
     expect staff().put("/add-ons/pack", `{"adds":{}}`).status() == 409
     expect app().get("/add-ons/pack").int_at("adds.projects") == 5
+  })
+}
+
+const pro = `{"plan":"pro","version":1}`
+const free = `{"plan":"free","version":1}`
+
+fn join(customer: Str, year: Int, subscription: Str) -> Reply {
+  app().put(
+    "/customers/{customer}",
+    `{"joined_at":"` + "{year}" + `-01-01T00:00:00Z","subscription":` + subscription + "}",
+  )
+}
+
+// Runs a scene with a small catalog, and the customer "acme" on the plan "pro".
+fn with_acme(scene: fn()) {
+  with_server(() => {
+    pro_plan = `{"limits":{"projects":3,"automations":3,"integrations":null}}`
+    free_plan = `{"limits":{"projects":1,"automations":1},`
+      + `"kept_limits":[{"joined_before":"2020-01-01T00:00:00Z","limits":{"projects":2}}]}`
+    expect staff().put("/plans/pro/versions/1", pro_plan).status() == 201
+    expect staff().put("/plans/free/versions/1", free_plan).status() == 201
+    expect staff().put("/add-ons/pack", `{"adds":{"projects":5}}`).status() == 201
+    expect join("acme", 2026, pro).status() == 201
+    scene()
+  })
+}
+
+test "a customer's limits come from their plan, when they joined and their add-ons" {
+  with_acme(() => {
+    expect join("new", 2020, free).int_at("limits.projects") == 1
+    expect join("old", 2019, free).int_at("limits.projects") == 2
+    _ = join("big", 2019, `{"plan":"free","version":1,"add_ons":{"pack":2}}`)
+    expect app().get("/customers/big").int_at("limits.projects") == 12
+  })
+}
+
+test "a subscription has to be one that the catalog can give" {
+  with_acme(() => {
+    for (subscription, code) in [
+      (`{"plan":"pro","version":2}`, "unknown_plan"),
+      (`{"plan":"pro","version":1,"add_ons":{"x":1}}`, "unknown_add_on"),
+      (`{"plan":"pro","version":1,"add_ons":{"pack":1000000000}}`, "limit_too_large"),
+    ] {
+      reply = join("bad", 2026, subscription)
+      expect reply.status() == 422 and reply.text_at("error") == code
+    }
+
+    expect join("bad", 2026, `{"plan":"pro","version":1,"add_ons":{"pack":0}}`).status() == 400
+    expect app().get("/customers/bad").status() == 404
+  })
+}
+
+test "a customer can't be replaced, but can be removed" {
+  with_acme(() => {
+    expect join("acme", 2026, pro).status() == 200
+    expect join("acme", 2019, pro).status() == 409
+    expect join("acme", 2026, free).status() == 409
+    expect anonymous().get("/customers/acme").status() == 401
+    expect app().delete("/customers/acme").status() == 204
+    expect app().delete("/customers/acme").status() == 404
   })
 }

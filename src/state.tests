@@ -1,5 +1,4 @@
 // Each test breaks a rule in `State.rules` on purpose, so that it's noticed if one is weakened.
-import ./limits { Limits }
 
 fn is_allowed(before: State, change: fn(edit State)) -> Bool {
   var after = copy before, tx = saved_state.fake_tx("", Moment.epoch())
@@ -22,4 +21,18 @@ test "an add-on can't be edited or removed" {
   before.add_ons.insert("pack", AddOn { adds: Limits { projects: 5 } })
   expect not is_allowed(before, state => state.add_ons.put("pack", AddOn { adds: Limits {} }))
   expect not is_allowed(before, state => state.add_ons.remove("pack"))
+}
+
+test "a customer's limits have to be those of their subscription" {
+  var before = State {}
+  before.plans.insert(("pro", 1), PlanVersion { limits: Limits { projects: 5 } })
+  (version, projects) = (each(1, 2), each(4, 5, 6))
+  customer = Customer {
+    joined_at: Moment.epoch(),
+    subscription: Subscription { plan: "pro", version },
+    account: Account(Limits { projects }),
+  }
+
+  expect is_allowed(before, state => state.customers.put("acme", customer))
+    == (version == 1 and projects == 5)
 }
