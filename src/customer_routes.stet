@@ -41,6 +41,7 @@ fn remove(caller: SignedIn<Text>, request: Request, customer: Id) -> Response {
   database.write(request, caller, (state, _) => {
     if not state.customers.has(customer) { fail error.not_found() }
     state.customers.remove(customer)
+    for key in state.last_uses.all().under(customer).keys() { state.last_uses.remove(key) }
     http.empty(204)
   })
 }

@@ -2,6 +2,8 @@
 // lists the rules that must always hold, and README.md says what checks each of them.
 
 import cores
+import error
+import json
 import settings
 import system
 import server/auth
@@ -10,6 +12,7 @@ import server/http
 import server/saved_state
 import ./catalog_routes
 import ./customer_routes
+import ./resource_routes
 import ./state { database }
 
 const application_role = 0
@@ -18,6 +21,12 @@ const staff_role = 1
 fn add_routes(edit router: http.Router<Text>) {
   catalog_routes.add_routes(edit router)
   customer_routes.add_routes(edit router)
+
+  // A request may list all of a customer's resources.
+  router.with(http.Options { max_body: 4 << 20 }, group => {
+    resource_routes.add_routes(edit group)
+  })
+
   router.health("/healthz", () => true)
 }
 
@@ -33,6 +42,17 @@ fn sign_in(
   auth.by_proof(auth.verify_token(request.bearer(), applications), application_role)
 }
 
+// An error that names a resource has a sentence, which is sent in place of its logged message.
+fn render_error(request: http.Request, failure: error.Error) -> http.Response {
+  (sentence, values) = failure.sentence() else return http.coded_errors(request, failure)
+  var message = sentence
+  for (name, value) in values { message = message.replace("\{{name}}", value) }
+  http.json(
+    failure.status,
+    json.object().put("error", failure.code).put("message", message).finish(),
+  )
+}
+
 fn main() {
   system.private_file_modes()  // so that this machine's other users can't read what it saves
   host = settings.host("HOST") else "127.0.0.1"
@@ -42,7 +62,7 @@ fn main() {
   http_config = http.Config {
     max_body: 65_536,
     staff_role,
-    logged_params: ["plan", "version", "add_on", "customer"],
+    logged_params: ["plan", "version", "add_on", "customer", "resource"],
   }
 
   // Check the settings first, since opening the data may upgrade it, and that can't be undone.
@@ -54,7 +74,7 @@ fn main() {
         port,
         http_config,
         request => sign_in(request, staff, applications),
-        http.coded_errors,
+        render_error,
         add_routes,
         store: database.upkeep(),
       )

@@ -1,5 +1,9 @@
 // These tests run the real server on a simulated network, disk and clock.
+import tasks
 import server/scenarios { Reply, TestClient, anonymous, as_user, kill, start }
+import ./ids { Id }
+import ./inventory { Resource }
+import ./limits { Kind }
 
 with scenarios
 
@@ -114,5 +118,75 @@ test "a customer can't be replaced, but can be removed" {
     expect anonymous().get("/customers/acme").status() == 401
     expect app().delete("/customers/acme").status() == 204
     expect app().delete("/customers/acme").status() == 404
+  })
+}
+
+const acme_resources = "/customers/acme/resources"
+
+fn register(id: Id, kind: Kind, take depends_on: List<Id> = []) -> Reply {
+  resources: List<Resource> = [Resource { id, kind, depends_on }]
+  app().post(acme_resources, json.object().put("resources", resources).finish())
+}
+
+fn ids_in(reply: Reply, field: Str) -> List<Text> {
+  List.filled_by(reply.int_at("{field}.size"), i => reply.text_at("{field}.{i}.id"))
+}
+
+fn running() -> List<Text> {
+  ids_in(app().get("{acme_resources}?status=active"), "resources")
+}
+
+fn use_at(id: Str, time: Str) -> Reply {
+  app().post("{acme_resources}/{id}/uses", json.object().put("at", time).finish())
+}
+
+test "a resource over the limit starts paused, and the latest used gets the next free slot" {
+  with_acme(() => {
+    for id in ["a", "b", "c"] { expect register(id, :project).int_at("pauses.size") == 0 }
+    for id in ["d", "e"] { expect ids_in(register(id, :project), "pauses") == [id] }
+    _ = register("job", :automation, ["e"])
+    expect app().get("{acme_resources}/e").json_at("reason") == `{"at_limit":true,"waits_for":[]}`
+    expect app().get("{acme_resources}/job").json_at("reason")
+      == `{"at_limit":false,"waits_for":["e"]}`
+
+    expect app().post("{acme_resources}/e/uses", `{}`).status() == 204
+    expect use_at("d", "2026-01-01T00:00:00Z").status() == 204
+    expect use_at("e", "2025-01-01T00:00:00Z").status() == 204
+    expect use_at("d", "2999-01-01T00:00:00Z").text_at("error") == "use_in_future"
+    expect running() == ["a", "b", "c"]
+    expect ids_in(app().delete("{acme_resources}/a"), "restores") == ["e", "job"]
+  })
+}
+
+test "a refusal names the resource, and changes nothing" {
+  with_acme(() => {
+    _ = register("site", :project)
+    _ = register("job", :automation, ["site"])
+    expect register("x", :project, ["y"]).text_at("message") == "There's no resource y."
+    expect register("site", :automation).text_at("error") == "kind_changed"
+    expect app().delete("{acme_resources}/site").text_at("message") == "job still depends on it."
+    expect app().delete("{acme_resources}/x").status() == 404
+    expect use_at("x", "2026-01-01T00:00:00Z").status() == 404
+    expect running() == ["site", "job"]
+  })
+}
+
+test "customers don't share resources" {
+  with_acme(() => {
+    _ = register("site", :project)
+    _ = join("acme2", 2026, pro)
+    expect app().get("/customers/acme2/resources/site").status() == 404
+    job = `{"resources":[{"id":"job","kind":"automation","depends_on":["site"]}]}`
+    expect app().post("/customers/acme2/resources", job).status() == 422
+  })
+}
+
+test "when several registrations want the last slot, only one gets it" {
+  with_acme(() => {
+    for id in ["a", "b"] { _ = register(id, :project) }
+    replies = simulate(only: [], () => tasks.map_index(3, i => register("p{i}", :project)))
+    expect replies.count(reply => reply.int_at("pauses.size") == 0) == 1
+    expect app().get("/customers/acme").int_at("usage.projects") == 3
+    expect app().get(acme_resources).int_at("resources.size") == 5
   })
 }

@@ -7,6 +7,7 @@ import ./account { Account }
 import ./catalog { AddOn, PlanVersion, Purchase, Quantity, Version }
 import ./ids { Id }
 import ./limits { Limits, max_count }
+import ./ranking { LastUses }
 
 pub data Subscription is Json { plan: Id, version: Version, add_ons: Map<Id, Quantity> = Map() }
 pub data Customer { joined_at: Moment, subscription: Subscription, account: Account }
@@ -15,6 +16,8 @@ pub type State {
   pub plans: store.Table<(Text, Int), PlanVersion> = store.Table(),  // by plan and version
   pub add_ons: store.Table<Text, AddOn> = store.Table(),
   pub customers: store.Table<Text, Customer> = store.Table(),
+  // By customer and resource. These change often, so they're kept out of the customer's large row.
+  pub last_uses: store.Table<(Text, Text), Moment> = store.Table(),
 }
 
 pub State is store.Tables
@@ -22,6 +25,12 @@ pub State is store.Tables
 pub const database = saved_state.Database<State>.new()
 
 pub fn State.customer(self, id: Str) -> Customer { error.found(@customers.get(id)) }
+
+pub fn State.last_uses_of(self, customer: Str) -> LastUses {
+  var times = Map<Text, Moment>()
+  for row in @last_uses.all().under(customer) { times[row.key().1] = row.value() }
+  times
+}
 
 pub fn State.limits_for(self, subscription: Subscription, joined_at: Moment) -> Limits {
   plan = @plans.get((subscription.plan, subscription.version))
@@ -40,7 +49,7 @@ pub fn State.limits_for(self, subscription: Subscription, joined_at: Moment) -> 
 
 pub State is saved_state.Stored {
   fn rules(before: State, after: State, edit tx: Tx) {
-    State { plans, add_ons, customers } = after
+    State { plans, add_ons, customers, last_uses: _ } = after
 
     is_fixed = plans.all_old_rows(before.plans, _ => false)
       and add_ons.all_old_rows(before.add_ons, _ => false)

@@ -1,6 +1,7 @@
 // What callers are shown of a customer.
 import json { Json }
-import ./limits { Limits }
+import ./account { Account }
+import ./limits { Kind, Limits }
 import ./selection { count_active }
 import ./state { Customer, Subscription }
 
@@ -29,5 +30,72 @@ pub fn of_customer(id: Str, customer: Customer) -> CustomerView {
       integrations: count_active(owned.nodes, active, :integration),
     },
     favorites: owned.ids_at(owned.favorites),
+  }
+}
+
+pub type Status = active | paused
+
+// At least one of these applies to every paused resource.
+pub data PauseReason { at_limit: Bool, waits_for: List<Text> }
+
+pub data ResourceView is Json {
+  id: Text,
+  kind: Kind,
+  depends_on: List<Text>,
+  is_favorite: Bool,
+  status: Status,
+  reason: PauseReason?,
+}
+
+// The resources at the positions that `is_wanted`, in the order that they were registered.
+pub fn of_resources(account: Account, is_wanted: fn(Size) -> Bool) -> List<ResourceView> {
+  owned = account.owned
+  active = account.active
+  favorites = Set.of(owned.favorites)
+  full_kinds = Kind.all.filter(
+    kind => not account.limits.has_room(kind, count_active(owned.nodes, active, kind))
+  )
+
+  var shown = List<ResourceView>()
+  for at, node in owned.nodes {
+    if not is_wanted(at) { continue }
+    reason = PauseReason {
+      at_limit: full_kinds.has(node.kind),
+      waits_for: owned.ids_at(node.needs.filter(need => need != at and not active[need])),
+    }
+
+    shown.push(ResourceView {
+      id: owned.ids[at],
+      kind: node.kind,
+      depends_on: owned.ids_at(node.needs),
+      is_favorite: favorites.has(at),
+      status: if active[at] { :active } else { :paused },
+      reason: if active[at] { none } else { some(reason) },
+    })
+  }
+
+  shown
+}
+
+// What a change does. `pauses` includes any new resource that starts out paused.
+pub data ChangeView is Json {
+  limits: Limits,
+  pauses: List<ResourceView>,
+  restores: List<ResourceView>,
+}
+
+pub fn of_change(before: Account, after: Account) -> ChangeView {
+  var was_paused = Set<Text>()
+  for at, id in before.owned.ids {
+    if not before.active[at] { was_paused.add(id) }
+  }
+
+  ChangeView {
+    limits: after.limits,
+    pauses: of_resources(
+      after,
+      at => not after.active[at] and not was_paused.has(after.owned.ids[at]),
+    ),
+    restores: of_resources(after, at => after.active[at] and was_paused.has(after.owned.ids[at])),
   }
 }

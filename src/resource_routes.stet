@@ -1,0 +1,140 @@
+// The routes by which the application registers a customer's resources and their uses.
+import error
+import json { Json }
+import server/http { Request, Response, SignedIn }
+import server/verbs { Verbs }
+import ./account { Account }
+import ./ids { Id }
+import ./inventory { Refusal, Resource, max_dependencies, max_resources }
+import ./limits { Kind }
+import ./state { database, State }
+import ./views { ResourceView, Status }
+
+pub fn add_routes(edit router: http.Router<Text>) {
+  router.write("POST /customers/:customer/resources", register)
+  router.read("GET /customers/:customer/resources", list)
+  router.read("GET /customers/:customer/resources/:resource", show)
+  router.write("DELETE /customers/:customer/resources/:resource", remove)
+  router.write("POST /customers/:customer/resources/:resource/uses", record_use)
+}
+
+data NewResource { id: Id, kind: Kind, depends_on: List<Id> = [], last_used_at: Moment? = none }
+data Registration is Json { resources: List<NewResource> }
+
+fn register(
+  caller: SignedIn<Text>,
+  request: Request,
+  customer: Id,
+  sent: Registration,
+) -> Response {
+  resources =
+    sent.resources.map(new => Resource { id: new.id, kind: new.kind, depends_on: new.depends_on })
+  database.write(request, caller, (state, tx) => {
+    before = state.customer(customer).account
+    for new in sent.resources {
+      if new.last_used_at is some(at) { save_use(edit state, customer, new.id, at, tx.now) }
+    }
+
+    after = before.with_resources(resources, state.last_uses_of(customer)) catch e {
+      fail error_for(e)
+    }
+
+    save_account(edit state, customer, before, after)
+  })
+}
+
+data Filter is http.Query { status: Status? = none }
+data ResourceList is Json { resources: List<ResourceView> }
+
+fn list(_: SignedIn<Text>, request: Request, customer: Id, filter: Filter) -> ResourceList {
+  database.read(request, state => {
+    var resources = views.of_resources(state.customer(customer).account, _ => true)
+    if filter.status is some(wanted) { resources.retain(resource => resource.status == wanted) }
+    ResourceList { resources }
+  })
+}
+
+fn show(_: SignedIn<Text>, request: Request, customer: Id, resource: Id) -> ResourceView {
+  database.read(request, state => {
+    found = state.customers.read(customer, owner => {
+      views.of_resources(owner.account, at => owner.account.owned.ids[at] == resource)
+    })
+
+    copy error.found(error.found(found).first())
+  })
+}
+
+fn remove(caller: SignedIn<Text>, request: Request, customer: Id, resource: Id) -> Response {
+  database.write(request, caller, (state, _) => {
+    before = state.customer(customer).account
+    position = error.found(before.owned.ids.find(resource))
+    after = before.without(position, state.last_uses_of(customer)) catch e { fail error_for(e) }
+    state.last_uses.remove((customer, resource))
+    save_account(edit state, customer, before, after)
+  })
+}
+
+data Use is Json { at: Moment? = none }
+
+fn record_use(
+  caller: SignedIn<Text>,
+  request: Request,
+  customer: Id,
+  resource: Id,
+  sent: Use,
+) -> Response {
+  database.write(request, caller, (state, tx) => {
+    is_known = state.customers.read(customer, owner => owner.account.owned.ids.has(resource))
+    if is_known != true { fail error.not_found() }
+    save_use(edit state, customer, resource, sent.at else tx.now, tx.now)
+    http.empty(204)
+  })
+}
+
+const max_clock_skew = 5m
+
+// Uses may arrive out of order, so the latest one is kept. One from the future is refused, since
+// it would outrank every real use and couldn't be corrected.
+fn save_use(edit state: State, customer: Str, resource: Str, at: Moment, now: Moment) {
+  if at > now + max_clock_skew {
+    fail error.new(422, "A use can't be in the future.", code: "use_in_future")
+  }
+
+  if state.last_uses.get((customer, resource)) is some(latest) and latest >= at { return }
+  state.last_uses.put((customer, resource), at)
+}
+
+fn save_account(edit state: State, customer: Str, before: Account, after: Account) -> Response {
+  edit owner = state.customers.get_to_edit(customer) else panic("this change has read the customer")
+  owner.account = after
+  http.json_of(200, views.of_change(before, after))
+}
+
+fn error_for(refusal: Refusal) -> error.Error {
+  match refusal {
+    :unknown_resource(id) => error.with_sentence(
+      error.new(422, code: "unknown_resource"),
+      `There's no resource {id}.`,
+      [("id", id)],
+    )
+    :repeated_resource(id) => error.with_sentence(
+      error.new(422, code: "repeated_resource"),
+      `{id} is listed twice.`,
+      [("id", id)],
+    )
+    :kind_changed(id) => error.with_sentence(
+      error.conflict(code: "kind_changed"),
+      `{id} is registered as another kind.`,
+      [("id", id)],
+    )
+    :still_needed(id) => error.with_sentence(
+      error.conflict(code: "still_needed"),
+      `{id} still depends on it.`,
+      [("id", id)],
+    )
+    :over_quota => error.conflict(
+      "A customer may have {max_resources} resources and {max_dependencies} dependencies.",
+      code: "over_quota",
+    )
+  }
+}
