@@ -1,17 +1,20 @@
 // The routes for customers and their subscriptions.
 import error
+import format
 import json { Json }
 import server/http { Request, Response, SignedIn }
 import server/verbs { Verbs }
 import ./account { Account }
 import ./ids { Id }
-import ./state { database, Customer, Subscription }
-import ./views { CustomerView }
+import ./state { State, database, Customer, Subscription }
+import ./views { ChangeView, CustomerView }
 
 pub fn add_routes(edit router: http.Router<Text>) {
   router.write("PUT /customers/:customer", add)
   router.read("GET /customers/:customer", show)
   router.write("DELETE /customers/:customer", remove)
+  router.read("POST /customers/:customer/subscription/preview", preview)
+  router.write("PUT /customers/:customer/subscription", resubscribe)
 }
 
 data NewCustomer is Json { joined_at: Moment, subscription: Subscription }
@@ -44,4 +47,44 @@ fn remove(caller: SignedIn<Text>, request: Request, customer: Id) -> Response {
     for key in state.last_uses.all().under(customer).keys() { state.last_uses.remove(key) }
     http.empty(204)
   })
+}
+
+fn preview(_: SignedIn<Text>, request: Request, customer: Id, wanted: Subscription) -> ChangeView {
+  database.read(request, state => resubscribed(state, customer, wanted).1)
+}
+
+// `expected_pauses` has the ids that the customer agreed to, from a preview.
+data SubscriptionChange {
+  subscription: format.Flat<Subscription>,
+  expected_pauses: List<Id>? = none,
+}
+
+SubscriptionChange is Json { null_is_none = false }
+
+fn resubscribe(
+  caller: SignedIn<Text>,
+  request: Request,
+  customer: Id,
+  sent: SubscriptionChange,
+) -> Response {
+  database.write(request, caller, (state, _) => {
+    (changed, outcome) = resubscribed(state, customer, sent.subscription.value)
+    pauses = Set.of(outcome.pauses.map(resource => copy resource.id))
+    if sent.expected_pauses is some(expected) and Set.of(expected.map(id => "{id}")) != pauses {
+      fail error.conflict("That's no longer what would be paused.", code: "preview_outdated")
+    }
+
+    state.customers.put(customer, changed)
+    http.json_of(200, outcome)
+  })
+}
+
+// The customer as they would be with another subscription. A preview and a change both use this,
+// so that they can't disagree.
+fn resubscribed(state: State, id: Str, subscription: Subscription) -> (Customer, ChangeView) {
+  before = state.customer(id)
+  limits = state.limits_for(subscription, before.joined_at)
+  account = before.account.under(limits, state.last_uses_of(id))
+  outcome = views.of_change(before.account, account)
+  (Customer { ..before, subscription, account }, outcome)
 }

@@ -20,10 +20,10 @@ const staff_role = 1
 
 fn add_routes(edit router: http.Router<Text>) {
   catalog_routes.add_routes(edit router)
-  customer_routes.add_routes(edit router)
 
   // A request may list all of a customer's resources.
   router.with(http.Options { max_body: 4 << 20 }, group => {
+    customer_routes.add_routes(edit group)
     resource_routes.add_routes(edit group)
   })
 

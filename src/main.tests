@@ -1,6 +1,6 @@
 // These tests run the real server on a simulated network, disk and clock.
 import tasks
-import server/scenarios { Reply, TestClient, anonymous, as_user, kill, start }
+import server/scenarios { Reply, TestClient, anonymous, as_user, kill, power_loss, start }
 import ./ids { Id }
 import ./inventory { Resource }
 import ./limits { Kind }
@@ -188,5 +188,89 @@ test "when several registrations want the last slot, only one gets it" {
     expect replies.count(reply => reply.int_at("pauses.size") == 0) == 1
     expect app().get("/customers/acme").int_at("usage.projects") == 3
     expect app().get(acme_resources).int_at("resources.size") == 5
+  })
+}
+
+fn preview(subscription: Str) -> Reply {
+  app().post("/customers/acme/subscription/preview", subscription)
+}
+
+fn subscribe(subscription: Str) -> Reply { app().put("/customers/acme/subscription", subscription) }
+
+const whole_workspace: List<Text> = ["blog", "shop", "slack", "alerts", "digest"]
+
+// Gives "acme" five resources, which all fit in "pro". Only "shop" has been used.
+fn with_workspace(scene: fn()) {
+  with_acme(() => {
+    _ = register("blog", :project)
+    _ = register("shop", :project)
+    _ = register("slack", :integration)
+    _ = register("alerts", :automation, ["shop", "slack"])
+    _ = register("digest", :automation, ["blog"])
+    _ = use_at("shop", "2026-06-01T00:00:00Z")
+    scene()
+  })
+}
+
+test "a downgrade does what its preview showed, and an upgrade brings everything back" {
+  with_workspace(() => {
+    shown = preview(free)
+    expect ids_in(shown, "pauses") == ["blog", "slack", "alerts", "digest"]
+    expect running() == whole_workspace
+    expect subscribe(free).body == shown.body
+    expect running() == ["shop"]
+    expect app().get("/customers/acme").text_at("subscription.plan") == "free"
+    expect ids_in(subscribe(pro), "restores") == ids_in(shown, "pauses")
+    expect running() == whole_workspace
+  })
+}
+
+test "a change is refused if it would pause something other than what was agreed to" {
+  with_workspace(() => {
+    agreed = `{"plan":"free","version":1,"expected_pauses":["alerts","blog","digest","slack"]}`
+    _ = use_at("blog", "2026-07-01T00:00:00Z")
+    expect subscribe(agreed).text_at("error") == "preview_outdated"
+    expect running() == whole_workspace
+    _ = use_at("shop", "2026-08-01T00:00:00Z")
+    expect subscribe(agreed).status() == 200
+  })
+}
+
+test "whatever fails, a downgrade is whole, and going back restores the same set" {
+  with_workspace(() => {
+    _ = register("wiki", :project)
+    _ = register("spare", :project)
+    before = running()
+    reply = simulate(() => subscribe(free))
+    expect running() == ["shop"] or (running() == before and reply.end is not :status(200))
+    expect subscribe(free).status() == 200
+
+    // A fresh choice would now prefer "spare", which was paused before.
+    _ = use_at("spare", "2026-07-01T00:00:00Z")
+    power_loss()
+    start([])
+    expect subscribe(pro).status() == 200
+    expect running() == before and not before.has("spare")
+  })
+}
+
+test "a resource that's registered during a downgrade is held to the new limits" {
+  with_workspace(() => {
+    replies = simulate(only: [], () => {
+      tasks.map_index(2, i => if i == 0 { subscribe(free) } else { register("wiki", :project) })
+    })
+
+    expect replies.all(reply => reply.status() == 200)
+    expect running() == ["shop"]
+    expect app().get("{acme_resources}/wiki").text_at("status") == "paused"
+  })
+}
+
+test "a customer's uses are removed with them" {
+  with_workspace(() => {
+    _ = app().delete("/customers/acme")
+    _ = join("acme", 2026, pro)
+    for id in ["blog", "shop"] { _ = register(id, :project) }
+    expect ids_in(preview(free), "pauses") == ["shop"]
   })
 }
