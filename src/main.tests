@@ -274,3 +274,27 @@ test "a customer's uses are removed with them" {
     expect ids_in(preview(free), "pauses") == ["shop"]
   })
 }
+
+fn prefer(favorites: List<Text>) -> Reply {
+  app().put("/customers/acme/favorites", json.object().put("favorites", favorites).finish())
+}
+
+test "a downgrade keeps each favorite that can fit, with what it needs" {
+  with_workspace(() => {
+    // "alerts" needs an integration, and the free plan has none.
+    expect prefer(["alerts", "digest", "shop"]).status() == 200
+    _ = subscribe(free)
+    expect running() == ["blog", "digest"]
+    expect app().get("/customers/acme").json_at("favorites") == `["alerts","digest","shop"]`
+    expect app().get("{acme_resources}/shop").json_at("is_favorite") == "true"
+  })
+}
+
+test "after a downgrade, a new favorite takes another resource's place" {
+  with_workspace(() => {
+    _ = subscribe(free)
+    expect prefer(["nothing"]).status() == 422
+    reply = prefer(["blog"])
+    expect ids_in(reply, "pauses") == ["shop"] and ids_in(reply, "restores") == ["blog", "digest"]
+  })
+}

@@ -16,6 +16,7 @@ pub fn add_routes(edit router: http.Router<Text>) {
   router.read("GET /customers/:customer/resources/:resource", show)
   router.write("DELETE /customers/:customer/resources/:resource", remove)
   router.write("POST /customers/:customer/resources/:resource/uses", record_use)
+  router.write("PUT /customers/:customer/favorites", set_favorites)
 }
 
 data NewResource { id: Id, kind: Kind, depends_on: List<Id> = [], last_used_at: Moment? = none }
@@ -70,6 +71,24 @@ fn remove(caller: SignedIn<Text>, request: Request, customer: Id, resource: Id) 
     position = error.found(before.owned.ids.find(resource))
     after = before.without(position, state.last_uses_of(customer)) catch e { fail error_for(e) }
     state.last_uses.remove((customer, resource))
+    save_account(edit state, customer, before, after)
+  })
+}
+
+data Favorites is Json { favorites: List<Id> }
+
+fn set_favorites(
+  caller: SignedIn<Text>,
+  request: Request,
+  customer: Id,
+  sent: Favorites,
+) -> Response {
+  database.write(request, caller, (state, _) => {
+    before = state.customer(customer).account
+    after = before.with_favorites(sent.favorites, state.last_uses_of(customer)) catch e {
+      fail error_for(e)
+    }
+
     save_account(edit state, customer, before, after)
   })
 }
