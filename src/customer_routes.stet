@@ -84,7 +84,8 @@ fn resubscribe(
 fn resubscribed(state: State, id: Str, subscription: Subscription) -> (Customer, ChangeView) {
   before = state.customer(id)
   limits = state.limits_for(subscription, before.joined_at)
-  account = before.account.under(limits, state.last_uses_of(id))
-  outcome = views.of_change(before.account, account)
+  last_uses = state.last_uses_of(id)
+  account = before.account.under(limits, last_uses)
+  outcome = views.of_change(before.account, account, last_uses)
   (Customer { ..before, subscription, account }, outcome)
 }

@@ -298,3 +298,15 @@ test "after a downgrade, a new favorite takes another resource's place" {
     expect ids_in(reply, "pauses") == ["shop"] and ids_in(reply, "restores") == ["blog", "digest"]
   })
 }
+
+test "a resource shows its last use, which doesn't outlive it" {
+  with_acme(() => {
+    site =
+      `{"resources":[{"id":"site","kind":"project","last_used_at":"2026-06-01T02:00:00+02:00"}]}`
+    expect app().post(acme_resources, site).status() == 200
+    expect app().get("{acme_resources}/site").text_at("last_used_at") == "2026-06-01T00:00:00.000Z"
+    _ = app().delete("{acme_resources}/site")
+    _ = register("site", :project)
+    expect not app().get("{acme_resources}/site").contains("last_used_at")
+  })
+}

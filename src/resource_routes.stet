@@ -49,7 +49,8 @@ data ResourceList is Json { resources: List<ResourceView> }
 
 fn list(_: SignedIn<Text>, request: Request, customer: Id, filter: Filter) -> ResourceList {
   database.read(request, state => {
-    var resources = views.of_resources(state.customer(customer).account, _ => true)
+    var resources =
+      views.of_resources(state.customer(customer).account, state.last_uses_of(customer), _ => true)
     if filter.status is some(wanted) { resources.retain(resource => resource.status == wanted) }
     ResourceList { resources }
   })
@@ -57,11 +58,9 @@ fn list(_: SignedIn<Text>, request: Request, customer: Id, filter: Filter) -> Re
 
 fn show(_: SignedIn<Text>, request: Request, customer: Id, resource: Id) -> ResourceView {
   database.read(request, state => {
-    found = state.customers.read(customer, owner => {
-      views.of_resources(owner.account, at => owner.account.owned.ids[at] == resource)
-    })
-
-    copy error.found(error.found(found).first())
+    account = state.customer(customer).account
+    position = error.found(account.owned.ids.find(resource))
+    views.of_resources(account, state.last_uses_of(customer), at => at == position)[0]
   })
 }
 
@@ -126,7 +125,7 @@ fn save_use(edit state: State, customer: Str, resource: Str, at: Moment, now: Mo
 fn save_account(edit state: State, customer: Str, before: Account, after: Account) -> Response {
   edit owner = state.customers.get_to_edit(customer) else panic("this change has read the customer")
   owner.account = after
-  http.json_of(200, views.of_change(before, after))
+  http.json_of(200, views.of_change(before, after, state.last_uses_of(customer)))
 }
 
 fn error_for(refusal: Refusal) -> error.Error {

@@ -2,6 +2,7 @@
 import json { Json }
 import ./account { Account }
 import ./limits { Kind, Limits }
+import ./ranking { LastUses }
 import ./selection { count_active }
 import ./state { Customer, Subscription }
 
@@ -42,13 +43,18 @@ pub data ResourceView is Json {
   id: Text,
   kind: Kind,
   depends_on: List<Text>,
+  last_used_at: Moment?,
   is_favorite: Bool,
   status: Status,
   reason: PauseReason?,
 }
 
 // The resources at the positions that `is_wanted`, in the order that they were registered.
-pub fn of_resources(account: Account, is_wanted: fn(Size) -> Bool) -> List<ResourceView> {
+pub fn of_resources(
+  account: Account,
+  last_uses: LastUses,
+  is_wanted: fn(Size) -> Bool,
+) -> List<ResourceView> {
   owned = account.owned
   active = account.active
   favorites = Set.of(owned.favorites)
@@ -68,6 +74,7 @@ pub fn of_resources(account: Account, is_wanted: fn(Size) -> Bool) -> List<Resou
       id: owned.ids[at],
       kind: node.kind,
       depends_on: owned.ids_at(node.needs),
+      last_used_at: last_uses.get(owned.ids[at]),
       is_favorite: favorites.has(at),
       status: if active[at] { :active } else { :paused },
       reason: if active[at] { none } else { some(reason) },
@@ -84,7 +91,7 @@ pub data ChangeView is Json {
   restores: List<ResourceView>,
 }
 
-pub fn of_change(before: Account, after: Account) -> ChangeView {
+pub fn of_change(before: Account, after: Account, last_uses: LastUses) -> ChangeView {
   var was_paused = Set<Text>()
   for at, id in before.owned.ids {
     if not before.active[at] { was_paused.add(id) }
@@ -94,8 +101,13 @@ pub fn of_change(before: Account, after: Account) -> ChangeView {
     limits: after.limits,
     pauses: of_resources(
       after,
+      last_uses,
       at => not after.active[at] and not was_paused.has(after.owned.ids[at]),
     ),
-    restores: of_resources(after, at => after.active[at] and was_paused.has(after.owned.ids[at])),
+    restores: of_resources(
+      after,
+      last_uses,
+      at => after.active[at] and was_paused.has(after.owned.ids[at]),
+    ),
   }
 }
