@@ -310,3 +310,125 @@ test "a resource shows its last use, which doesn't outlive it" {
     expect not app().get("{acme_resources}/site").contains("last_used_at")
   })
 }
+
+// The rest of this file runs generated requests, and judges the replies by the words of SPEC.md.
+// It has six resources, two of each kind, so that limits and dependencies often get in the way.
+type Slot = Int where 0 <= it <= 5
+type Slots = List<Slot> where it.size <= 2
+type Room = Int where 0 <= it <= 2
+type Rooms = [Room; 3]  // a limit for each kind
+
+type Action =
+  | put(Slot, Slots)
+  | drop(Slot)
+  | use(Slot)
+  | favor(Slots)
+  | move(Rooms)
+  | visit(Rooms, Slot)
+
+type Actions = List<Action> where it.size <= 10
+
+data Model { needs: Map<Text, List<Text>> = Map(), favorites: List<Text> = [], rooms: Rooms }
+
+fn kind_of(id: Str) -> Int { (id.to_int() else panic("ids are slots")) % 3 }
+
+fn Model.allows(self, active: [Text]) -> Bool {
+  [0, 1, 2].all(kind => active.count(id => kind_of(id) == kind) <= @rooms[kind])
+    and active.all(id => @needs[id].all(need => active.has(need)))
+}
+
+// Tries every set of resources, to see if any that's allowed has all of those wanted.
+fn Model.could_run(self, wanted: [Text]) -> Bool {
+  var sets: List<List<Text>> = [[]]
+  for id, _ in @needs { sets += sets.map(set => set + [id]) }
+  sets.any(set => @allows(set) and wanted.all(id => set.has(id)))
+}
+
+fn Model.expect_favorites_honored(self) {
+  active = running()
+  for at, favorite in @favorites {
+    earlier = @favorites[..at].filter(id => active.has(id))
+    expect active.has(favorite) == @could_run(earlier + [favorite])
+  }
+}
+
+fn Model.put(edit self, slot: Slot, needs: Slots) {
+  wanted = needs.map(need => "{need}")
+  is_valid = wanted.all(id => id == "{slot}" or @needs.has(id))
+  reply = register("{slot}", Kind.all[slot % 3], wanted.map(id => Id(id)))
+  expect reply.status() == if is_valid { 200 } else { 422 }
+  if is_valid { @needs["{slot}"] = wanted }
+}
+
+fn move_to(rooms: Rooms) {
+  plan = "plan-{rooms[0]}{rooms[1]}{rooms[2]}"
+  counts = json.object()
+    .put("projects", rooms[0])
+    .put("automations", rooms[1])
+    .put("integrations", rooms[2])
+  _ = staff().put("/plans/{plan}/versions/1", json.object().object("limits", counts).finish())
+  subscription = json.object().put("plan", plan).put("version", 1).finish()
+  before = running()
+  shown = preview(subscription)
+  expect subscribe(subscription).body == shown.body
+  after = running()
+  expect ids_in(shown, "pauses") == before.filter(id => not after.has(id))
+  expect ids_in(shown, "restores") == after.filter(id => not before.has(id))
+}
+
+fn Model.act(edit self, action: Action) {
+  before = running()
+  match action {
+    :put(slot, needs) => {
+      @put(slot, needs)
+      if @allows(before) { expect Set.of(running()).has_all(Set.of(before)) }
+    }
+    :drop(slot) => {
+      id = "{slot}"
+      is_needed = @needs.any((other, needs) => other != id and needs.has(id))
+      status = app().delete("{acme_resources}/{id}").status()
+      expect status == if is_needed { 409 } else if @needs.has(id) { 200 } else { 404 }
+      expect Set.of(running() + [id]).has_all(Set.of(before))
+      if status == 200 {
+        _ = @needs.swap_remove(id)
+        @favorites.retain(favorite => favorite != id)
+      }
+    }
+    :use(slot) => {
+      _ = app().post("{acme_resources}/{slot}/uses", `{}`)
+      expect running() == before
+    }
+    :favor(slots) => {
+      @favorites = Set.of(slots).map(slot => "{slot}").filter(id => @needs.has(id))
+      expect prefer(@favorites).status() == 200
+      @expect_favorites_honored()
+    }
+    :move(rooms) => {
+      move_to(rooms)
+      @rooms = rooms
+    }
+    :visit(rooms, used) => if [0, 1, 2].any(kind => rooms[kind] < @rooms[kind]) {
+      move_to(rooms)
+      _ = app().post("{acme_resources}/{used}/uses", `{}`)
+      move_to(@rooms)
+      expect running() == before
+    }
+  }
+}
+
+test "the rules hold after any requests" (needs: [Slots; 6], rooms: Rooms, actions: Actions) {
+  set_time_limit(120s)
+  with_acme(() => {
+    var model = Model { rooms }
+    for slot in 0..6 { model.put(slot, []) }
+    for slot in 0..6 { model.put(slot, needs[slot]) }
+    move_to(rooms)
+    model.expect_favorites_honored()
+    for action in actions {
+      model.act(action)
+      active = running()
+      expect model.allows(active)
+      expect model.needs.all((id, _) => active.has(id) or not model.allows(active + [id]))
+    }
+  })
+}
