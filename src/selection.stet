@@ -142,7 +142,9 @@ pub fn choose(nodes: [Node], limits: Limits, ranking: [Size]) -> List<Bool> {
   claim every count in 0..=ranking.size { honors(nodes, limits, result, ranking[..count]) }
 
   var chosen = Chosen { active: List.filled(nodes.size, false), counts: [0; 3] }
+  var rejected = List.filled(nodes.size, false)
   for place, wanted in ranking {
+    invariant cannot_join(nodes, limits, chosen.active, rejected)
     invariant is_allowed(nodes, limits, chosen.active) and is_counted(nodes, chosen)
     invariant every count in 0..=place { honors(nodes, limits, chosen.active, ranking[..count]) }
 
@@ -154,7 +156,10 @@ pub fn choose(nodes: [Node], limits: Limits, ranking: [Size]) -> List<Bool> {
       }
     }
 
-    chosen = with_node(nodes, limits, chosen, wanted) else continue
+    chosen = with_node(nodes, limits, chosen, rejected, wanted) else {
+      rejected[wanted] = true
+      continue
+    }
   }
 
   prove honors(nodes, limits, chosen.active, ranking)
@@ -166,9 +171,26 @@ pub fn choose(nodes: [Node], limits: Limits, ranking: [Size]) -> List<Bool> {
   chosen.active
 }
 
+// None of the rejected nodes can be active beside all of those that are.
+spec fn cannot_join(nodes: [Node], limits: Limits, active: [Bool], rejected: [Bool]) -> Bool {
+  every other: List<Bool> {
+    if is_allowed(nodes, limits, other) and is_subset(active, other) {
+      every at in 0..rejected.size { not (rejected[at] and has(other, at)) }
+    }
+  }
+}
+
 // Adds `wanted` and all that it needs, directly or not. Returns none if that would pass a limit.
-fn with_node(nodes: [Node], limits: Limits, start: Chosen, wanted: Size) -> Chosen? {
+// It gives up at a node that's been rejected, so that a large cycle isn't walked for each member.
+fn with_node(
+  nodes: [Node],
+  limits: Limits,
+  start: Chosen,
+  rejected: [Bool],
+  wanted: Size,
+) -> Chosen? {
   proved require is_allowed(nodes, limits, start.active) and is_counted(nodes, start)
+  proved require cannot_join(nodes, limits, start.active, rejected)
   claim if result is some(grown) {
     is_allowed(nodes, limits, grown.active)
       and is_counted(nodes, grown)
@@ -204,6 +226,7 @@ fn with_node(nodes: [Node], limits: Limits, start: Chosen, wanted: Size) -> Chos
     }
 
     if chosen.active[next] { continue }
+    if rejected[next] { return none }
     node = nodes[next]
     spec was = chosen.active
     chosen.active[next] = true

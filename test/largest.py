@@ -1,0 +1,104 @@
+#!/usr/bin/env python3
+"""Runs the largest customer through each route of the built server, and through a crash."""
+import json
+import os
+import random
+import subprocess
+import time
+import urllib.error
+import urllib.request
+
+STAFF, APP = "staff-token-for-tests", "application-token-for-tests"
+IDS = [f"{i:064}" for i in range(5000)]
+CUSTOMER = "/customers/big"
+
+
+def call(method, path, body=None, status=200, token=APP):
+    headers = {"authorization": f"Bearer {token}", "content-type": "application/json"}
+    data = None if body is None else json.dumps(body).encode()
+    request = urllib.request.Request(os.environ["URL"] + path, data, headers, method=method)
+    began = time.monotonic()
+    try:
+        reply = urllib.request.urlopen(request, timeout=60)
+    except urllib.error.HTTPError as refusal:
+        reply = refusal
+    text = reply.read()
+    print(f"{time.monotonic() - began:.3f}s {reply.status} {method} {path[:50]}")
+    assert reply.status == status, text[:300]
+    return json.loads(text) if text.startswith(b"{") else None
+
+
+def with_server(scene):
+    env = dict(os.environ, STAFF_TOKENS=f"pat:{STAFF}", APP_TOKENS=f"app:{APP}")
+    server = subprocess.Popen([os.environ["PROGRAM"]], env=env)
+    try:
+        for _ in range(300):
+            try:
+                call("GET", "/healthz")
+                break
+            except OSError:
+                time.sleep(0.1)
+        scene()
+    finally:
+        server.kill()
+        server.wait()
+
+
+def plan(name):
+    return {"plan": name, "version": 1}
+
+
+def downgrade():
+    for name, projects in [("all", None), ("one-short", len(IDS) - 1)]:
+        call("PUT", f"/plans/{name}/versions/1", {"limits": {"projects": projects}}, 201, STAFF)
+    call("PUT", CUSTOMER, {"joined_at": "2020-01-01T00:00:00Z", "subscription": plan("all")}, 201)
+
+    # One cycle, which just fails to fit the smaller plan.
+    others = random.Random(1)
+    resources = [
+        {
+            "id": id,
+            "kind": "project",
+            "depends_on": [IDS[at - 1]] + others.sample(IDS, 3),
+            "last_used_at": "2020-01-01T00:00:00Z",
+        }
+        for at, id in enumerate(IDS)
+    ]
+    assert call("POST", f"{CUSTOMER}/resources", {"resources": resources})["pauses"] == []
+    call("PUT", f"{CUSTOMER}/favorites", {"favorites": IDS})
+    shown = call("POST", f"{CUSTOMER}/subscription/preview", plan("one-short"))
+    agreed = {**plan("one-short"), "expected_pauses": IDS}
+    assert call("PUT", f"{CUSTOMER}/subscription", agreed) == shown
+    call("PUT", f"{CUSTOMER}/favorites", {"favorites": IDS})
+
+    flood = [{**resources[0], "id": str(i), "depends_on": []} for i in range(40_000)]
+    assert call("POST", f"{CUSTOMER}/resources", {"resources": flood}, 409)["error"] == "over_quota"
+
+
+def go_back():
+    assert len(call("GET", f"{CUSTOMER}/resources?status=paused")["resources"]) == len(IDS)
+    call("POST", f"{CUSTOMER}/resources/{IDS[-1]}/uses", {}, 204)
+    assert len(call("PUT", f"{CUSTOMER}/subscription", plan("all"))["restores"]) == len(IDS)
+    assert call("GET", f"{CUSTOMER}/resources/{IDS[-1]}")["status"] == "active"
+    assert call("GET", CUSTOMER)["usage"]["projects"] == len(IDS)
+    call("DELETE", f"{CUSTOMER}/resources/{IDS[0]}", status=409)
+    call("DELETE", CUSTOMER, status=204)
+
+
+def long_chain():
+    # The slowest shape known: each try walks the rest of the chain, and fails at its very end.
+    call("PUT", CUSTOMER, {"joined_at": "2020-01-01T00:00:00Z", "subscription": plan("all")}, 201)
+    chain = [
+        {"id": id, "kind": "project", "depends_on": IDS[max(at - 4, 0) : at]}
+        for at, id in enumerate(IDS)
+    ]
+    chain[0]["kind"] = "integration"
+    call("POST", f"{CUSTOMER}/resources", {"resources": chain})
+    call("PUT", f"{CUSTOMER}/favorites", {"favorites": IDS[::-1]})
+    call("DELETE", f"{CUSTOMER}/resources/{IDS[-1]}")
+    assert call("GET", CUSTOMER)["usage"]["projects"] == 0
+
+
+with_server(downgrade)
+with_server(go_back)
+with_server(long_chain)
