@@ -2,7 +2,7 @@
 
 ## Open questions
 SPEC.md is a brief, so these were decided without the owner.
-- **What is going "straight" back?** It's taken to mean that the next change of limits returns to the
+- **What is going "straight" back?** That the next change of limits after a downgrade returns to the
   ones before, and that no resource was added, removed or given other dependencies, and no choice of
   favorites changed anything, in between. Time may pass, and uses may be recorded.
 - **May going back pause something?** Yes. A downgrade can free a slot, which a paused resource then
@@ -18,9 +18,26 @@ SPEC.md is a brief, so these were decided without the owner.
 2. Nothing of mine is active while something that it depends on is paused.
 3. Nothing of mine stays paused if it could be restored alone.
 4. If I go straight back to my old plan, exactly what was active before is active again.
-5. A downgrade pauses a favorite of mine only if it can't fit beside my other favorites.
+5. A downgrade pauses a favorite of mine only if it can't fit beside those that I listed before it,
+   unless rule 4 says otherwise.
 6. The preview shows what the change will do, and changes nothing itself.
 7. My limits are what my plan version, my kept limits and my add-ons give, and change only when my
    subscription does.
 
 ## Other rules
+- A change that lowers any limit is a downgrade, even if it raises another. It takes effect at once.
+- A subscription is replaced whole, so add-ons that it leaves out are dropped.
+- A published plan version or add-on never changes, and nor does a customer's `joined_at` or a
+  resource's kind. Sending the same again is fine, and anything else gets 409.
+- A resource that's registered when there's no room is accepted, and starts paused.
+- A registration pauses a running resource only if that now depends, directly or not, on one that
+  can't be active. A use or a removal pauses nothing, and a removal restores what then fits.
+- Dependencies may form a cycle, which is active or paused as a whole.
+- A dependency has to be registered first or in the same request, and can't be removed while another
+  resource depends on it. So a cycle has to be broken before its members are removed.
+- The latest use is kept, even of a paused resource. One over 5 minutes in the future gets 422.
+- Removing a customer removes their resources, favorites and uses.
+- An id is 1 to 64 ASCII letters, digits, hyphens or underscores, and case matters. A customer's
+  resources share one set of ids, whatever their kinds.
+- A customer may have 5,000 resources and 20,000 dependencies, even on an unlimited plan. A limit that
+  would add up to over 1,000,000,000 gets 422.
