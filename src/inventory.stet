@@ -42,12 +42,6 @@ pub fn Inventory.with_resources(take self, resources: [Resource]) -> Inventory {
   refuse_repeats(resources.map(resource => resource.id))
   var positions = @positions()
   for resource in resources {
-    invariant every node in @nodes {
-      every need in node.needs { need < @nodes.size }
-    }
-
-    invariant @ids.size == @nodes.size and every _, at in positions { at < @nodes.size }
-
     if positions.has(resource.id) { continue }
     positions[resource.id] = @ids.size
     @ids.push(resource.id)
@@ -55,10 +49,6 @@ pub fn Inventory.with_resources(take self, resources: [Resource]) -> Inventory {
   }
 
   for resource in resources {
-    invariant every node in @nodes {
-      every need in node.needs { need < @nodes.size }
-    }
-
     invariant @ids.size == @nodes.size and every _, at in positions { at < @nodes.size }
 
     position = positions[resource.id]

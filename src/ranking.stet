@@ -20,10 +20,6 @@ pub fn pick(
   claim if protected.is_empty() { honors_favorites(owned, limits, result) }
 
   ranking = protected + owned.favorites + by_use(owned, running, last_uses)
-  prove ranking[..protected.size] == protected
-  prove if protected.is_empty() {
-    every count in 0..=owned.favorites.size { ranking[..count] == owned.favorites[..count] }
-  }
 
   selection.choose(owned.nodes, limits, ranking)
 }

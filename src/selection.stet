@@ -144,9 +144,11 @@ pub fn choose(nodes: [Node], limits: Limits, ranking: [Size]) -> List<Bool> {
   var chosen = Chosen { active: List.filled(nodes.size, false), counts: [0; 3] }
   var rejected = List.filled(nodes.size, false)
   for place, wanted in ranking {
-    invariant cannot_join(nodes, limits, chosen.active, rejected)
     invariant is_allowed(nodes, limits, chosen.active) and is_counted(nodes, chosen)
     invariant every count in 0..=place { honors(nodes, limits, chosen.active, ranking[..count]) }
+
+    // The active set only grows, so a node that didn't fit never will.
+    invariant cannot_join(nodes, limits, chosen.active, rejected)
 
     // Nothing is active but the nodes that were wanted so far, and what those need.
     invariant every other: List<Bool> {
@@ -160,11 +162,6 @@ pub fn choose(nodes: [Node], limits: Limits, ranking: [Size]) -> List<Bool> {
       rejected[wanted] = true
       continue
     }
-  }
-
-  prove honors(nodes, limits, chosen.active, ranking)
-  prove every at in 0..nodes.size {
-    if ranking.has(at) { not can_restore_alone(nodes, limits, chosen.active, at) }
   }
 
   proof settled_means_none_can_be_restored(nodes, limits, chosen.active)
@@ -272,6 +269,7 @@ pub proof fn settled_means_none_can_be_restored(nodes: [Node], limits: Limits, a
           and every need in node.needs { need == at or has(active, need) })
     }
   } by {
+    // Restoring a node adds one to the count of its own kind, and leaves the others alone.
     one_more_is_counted(nodes, active, at, :project)
     one_more_is_counted(nodes, active, at, :automation)
     one_more_is_counted(nodes, active, at, :integration)
