@@ -25,7 +25,16 @@ pub fn Limits.has_room(self, kind: Kind, active_count: Int) -> Bool {
 
 // A change is a downgrade if it lowers any limit, even if it raises another.
 pub fn is_downgrade(from: Limits, to: Limits) -> Bool {
+  claim result
+    == (is_lower(to.projects, from.projects)
+      or is_lower(to.automations, from.automations)
+      or is_lower(to.integrations, from.integrations))
+
   Kind.all.any(kind => to.on(kind) is some(limit) and from.has_room(kind, limit))
+}
+
+spec fn is_lower(limit: Count?, other: Count?) -> Bool {
+  limit is some(count) and if other is some(other_count) { count < other_count } else { true }
 }
 
 expect is_downgrade(Limits { projects: 2 }, Limits { projects: 1, automations: 9 })
