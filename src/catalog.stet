@@ -16,6 +16,12 @@ pub data Purchase { add_on: AddOn, quantity: Quantity }
 pub data LimitTooLarge {}
 
 pub fn effective_limits(plan: PlanVersion, joined_at: Moment, purchases: [Purchase]) -> Limits {
+  claim if succeeds { are_due(result, plan, joined_at, purchases) }
+  claim fails == any kind in Kind.all {
+    not is_unlimited(plan, joined_at, purchases, kind)
+      and best_offer(plan, joined_at, kind) + bought(purchases, kind) > 1_000_000_000
+  }
+
   // A customer never gets less than their plan, or than any limits that they may keep.
   claim if succeeds {
     every kind: Kind { covers_promises(result.on(kind), plan, joined_at, kind) }
@@ -26,6 +32,56 @@ pub fn effective_limits(plan: PlanVersion, joined_at: Moment, purchases: [Purcha
     automations: with_add_ons(base_limit(plan, joined_at, :automation), purchases, :automation),
     integrations: with_add_ons(base_limit(plan, joined_at, :integration), purchases, :integration),
   }
+}
+
+// Each limit is the best of the plan's and those that the customer keeps, plus what they bought.
+pub spec fn are_due(
+  limits: Limits,
+  plan: PlanVersion,
+  joined_at: Moment,
+  purchases: [Purchase],
+) -> Bool {
+  every kind in Kind.all {
+    if is_unlimited(plan, joined_at, purchases, kind) {
+      limits.on(kind) is none
+    } else {
+      limits.on(kind) is some(limit)
+        and limit == best_offer(plan, joined_at, kind) + bought(purchases, kind)
+    }
+  }
+}
+
+spec fn is_unlimited(
+  plan: PlanVersion,
+  joined_at: Moment,
+  purchases: [Purchase],
+  kind: Kind,
+) -> Bool {
+  offers_no_limit(plan, joined_at, kind) or buys_no_limit(purchases, kind)
+}
+
+spec fn buys_no_limit(purchases: [Purchase], kind: Kind) -> Bool {
+  any purchase in purchases { purchase.add_on.adds.on(kind) is none }
+}
+
+spec fn offers_no_limit(plan: PlanVersion, joined_at: Moment, kind: Kind) -> Bool {
+  plan.limits.on(kind) is none or any kept in plan.kept_limits {
+    joined_at < kept.joined_before and kept.limits.on(kind) is none
+  }
+}
+
+spec fn best_offer(plan: PlanVersion, joined_at: Moment, kind: Kind) -> Int {
+  max(plan.limits.on(kind) else 0, best_kept(plan.kept_limits, joined_at, kind))
+}
+
+spec fn best_kept(offers: [KeptLimits], joined_at: Moment, kind: Kind) -> Int {
+  last = offers.last() else return 0
+  earlier = best_kept(offers[..offers.size - 1], joined_at, kind)
+  if joined_at < last.joined_before { max(earlier, last.limits.on(kind) else 0) } else { earlier }
+}
+
+spec fn bought(purchases: [Purchase], kind: Kind) -> Int {
+  purchases.sum(purchase => (purchase.add_on.adds.on(kind) else 0) * purchase.quantity)
 }
 
 spec fn covers_promises(limit: Count?, plan: PlanVersion, joined_at: Moment, kind: Kind) -> Bool {
@@ -41,6 +97,8 @@ spec fn is_at_least(limit: Count?, promised: Count?) -> Bool {
 // The most generous of the plan's limit and those that the customer keeps.
 fn base_limit(plan: PlanVersion, joined_at: Moment, kind: Kind) -> Count? {
   claim covers_promises(result, plan, joined_at, kind)
+  claim (result is none) == offers_no_limit(plan, joined_at, kind)
+  claim if result is some(best) { best == best_offer(plan, joined_at, kind) }
 
   var best = try plan.limits.on(kind)
   for kept in plan.kept_limits {
@@ -51,10 +109,19 @@ fn base_limit(plan: PlanVersion, joined_at: Moment, kind: Kind) -> Count? {
 }
 
 fn with_add_ons(base: Count?, purchases: [Purchase], kind: Kind) -> Count? {
+  spec has_limit = base is not none and not buys_no_limit(purchases, kind)
+  spec due = (base else 0) + bought(purchases, kind)
+  claim fails == (has_limit and due > max_count)
+  claim if succeeds {
+    if has_limit { result is some(limit) and limit == due } else { result is none }
+  }
+
   claim if succeeds { is_at_least(result, base) }
 
   var total = i128(try base)
-  for purchase in purchases {
+  for at, purchase in purchases {
+    invariant total == (base else 0) + bought(purchases[..at], kind) and total >= (base else 0)
+
     total += i128(try purchase.add_on.adds.on(kind)) * purchase.quantity
   }
 

@@ -31,3 +31,10 @@ test "a total that's too large is refused, unless it's unlimited anyway" {
   expect effective_limits(sample_plan, cutoff, [huge, buy(1, Limits { projects: none })]).projects
     is none
 }
+
+test "a total may be exactly the largest limit" {
+  plan = PlanVersion { limits: Limits { projects: 1 } }
+  one = Limits { projects: 1 }
+  expect effective_limits(plan, cutoff, [buy(999_999_999, one)]).projects == 1_000_000_000
+  expect effective_limits(plan, cutoff, [buy(1_000_000_000, one)]) fails LimitTooLarge {}
+}

@@ -12,6 +12,9 @@ pub Limits is Json { writes_null = true }
 pub type Kind = project | automation | integration
 
 pub fn Limits.on(self, kind: Kind) -> Count? {
+  // The other claims read limits through this, so they couldn't notice two kinds being swapped.
+  claim result == [@projects, @automations, @integrations][Int(kind)]
+
   match kind {
     :project => @projects
     :automation => @automations
