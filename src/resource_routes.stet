@@ -123,8 +123,7 @@ fn save_use(edit state: State, customer: Str, resource: Str, at: Moment, now: Mo
 }
 
 fn save_account(edit state: State, customer: Str, before: Account, after: Account) -> Response {
-  edit owner = state.customers.get_to_edit(customer) else panic("this change has read the customer")
-  owner.account = after
+  _ = state.customers.update(customer, owner => { owner.account = after })
   http.json_of(200, views.of_change(before, after, state.last_uses_of(customer)))
 }
 

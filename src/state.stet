@@ -33,6 +33,8 @@ pub fn State.last_uses_of(self, customer: Str) -> LastUses {
 }
 
 pub fn State.limits_for(self, subscription: Subscription, joined_at: Moment) -> Limits {
+  claim if succeeds { @gives(subscription, joined_at, result) }
+
   plan = @plans.get((subscription.plan, subscription.version))
     else fail error.new(422, "There's no such plan version.", code: "unknown_plan")
 
@@ -46,6 +48,28 @@ pub fn State.limits_for(self, subscription: Subscription, joined_at: Moment) -> 
     fail error.new(422, "A limit would be over {max_count}.", code: "limit_too_large")
   }
 }
+
+// The catalog has all that the subscription names, and these are the limits that it's due.
+spec fn State.gives(self, subscription: Subscription, joined_at: Moment, limits: Limits) -> Bool {
+  purchases = subscription.add_ons.entry_list().map(entry => Purchase {
+    add_on: @add_ons.row(entry.key) else AddOn { adds: Limits {} },
+    quantity: entry.value,
+  })
+
+  @plans.row((subscription.plan, subscription.version)) is some(plan)
+    and every id, _ in subscription.add_ons { @add_ons.row(id) is not none }
+    and catalog.are_due(limits, plan, joined_at, purchases)
+}
+
+spec fn State.has_due_limits(self) -> Bool {
+  every id: Text {
+    if @customers.row(id) is some(customer) {
+      @gives(customer.subscription, customer.joined_at, customer.account.limits)
+    }
+  }
+}
+
+pub proof fn new_state_has_due_limits() { claim State {}.has_due_limits() }
 
 pub State is saved_state.Stored {
   fn rules(before: State, after: State, edit tx: Tx) {
@@ -66,5 +90,16 @@ pub State is saved_state.Stored {
     })
 
     tx.guard_rule("a customer's limits are those of their subscription", limits_match)
+    if not tx.skips_proof {
+      proved require if before.has_due_limits() { after.has_due_limits() }
+    }
+
+    // With the two rules above, this leaves a subscription as the only way for limits to change.
+    joined_once = customers.all_changes(before.customers, (_, was, now) => {
+      was is none or now is none or was?.joined_at == now?.joined_at
+    })
+
+    kept_joined_once = tx.keeps_rule("when a customer joined never changes", joined_once)
+    proved require kept_joined_once
   }
 }

@@ -36,3 +36,26 @@ test "a customer's limits have to be those of their subscription" {
   expect is_allowed(before, state => state.customers.put("acme", customer))
     == (version == 1 and projects == 5)
 }
+
+const sample_limits = Limits { projects: 2 }
+
+// "acme" and "other" are both on version 1 of "pro", which has room for two projects.
+fn with_customers() -> State {
+  var state = State {}
+  state.plans.insert(("pro", 1), PlanVersion { limits: sample_limits })
+  customer = Customer {
+    joined_at: Moment.epoch(),
+    subscription: Subscription { plan: "pro", version: 1 },
+    account: Account(sample_limits),
+  }
+
+  for id in ["acme", "other"] { state.customers.insert(id, customer) }
+  state
+}
+
+test "when a customer joined can't be edited" {
+  expect is_allowed(with_customers(), state => state.customers.remove("acme"))
+  expect not is_allowed(with_customers(), state => {
+    _ = state.customers.update("acme", customer => { customer.joined_at += 1s })
+  })
+}
