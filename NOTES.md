@@ -2,6 +2,12 @@
 
 ## Open questions
 SPEC.md is a brief, so these were decided without the owner.
+- **What if a running resource comes to depend on one that there's no room for?** It's paused, even if
+  it's a favorite, and the others keep running. SPEC.md then requires that its place is filled if
+  anything fits, and that may be the very resource that it waits for. So with room for two projects,
+  and p1 and p2 running, making p1 depend on a new p3 leaves p2 and p3 running. The only other answer
+  that SPEC.md allows pauses p2, which the request didn't touch. Sending the favorites again makes
+  that swap, if p1 is one.
 - **What is going "straight" back?** That the next change of limits after a downgrade returns to the
   ones before, and that no resource was added, removed or given other dependencies, and no choice of
   favorites changed anything, in between. Time may pass, and uses may be recorded.
@@ -29,9 +35,11 @@ SPEC.md is a brief, so these were decided without the owner.
 - A subscription is replaced whole, so add-ons that it leaves out are dropped.
 - A published plan version or add-on never changes, and nor does a customer's `joined_at` or a
   resource's kind. Sending the same again is fine, and anything else gets 409.
-- A resource that's registered when there's no room is accepted, and starts paused.
+- A resource that's registered when there's no room is accepted, and starts paused, unless it gets a
+  place that the same request frees by the next rule.
 - A registration pauses a running resource only if that now depends, directly or not, on one that
-  can't be active. A use or a removal pauses nothing, and a removal restores what then fits.
+  there's no room for while all that was running holds its place. If several compete for room,
+  favorites come first. A use or a removal pauses nothing, and a removal restores what then fits.
 - Dependencies may form a cycle, which is active or paused as a whole.
 - A dependency has to be registered first or in the same request, and can't be removed while another
   resource depends on it. So a cycle has to be broken before its members are removed.

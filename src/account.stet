@@ -1,10 +1,9 @@
 // A customer's resources, their limits, and which resources are active under those limits.
-import graph { Graph }
 import server/store
 import ./ids { Id }
 import ./inventory { Inventory, Resource }
 import ./limits { Limits, is_downgrade }
-import ./ranking { LastUses, honors_favorites, pick }
+import ./ranking { LastUses, honors_favorites, pick, pick_around, positions_of }
 import ./selection { check_settled, is_subset }
 
 pub type Account {
@@ -68,7 +67,7 @@ pub proof fn going_back_restores(
   }
 }
 
-// Adds or updates resources. What's active stays so, unless it now depends on something that isn't.
+// Adds or updates resources. What's active stays so, unless there's no room for what it now needs.
 pub fn Account.with_resources(self, resources: [Resource], last_uses: LastUses) -> Account {
   claim if succeeds { result.limits == @limits }
 
@@ -77,16 +76,8 @@ pub fn Account.with_resources(self, resources: [Resource], last_uses: LastUses) 
 
   var running = copy @active
   running.grow_to(owned.nodes.size, false)
-  dependencies =
-    Graph.of(owned.nodes, (edit edges, node) => for need in node.needs { edges.add(need) })
-  needs_room = dependencies.ancestors(running.map(is_running => not is_running))
-  protected = positions_of(needs_room.map(is_waiting => not is_waiting))
-  Account {
-    owned,
-    limits: @limits,
-    active: pick(owned, @limits, protected, running, last_uses),
-    way_back: none,
-  }
+  active = pick_around(owned, @limits, running, last_uses)
+  Account { owned, limits: @limits, active, way_back: none }
 }
 
 // Removes a resource, and gives any room that it leaves to those that are paused.
@@ -110,16 +101,4 @@ pub fn Account.with_favorites(self, favorites: [Id], last_uses: LastUses) -> Acc
   active = pick(owned, @limits, [], @active, last_uses)
   if owned == @owned and active == @active { return self }
   Account { owned, limits: @limits, active, way_back: none }
-}
-
-fn positions_of(flags: [Bool]) -> List<Size> {
-  claim every at, is_set in flags { result.has(at) == is_set }
-  claim every at in result { at < flags.size }
-
-  var positions = List<Size>()
-  for at, is_set in flags {
-    if is_set { positions.push(at) }
-  }
-
-  positions
 }

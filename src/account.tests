@@ -55,3 +55,53 @@ test "a resource that comes to need a paused one is paused, and so are its depen
   changed = sample(one_project).with_resources([resource("p1", :project, ["p2"])], Map())
   expect changed.running() == ["p2"]
 }
+
+// Two running projects, with no room for a third.
+fn two_running() -> Account {
+  Account(two_projects).with_resources([resource("p1", :project), resource("p2", :project)], Map())
+}
+
+test "a resource that needs one with no room is paused, and its place then has to be filled" {
+  changed = two_running()
+    .with_favorites(["p1"], Map())
+    .with_resources([resource("p3", :project), resource("p1", :project, ["p3"])], Map())
+
+  expect changed.running() == ["p2", "p3"]
+  expect changed.with_favorites(["p1"], Map()).running() == ["p1", "p3"]
+}
+
+test "what one running resource needs doesn't push out another whose own needs fit" {
+  resources = [
+    resource("p3", :project),
+    resource("job", :automation),
+    resource("p1", :project, ["p3"]),
+    resource("p2", :project, ["job"]),
+  ]
+
+  expect two_running().with_resources(resources, Map()).running() == ["job", "p2", "p3"]
+}
+
+test "a paused favorite doesn't push out a running resource whose needs fit" {
+  // The favorite couldn't run when it was chosen, and by the time it could there was no room.
+  waiting = two_running()
+    .with_resources([resource("hook", :integration), resource("best", :project, ["hook"])], Map())
+    .with_favorites(["best"], Map())
+    .with_resources([resource("best", :project)], Map())
+
+  expect waiting.running() == ["p1", "p2"]
+  resources = [resource("job", :automation), resource("p1", :project, ["job"])]
+  expect waiting.with_resources(resources, Map()).running() == ["job", "p1", "p2"]
+}
+
+test "of two running resources that can't both stay, the favorite does" {
+  resources = [
+    resource("p3", :project),
+    resource("p4", :project),
+    resource("p1", :project, ["p3"]),
+    resource("p2", :project, ["p4"]),
+  ]
+
+  expect two_running().with_resources(resources, Map()).running() == ["p1", "p3"]
+  expect two_running().with_favorites(["p2"], Map()).with_resources(resources, Map()).running()
+    == ["p2", "p4"]
+}

@@ -39,6 +39,9 @@ pub fn Inventory.new() -> Inventory { Inventory { ids: [], nodes: [], favorites:
 // Adds the resources that are new, and replaces the dependencies of the others. They may name each
 // other in any order.
 pub fn Inventory.with_resources(take self, resources: [Resource]) -> Inventory {
+  // Every resource keeps its position, its id and its kind.
+  claim if succeeds { result.extends(old self) }
+
   refuse_repeats(resources.map(resource => resource.id))
   var positions = @positions()
   for resource in resources {
@@ -64,6 +67,12 @@ pub fn Inventory.with_resources(take self, resources: [Resource]) -> Inventory {
   }
 
   self
+}
+
+pub spec fn Inventory.extends(self, earlier: Inventory) -> Bool {
+  @nodes.size >= earlier.nodes.size and every at, node in earlier.nodes {
+    @ids[at] == earlier.ids[at] and @nodes[at].kind == node.kind
+  }
 }
 
 // Removes a resource that no other depends on.

@@ -1,7 +1,7 @@
 // The order in which a customer's resources get to be active.
 import ./inventory { Inventory }
 import ./limits { Limits }
-import ./selection { honors, is_settled }
+import ./selection { honors, is_settled, is_within_limits }
 
 // When each resource was last used, by its id. One that has never been used has no entry.
 pub type LastUses = Map<Text, Moment>
@@ -22,6 +22,24 @@ pub fn pick(
   ranking = protected + owned.favorites + by_use(owned, running, last_uses)
 
   selection.choose(owned.nodes, limits, ranking)
+}
+
+// Picks the active set when the running resources may have come to need others. Each holds its
+// place while their needs are fitted into the spare room. Only the places of those whose needs
+// don't fit are given out again, and they have the first claim on them.
+pub fn pick_around(
+  owned: Inventory,
+  limits: Limits,
+  running: [Bool],
+  last_uses: LastUses,
+) -> List<Bool> {
+  proved require running.size == owned.nodes.size and is_within_limits(owned.nodes, limits, running)
+  claim is_settled(owned.nodes, limits, result)
+
+  ranking = owned.favorites + by_use(owned, running, last_uses)
+  were_running = ranking.filter(at => running[at])
+  staying = selection.choose_beside(owned.nodes, limits, were_running, running)
+  selection.choose(owned.nodes, limits, positions_of(staying) + were_running + ranking)
 }
 
 // A favorite is paused only if it can't be active beside the active favorites listed before it.
@@ -48,3 +66,15 @@ fn by_use(owned: Inventory, running: [Bool], last_uses: LastUses) -> List<Size> 
 }
 
 fn is_later(a: Moment?, b: Moment?) -> Bool { (a else return false) > (b else return true) }
+
+pub fn positions_of(flags: [Bool]) -> List<Size> {
+  claim every at, is_set in flags { result.has(at) == is_set }
+  claim every at in result { at < flags.size }
+
+  var positions = List<Size>()
+  for at, is_set in flags {
+    if is_set { positions.push(at) }
+  }
+
+  positions
+}

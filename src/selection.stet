@@ -121,12 +121,45 @@ fn waits_for_another(node: Node, at: Size, active: [Bool]) -> Bool {
   node.needs.any(need => need != at and (need >= active.size or not active[need]))
 }
 
-// `counts` has the number of active nodes of each kind.
+// The next four are `active_count`, `is_within_limits`, `is_allowed` and `honors` for when the
+// nodes that are `held` take up room even if they aren't active.
+spec fn room_taken(nodes: [Node], active: [Bool], kind: Kind, held: [Bool]) -> Int {
+  range_list(0, nodes.size)
+    .count(at => (has(active, at) or has(held, at)) and nodes[at].kind == kind)
+}
+
+spec fn has_room_for(nodes: [Node], limits: Limits, active: [Bool], held: [Bool]) -> Bool {
+  every kind in Kind.all {
+    if limits.on(kind) is some(limit) { room_taken(nodes, active, kind, held) <= limit }
+  }
+}
+
+pub spec fn fits(nodes: [Node], limits: Limits, active: [Bool], held: [Bool]) -> Bool {
+  active.size == nodes.size
+    and has_room_for(nodes, limits, active, held)
+    and has_all_needs(nodes, active)
+}
+
+pub spec fn honors_beside(
+  nodes: [Node],
+  limits: Limits,
+  active: [Bool],
+  wanted: [Size],
+  held: [Bool],
+) -> Bool {
+  every other: List<Bool> {
+    if fits(nodes, limits, other, held) and is_subset_among(wanted, active, other) {
+      is_subset_among(wanted, other, active)
+    }
+  }
+}
+
+// `counts` has the number of active or held nodes of each kind.
 data Chosen { active: List<Bool>, counts: [Int; 3] }
 
-spec fn is_counted(nodes: [Node], chosen: Chosen) -> Bool {
+spec fn is_counted(nodes: [Node], chosen: Chosen, held: [Bool]) -> Bool {
   every kind: Kind {
-    chosen.counts[Int(kind)] == active_count(nodes, chosen.active, kind)
+    chosen.counts[Int(kind)] == room_taken(nodes, chosen.active, kind, held)
   }
 }
 
@@ -141,37 +174,74 @@ pub fn choose(nodes: [Node], limits: Limits, ranking: [Size]) -> List<Bool> {
   // A node is paused only if it can't be active beside the active nodes that rank above it.
   claim every count in 0..=ranking.size { honors(nodes, limits, result, ranking[..count]) }
 
-  var chosen = Chosen { active: List.filled(nodes.size, false), counts: [0; 3] }
+  nothing = List.filled(nodes.size, false)
+  active = choose_beside(nodes, limits, ranking, nothing)
+  prove every other: List<Bool> {
+    fits(nodes, limits, other, nothing) == is_allowed(nodes, limits, other)
+  } by {
+    nothing_held(nodes, limits, other, nothing)
+  }
+
+  proof settled_means_none_can_be_restored(nodes, limits, active)
+  active
+}
+
+// Does the same while each node that's `held` takes up room, whether or not it becomes active.
+pub fn choose_beside(nodes: [Node], limits: Limits, ranking: [Size], held: [Bool]) -> List<Bool> {
+  proved require held.size == nodes.size and is_within_limits(nodes, limits, held)
+  claim fits(nodes, limits, result, held)
+  claim every count in 0..=ranking.size {
+    honors_beside(nodes, limits, result, ranking[..count], held)
+  }
+
+  counts = [
+    count_active(nodes, held, :project),
+    count_active(nodes, held, :automation),
+    count_active(nodes, held, :integration),
+  ]
+
+  var chosen = Chosen { active: List.filled(nodes.size, false), counts }
+  prove every kind: Kind {
+    room_taken(nodes, chosen.active, kind, held) == active_count(nodes, held, kind)
+  }
+
   var rejected = List.filled(nodes.size, false)
   for place, wanted in ranking {
-    invariant is_allowed(nodes, limits, chosen.active) and is_counted(nodes, chosen)
-    invariant every count in 0..=place { honors(nodes, limits, chosen.active, ranking[..count]) }
+    invariant fits(nodes, limits, chosen.active, held) and is_counted(nodes, chosen, held)
+    invariant every count in 0..=place {
+      honors_beside(nodes, limits, chosen.active, ranking[..count], held)
+    }
 
     // The active set only grows, so a node that didn't fit never will.
-    invariant cannot_join(nodes, limits, chosen.active, rejected)
+    invariant cannot_join(nodes, limits, chosen.active, rejected, held)
 
     // Nothing is active but the nodes that were wanted so far, and what those need.
     invariant every other: List<Bool> {
-      if is_allowed(nodes, limits, other)
+      if fits(nodes, limits, other, held)
           and is_subset_among(ranking[..place], chosen.active, other) {
         is_subset(chosen.active, other)
       }
     }
 
-    chosen = with_node(nodes, limits, chosen, rejected, wanted) else {
+    chosen = with_node(nodes, limits, chosen, rejected, held, wanted) else {
       rejected[wanted] = true
       continue
     }
   }
 
-  proof settled_means_none_can_be_restored(nodes, limits, chosen.active)
   chosen.active
 }
 
 // None of the rejected nodes can be active beside all of those that are.
-spec fn cannot_join(nodes: [Node], limits: Limits, active: [Bool], rejected: [Bool]) -> Bool {
+spec fn cannot_join(
+  nodes: [Node],
+  limits: Limits,
+  active: [Bool],
+  rejected: [Bool],
+  held: [Bool],
+) -> Bool {
   every other: List<Bool> {
-    if is_allowed(nodes, limits, other) and is_subset(active, other) {
+    if fits(nodes, limits, other, held) and is_subset(active, other) {
       every at in 0..rejected.size { not (rejected[at] and has(other, at)) }
     }
   }
@@ -184,28 +254,29 @@ fn with_node(
   limits: Limits,
   start: Chosen,
   rejected: [Bool],
+  held: [Bool],
   wanted: Size,
 ) -> Chosen? {
-  proved require is_allowed(nodes, limits, start.active) and is_counted(nodes, start)
-  proved require cannot_join(nodes, limits, start.active, rejected)
+  proved require fits(nodes, limits, start.active, held) and is_counted(nodes, start, held)
+  proved require cannot_join(nodes, limits, start.active, rejected, held)
   claim if result is some(grown) {
-    is_allowed(nodes, limits, grown.active)
-      and is_counted(nodes, grown)
+    fits(nodes, limits, grown.active, held)
+      and is_counted(nodes, grown, held)
       and is_subset(start.active, grown.active)
       and has(grown.active, wanted)
   }
 
   // It finds a way if there is one, and adds nothing that isn't needed.
   claim every other: List<Bool> {
-    if is_allowed(nodes, limits, other) and is_subset(start.active, other) and has(other, wanted) {
+    if fits(nodes, limits, other, held) and is_subset(start.active, other) and has(other, wanted) {
       result is some(grown) and is_subset(grown.active, other)
     }
   }
 
   var chosen = copy start, pending: List<Size> = [wanted]
   while pending.pop() is some(next) {
-    invariant chosen.active.size == nodes.size and is_counted(nodes, chosen)
-    invariant is_within_limits(nodes, limits, chosen.active)
+    invariant chosen.active.size == nodes.size and is_counted(nodes, chosen, held)
+    invariant has_room_for(nodes, limits, chosen.active, held)
     invariant is_subset(start.active, chosen.active)
     invariant has(chosen.active, wanted) or pending.has(wanted)
     invariant every at in 0..nodes.size {
@@ -215,7 +286,7 @@ fn with_node(
     }
 
     invariant every other: List<Bool> {
-      if is_allowed(nodes, limits, other)
+      if fits(nodes, limits, other, held)
           and is_subset(start.active, other)
           and has(other, wanted) {
         is_subset(chosen.active, other) and every at in pending { has(other, at) }
@@ -228,22 +299,27 @@ fn with_node(
     spec was = chosen.active
     chosen.active[next] = true
     prove every kind: Kind {
-      active_count(nodes, chosen.active, kind)
-        == active_count(nodes, was, kind) + if kind == node.kind { 1 } else { 0 }
+      room_taken(nodes, chosen.active, kind, held)
+        == room_taken(nodes, was, kind, held)
+          + if kind == node.kind and not has(held, next) { 1 } else { 0 }
     } by {
-      one_more_is_counted(nodes, was, next, kind)
+      one_more_takes_room(nodes, was, next, kind, held)
     }
 
     prove every other: List<Bool> {
       if is_subset(chosen.active, other) {
-        active_count(nodes, chosen.active, node.kind) <= active_count(nodes, other, node.kind)
+        room_taken(nodes, chosen.active, node.kind, held)
+          <= room_taken(nodes, other, node.kind, held)
       }
     } by {
-      subset_has_fewer(nodes, chosen.active, other, node.kind)
+      subset_has_fewer(nodes, chosen.active, other, node.kind, held)
     }
 
-    if not limits.has_room(node.kind, chosen.counts[Int(node.kind)]) { return none }
-    chosen.counts[Int(node.kind)] += 1
+    if not held[next] {
+      if not limits.has_room(node.kind, chosen.counts[Int(node.kind)]) { return none }
+      chosen.counts[Int(node.kind)] += 1
+    }
+
     pending.extend(node.needs)
   }
 
@@ -282,7 +358,25 @@ proof fn one_more_is_counted(nodes: [Node], active: [Bool], added: Int, kind: Ki
     == active_count(nodes, active, kind) + if kind == nodes[added].kind { 1 } else { 0 }
 }
 
-proof fn subset_has_fewer(nodes: [Node], smaller: [Bool], larger: [Bool], kind: Kind) {
+proof fn one_more_takes_room(nodes: [Node], active: [Bool], added: Int, kind: Kind, held: [Bool]) {
+  require active.size == nodes.size, 0 <= added < nodes.size, not active[added]
+  claim room_taken(nodes, active.with_item_at(added, true), kind, held)
+    == room_taken(nodes, active, kind, held)
+      + if kind == nodes[added].kind and not has(held, added) { 1 } else { 0 }
+}
+
+proof fn subset_has_fewer(
+  nodes: [Node],
+  smaller: [Bool],
+  larger: [Bool],
+  kind: Kind,
+  held: [Bool],
+) {
   require is_subset(smaller, larger)
-  claim active_count(nodes, smaller, kind) <= active_count(nodes, larger, kind)
+  claim room_taken(nodes, smaller, kind, held) <= room_taken(nodes, larger, kind, held)
+}
+
+proof fn nothing_held(nodes: [Node], limits: Limits, active: [Bool], held: [Bool]) {
+  require every is_held in held { not is_held }
+  claim fits(nodes, limits, active, held) == is_allowed(nodes, limits, active)
 }

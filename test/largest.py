@@ -99,6 +99,23 @@ def long_chain():
     assert call("GET", CUSTOMER)["usage"]["projects"] == 0
 
 
+def chain_loses_its_root():
+    # The slowest registration known: the chain is walked with its places held, and then again.
+    call("DELETE", CUSTOMER, status=204)
+    call("PUT", CUSTOMER, {"joined_at": "2020-01-01T00:00:00Z", "subscription": plan("all")}, 201)
+    chain = [
+        {"id": id, "kind": "project", "depends_on": IDS[max(at - 4, 1) : at]}
+        for at, id in enumerate(IDS)
+    ]
+    chain[0]["kind"] = "integration"
+    assert len(call("POST", f"{CUSTOMER}/resources", {"resources": chain})["pauses"]) == 1
+    call("PUT", f"{CUSTOMER}/favorites", {"favorites": IDS[::-1]})
+    root = {**chain[1], "depends_on": IDS[:1]}
+    paused = call("POST", f"{CUSTOMER}/resources", {"resources": [root]})["pauses"]
+    assert [resource["id"] for resource in paused] == IDS[1:]
+
+
 with_server(downgrade)
 with_server(go_back)
 with_server(long_chain)
+with_server(chain_loses_its_root)
