@@ -2,9 +2,9 @@
 import server/store
 import ./ids { Id }
 import ./inventory { Inventory, Resource }
-import ./limits { Limits, is_downgrade }
-import ./ranking { LastUses, honors_favorites, pick, pick_around, positions_of }
-import ./selection { check_settled, is_subset }
+import ./limits { Kind, Limits, is_downgrade }
+import ./ranking { LastUses, has_running_of, spares_what_fits, honors_favorites, pick, pick_around }
+import ./selection { active_count, check_settled, has, has_all_needs, is_allowed, is_subset }
 
 pub type Account {
   pub readonly owned: Inventory,
@@ -69,14 +69,55 @@ pub proof fn going_back_restores(
 
 // Adds or updates resources. What's active stays so, unless there's no room for what it now needs.
 pub fn Account.with_resources(self, resources: [Resource], last_uses: LastUses) -> Account {
-  claim if succeeds { result.limits == @limits }
+  claim if succeeds {
+    result.limits == @limits and result.owned == @owned.with_resources(resources)
+  }
+
+  claim if succeeds {
+    spares_what_fits(
+      result.owned.nodes,
+      @limits,
+      padded(@active, result.active.size),
+      result.active,
+    )
+  }
+
+  // Whatever depends only on what was running keeps running.
+  claim if succeeds {
+    every part: List<Bool> {
+      if is_subset(part, @active) and has_all_needs(result.owned.nodes, part) {
+        is_subset(part, result.active)
+      }
+    }
+  }
+
+  // Nothing is paused that could be active beside the running resources that stay.
+  claim if succeeds {
+    every other: List<Bool> {
+      if is_allowed(result.owned.nodes, @limits, other)
+          and has_running_of(@active, result.active, other) {
+        has_running_of(@active, other, result.active)
+      }
+    }
+  }
 
   owned = @owned.with_resources(resources)
   if owned == @owned { return self }
 
-  var running = copy @active
-  running.grow_to(owned.nodes.size, false)
+  running = padded(@active, owned.nodes.size)
+  prove every kind: Kind {
+    active_count(owned.nodes, running, kind) == active_count(@owned.nodes, @active, kind)
+  } by {
+    selection.paused_additions_take_no_room(@owned.nodes, @active, owned.nodes, running, kind)
+  }
+
   active = pick_around(owned, @limits, running, last_uses)
+  prove every part: List<Bool> {
+    if is_subset(part, @active) and has_all_needs(owned.nodes, part) { is_subset(part, active) }
+  } by {
+    ranking.what_needs_nothing_new_stays(owned.nodes, @limits, running, active, part)
+  }
+
   Account { owned, limits: @limits, active, way_back: none }
 }
 
@@ -101,4 +142,27 @@ pub fn Account.with_favorites(self, favorites: [Id], last_uses: LastUses) -> Acc
   active = pick(owned, @limits, [], @active, last_uses)
   if owned == @owned and active == @active { return self }
   Account { owned, limits: @limits, active, way_back: none }
+}
+
+// The flags, with the new resources after them as not running.
+fn padded(flags: [Bool], size: Size) -> List<Bool> {
+  claim result.size == max(size, flags.size)
+  claim every at, is_set in result { is_set == has(flags, at) }
+  claim if size == flags.size { result == flags }
+
+  var longer = copy flags
+  longer.grow_to(size, false)
+  longer
+}
+
+fn positions_of(flags: [Bool]) -> List<Size> {
+  claim every at, is_set in flags { result.has(at) == is_set }
+  claim every at in result { at < flags.size }
+
+  var positions = List<Size>()
+  for at, is_set in flags {
+    if is_set { positions.push(at) }
+  }
+
+  positions
 }

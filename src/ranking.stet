@@ -1,7 +1,10 @@
 // The order in which a customer's resources get to be active.
 import ./inventory { Inventory }
 import ./limits { Limits }
-import ./selection { honors, is_settled, is_within_limits }
+import ./selection {
+  Node, fits, has, has_all_needs, honors, honors_beside, is_subset_among, is_allowed, is_settled,
+  is_subset, is_within_limits,
+}
 
 // When each resource was last used, by its id. One that has never been used has no entry.
 pub type LastUses = Map<Text, Moment>
@@ -35,11 +38,80 @@ pub fn pick_around(
 ) -> List<Bool> {
   proved require running.size == owned.nodes.size and is_within_limits(owned.nodes, limits, running)
   claim is_settled(owned.nodes, limits, result)
+  claim spares_what_fits(owned.nodes, limits, running, result)
+
+  // Nor could one that's paused be active beside all of those that stay.
+  claim every other: List<Bool> {
+    if is_allowed(owned.nodes, limits, other) and has_running_of(running, result, other) {
+      has_running_of(running, other, result)
+    }
+  }
 
   ranking = owned.favorites + by_use(owned, running, last_uses)
   were_running = ranking.filter(at => running[at])
   staying = selection.choose_beside(owned.nodes, limits, were_running, running)
-  selection.choose(owned.nodes, limits, positions_of(staying) + were_running + ranking)
+  holders = were_running.filter(at => staying[at])
+  full_ranking = holders[..] + were_running[..] + ranking
+  active = selection.choose(owned.nodes, limits, full_ranking)
+  prove every at, is_running in running { were_running.has(at) == is_running }
+  prove were_running[..were_running.size] == were_running
+  prove honors_beside(owned.nodes, limits, staying, were_running, running)
+  proof selection.what_fits_is_allowed(owned.nodes, limits, staying, running)
+  prove full_ranking[..holders.size] == holders
+  prove honors(owned.nodes, limits, active, holders)
+  prove is_subset_among(holders, staying, active)
+  prove has_running_of(running, staying, active)
+  prove full_ranking[..holders.size + were_running.size] == holders + were_running
+  prove honors(owned.nodes, limits, active, holders + were_running)
+  active
+}
+
+// A running node is paused only if its needs had no spare room. That is, those that stay include a
+// set which fits while every running node holds its place, and which no other could join that way.
+pub spec fn spares_what_fits(
+  nodes: [Node],
+  limits: Limits,
+  running: [Bool],
+  active: [Bool],
+) -> Bool {
+  any staying: List<Bool> {
+    has_running_of(running, staying, active)
+      and fits(nodes, limits, staying, running)
+      and every other: List<Bool> {
+        if fits(nodes, limits, other, running) and is_subset(staying, other) {
+          has_running_of(running, other, staying)
+        }
+      }
+  }
+}
+
+pub proof fn what_needs_nothing_new_stays(
+  nodes: [Node],
+  limits: Limits,
+  running: [Bool],
+  active: [Bool],
+  part: [Bool],
+) {
+  require running.size == nodes.size, spares_what_fits(nodes, limits, running, active)
+  require is_subset(part, running), has_all_needs(nodes, part)
+  claim is_subset(part, active)
+
+  prove every staying: List<Bool> {
+    if fits(nodes, limits, staying, running) {
+      any both: List<Bool> {
+        fits(nodes, limits, both, running) and is_subset(staying, both) and is_subset(part, both)
+      }
+    }
+  } by {
+    selection.held_nodes_can_join(nodes, limits, staying, running, part)
+  }
+}
+
+// Every running node that's in `smaller` is in `larger` too.
+pub spec fn has_running_of(running: [Bool], smaller: [Bool], larger: [Bool]) -> Bool {
+  every at in 0..running.size {
+    if running[at] and has(smaller, at) { has(larger, at) }
+  }
 }
 
 // A favorite is paused only if it can't be active beside the active favorites listed before it.
@@ -66,15 +138,3 @@ fn by_use(owned: Inventory, running: [Bool], last_uses: LastUses) -> List<Size> 
 }
 
 fn is_later(a: Moment?, b: Moment?) -> Bool { (a else return false) > (b else return true) }
-
-pub fn positions_of(flags: [Bool]) -> List<Size> {
-  claim every at, is_set in flags { result.has(at) == is_set }
-  claim every at in result { at < flags.size }
-
-  var positions = List<Size>()
-  for at, is_set in flags {
-    if is_set { positions.push(at) }
-  }
-
-  positions
-}

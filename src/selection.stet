@@ -380,3 +380,49 @@ proof fn nothing_held(nodes: [Node], limits: Limits, active: [Bool], held: [Bool
   require every is_held in held { not is_held }
   claim fits(nodes, limits, active, held) == is_allowed(nodes, limits, active)
 }
+
+pub proof fn what_fits_is_allowed(nodes: [Node], limits: Limits, active: [Bool], held: [Bool]) {
+  require fits(nodes, limits, active, held)
+  claim is_allowed(nodes, limits, active)
+}
+
+pub proof fn held_nodes_can_join(
+  nodes: [Node],
+  limits: Limits,
+  active: [Bool],
+  held: [Bool],
+  part: [Bool],
+) {
+  require fits(nodes, limits, active, held), held.size == nodes.size
+  require is_subset(part, held), has_all_needs(nodes, part)
+  claim any both: List<Bool> {
+    fits(nodes, limits, both, held) and is_subset(active, both) and is_subset(part, both)
+  }
+
+  spec joined = range_list(0, nodes.size).map(at => has(active, at) or has(part, at))
+  prove every at: Int { has(joined, at) == (has(active, at) or has(part, at)) }
+  prove every kind: Kind {
+    room_taken(nodes, joined, kind, held) == room_taken(nodes, active, kind, held)
+  }
+
+  prove fits(nodes, limits, joined, held) and is_subset(active, joined) and is_subset(part, joined)
+}
+
+pub proof fn paused_additions_take_no_room(
+  nodes: [Node],
+  active: [Bool],
+  more_nodes: [Node],
+  more_active: [Bool],
+  kind: Kind,
+) {
+  require active.size == nodes.size, more_nodes.size >= nodes.size
+  require every at, node in nodes { more_nodes[at].kind == node.kind }
+  require every at in 0..more_nodes.size { has(more_active, at) == has(active, at) }
+  claim active_count(more_nodes, more_active, kind) == active_count(nodes, active, kind)
+
+  prove range_list(nodes.size, more_nodes.size)
+      .count(at => has(more_active, at) and more_nodes[at].kind == kind)
+    == 0
+  prove range_list(0, nodes.size).count(at => has(more_active, at) and more_nodes[at].kind == kind)
+    == active_count(nodes, active, kind)
+}
