@@ -1,10 +1,10 @@
 // A customer's resources, their limits, and which resources are active under those limits.
 import server/store
 import ./ids { Id }
-import ./inventory { Inventory, Resource }
+import ./inventory { Inventory, Resource, lacks_only }
 import ./limits { Kind, Limits, is_downgrade }
 import ./ranking { LastUses, has_running_of, spares_what_fits, honors_favorites, pick, pick_around }
-import ./selection { active_count, check_settled, has, has_all_needs, is_allowed, is_subset }
+import ./selection { Node, active_count, check_settled, has, has_all_needs, is_allowed, is_subset }
 
 pub type Account {
   pub readonly owned: Inventory,
@@ -123,19 +123,63 @@ pub fn Account.with_resources(self, resources: [Resource], last_uses: LastUses) 
 
 // Removes a resource, and gives any room that it leaves to those that are paused.
 pub fn Account.without(self, removed: Size, last_uses: LastUses) -> Account {
-  claim if succeeds { result.limits == @limits }
+  claim if succeeds {
+    result.limits == @limits and result.owned == @owned.without(removed)
+  }
+
+  // A removal pauses nothing.
+  claim if succeeds { is_subset(@active.without(removed), result.active) }
 
   owned = @owned.without(removed)
   var running = copy @active
   running.remove(removed)
+  proof removal_stays_allowed(@owned.nodes, owned.nodes, @limits, @active, removed)
   active = pick(owned, @limits, positions_of(running), running, last_uses)
   Account { owned, limits: @limits, active, way_back: none }
+}
+
+proof fn removal_stays_allowed(
+  nodes: [Node],
+  fewer: [Node],
+  limits: Limits,
+  active: [Bool],
+  removed: Size,
+) {
+  require removed < nodes.size, lacks_only(fewer, nodes, removed), is_allowed(nodes, limits, active)
+  claim is_allowed(fewer, limits, active.without(removed))
+
+  prove every kind: Kind {
+    active_count(fewer, active.without(removed), kind) <= active_count(nodes, active, kind)
+  } by {
+    removal_adds_nothing(nodes, fewer, active, removed, kind, fewer.size)
+  }
+}
+
+proof fn removal_adds_nothing(
+  nodes: [Node],
+  fewer: [Node],
+  active: [Bool],
+  removed: Size,
+  kind: Kind,
+  size: Int,
+) {
+  require removed < nodes.size, lacks_only(fewer, nodes, removed), active.size == nodes.size
+  require 0 <= size <= fewer.size
+  claim range_list(0, size).count(at => has(active.without(removed), at) and fewer[at].kind == kind)
+    <= range_list(0, if size < removed { size } else { size + 1 })
+      .count(at => has(active, at) and nodes[at].kind == kind)
+
+  if size > 0 {
+    removal_adds_nothing(nodes, fewer, active, removed, kind, size - 1)
+  }
 }
 
 // Replaces the favorites, which take the places of other resources if they have to.
 pub fn Account.with_favorites(self, favorites: [Id], last_uses: LastUses) -> Account {
   claim if succeeds {
-    result.limits == @limits and honors_favorites(result.owned, @limits, result.active)
+    result.limits == @limits
+      and result.owned == @owned.with_favorites(favorites)
+      and honors_favorites(result.owned, @limits, result.active)
   }
 
   owned = @owned.with_favorites(favorites)

@@ -77,6 +77,13 @@ pub spec fn Inventory.extends(self, earlier: Inventory) -> Bool {
 
 // Removes a resource that no other depends on.
 pub fn Inventory.without(take self, removed: Size) -> Inventory {
+  claim fails == any at, node in (old self).nodes { at != removed and node.needs.has(removed) }
+  claim if succeeds { result.ids == (old self).ids.without(removed) }
+  claim if succeeds { lacks_only(result.nodes, (old self).nodes, removed) }
+  claim if succeeds {
+    result.favorites == renumbered((old self).favorites, removed)
+  }
+
   for at, node in @nodes {
     if at != removed and node.needs.has(removed) { fail Refusal.still_needed(@ids[at]) }
   }
@@ -124,7 +131,21 @@ fn refuse_repeats(listed: [Id]) {
   }
 }
 
+// The other nodes keep their order, their kinds and their dependencies.
+pub spec fn lacks_only(nodes: [Node], earlier: [Node], removed: Size) -> Bool {
+  nodes.size == earlier.size - 1 and every at, node in nodes {
+    was = earlier[if at < removed { at } else { at + 1 }]
+    node.kind == was.kind and node.needs == renumbered(was.needs, removed)
+  }
+}
+
+spec fn renumbered(positions: [Size], removed: Size) -> [Int] {
+  positions.filter(at => at != removed).map(at => if at > removed { at - 1 } else { at })
+}
+
 fn renumber(edit positions: List<Size>, removed: Size) {
+  claim positions == renumbered(old positions, removed)
+
   positions.retain(at => at != removed)
   for edit at in positions {
     if at > removed { at -= 1 }
