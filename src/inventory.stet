@@ -40,19 +40,42 @@ pub fn Inventory.new() -> Inventory { Inventory { ids: [], nodes: [], favorites:
 // other in any order.
 pub fn Inventory.with_resources(take self, resources: [Resource]) -> Inventory {
   // Every resource keeps its position, its id and its kind.
-  claim if succeeds { result.extends(old self) }
+  claim if succeeds {
+    result.extends(old self) and result.favorites == (old self).favorites
+  }
+
+  // What's listed is stored as it was sent, and the others keep their dependencies.
+  claim if succeeds {
+    every resource in resources {
+      any at in 0..result.nodes.size {
+        result.ids[at] == resource.id and is_stored(result.ids, result.nodes[at], resource)
+      }
+    }
+  }
+
+  claim if succeeds {
+    every at, node in (old self).nodes {
+      result.nodes[at] == node or any resource in resources { resource.id == result.ids[at] }
+    }
+  }
 
   refuse_repeats(resources.map(resource => resource.id))
   var positions = @positions()
-  for resource in resources {
+  for done, resource in resources {
+    invariant @ids.size == @nodes.size and is_index_of(@ids, positions)
+    invariant every earlier in resources[..done] { positions.has(earlier.id) }
+
     if positions.has(resource.id) { continue }
     positions[resource.id] = @ids.size
     @ids.push(resource.id)
     @nodes.push(Node { kind: resource.kind, needs: [] })
   }
 
-  for resource in resources {
-    invariant @ids.size == @nodes.size and every _, at in positions { at < @nodes.size }
+  for done, resource in resources {
+    invariant @ids.size == @nodes.size and is_index_of(@ids, positions)
+    invariant every i in 0..done {
+      is_stored(@ids, @nodes[positions[resources[i].id]], resources[i])
+    }
 
     position = positions[resource.id]
     if @nodes[position].kind != resource.kind { fail Refusal.kind_changed(resource.id) }
@@ -67,6 +90,20 @@ pub fn Inventory.with_resources(take self, resources: [Resource]) -> Inventory {
   }
 
   self
+}
+
+spec fn is_stored(ids: [Text], node: Node, resource: Resource) -> Bool {
+  node.kind == resource.kind
+    and every id in resource.depends_on {
+      any need in node.needs { need < ids.size and ids[need] == id }
+    }
+    and every need in node.needs {
+      any id in resource.depends_on { need < ids.size and ids[need] == id }
+    }
+}
+
+spec fn is_index_of(ids: [Text], positions: Map<Text, Size>) -> Bool {
+  every id, at in positions { at < ids.size and ids[at] == id }
 }
 
 pub spec fn Inventory.extends(self, earlier: Inventory) -> Bool {
@@ -96,6 +133,15 @@ pub fn Inventory.without(take self, removed: Size) -> Inventory {
 }
 
 pub fn Inventory.with_favorites(take self, favorites: [Id]) -> Inventory {
+  claim if succeeds {
+    result.ids == (old self).ids and result.nodes == (old self).nodes
+  }
+
+  claim if succeeds {
+    result.favorites.size == favorites.size
+      and every place, id in favorites { result.ids[result.favorites[place]] == id }
+  }
+
   refuse_repeats(favorites)
   @favorites = look_up(@positions(), favorites)
   self
@@ -106,7 +152,7 @@ pub fn Inventory.ids_at(self, positions: [Size]) -> List<Text> {
 }
 
 fn Inventory.positions(self) -> Map<Text, Size> {
-  claim every _, at in result { at < @nodes.size }
+  claim is_index_of(@ids, result)
 
   var positions = Map<Text, Size>()
   for at, id in @ids { positions[id] = at }
@@ -115,15 +161,19 @@ fn Inventory.positions(self) -> Map<Text, Size> {
 
 fn look_up(positions: Map<Text, Size>, wanted: [Id]) -> List<Size> {
   claim if succeeds {
-    every found in result {
-      any _, at in positions { at == found }
-    }
+    result.size == wanted.size and every place, id in wanted { positions.get(id) == result[place] }
   }
 
   wanted.map(id => positions.get(id) else fail Refusal.unknown_resource(id))
 }
 
 fn refuse_repeats(listed: [Id]) {
+  claim if succeeds {
+    every j in 0..listed.size {
+      every i in 0..j { listed[i] != listed[j] }
+    }
+  }
+
   var seen = Set<Text>()
   for id in listed {
     if seen.has(id) { fail Refusal.repeated_resource(id) }
