@@ -29,15 +29,8 @@ pub fn Account.new(limits: Limits) -> Account {
 // Returns the account as it would be under other limits.
 pub fn Account.under(self, limits: Limits, last_uses: LastUses) -> Account {
   claim result.limits == limits and result.owned == @owned
-
-  // Apart from going straight back, a downgrade honors the favorites and an upgrade pauses nothing.
-  claim if @way_back?.limits != limits {
-    if is_downgrade(@limits, limits) {
-      honors_favorites(@owned, limits, result.active)
-    } else {
-      is_subset(@active, result.active)
-    }
-  }
+  claim moves_fairly(self, result)
+  claim if limits == @limits { result == self }
 
   // A repeated request mustn't lose the way back.
   if limits == @limits { return self }
@@ -52,6 +45,17 @@ pub fn Account.under(self, limits: Limits, last_uses: LastUses) -> Account {
 
   way_back = if is_shrinking { some(Snapshot { limits: @limits, active: @active }) } else { none }
   Account { owned: @owned, limits, active, way_back }
+}
+
+// Apart from going straight back, a downgrade honors the favorites and an upgrade pauses nothing.
+pub spec fn moves_fairly(was: Account, now: Account) -> Bool {
+  now.limits == was.limits
+    or was.way_back?.limits == now.limits
+    or if is_downgrade(was.limits, now.limits) {
+      honors_favorites(was.owned, now.limits, now.active)
+    } else {
+      is_subset(was.active, now.active)
+    }
 }
 
 // Going straight back after a downgrade restores exactly the same set, whatever was used meanwhile.

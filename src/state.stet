@@ -3,10 +3,10 @@ import error
 import json { Json }
 import server/saved_state { Tx }
 import server/store
-import ./account { Account }
+import ./account { Account, moves_fairly }
 import ./catalog { AddOn, PlanVersion, Purchase, Quantity, Version }
 import ./ids { Id }
-import ./limits { Limits, max_count }
+import ./limits { Limits, is_downgrade, max_count }
 import ./ranking { LastUses }
 
 pub data Subscription is Json { plan: Id, version: Version, add_ons: Map<Id, Quantity> = Map() }
@@ -101,5 +101,56 @@ pub State is saved_state.Stored {
 
     kept_joined_once = tx.keeps_rule("when a customer joined never changes", joined_once)
     proved require kept_joined_once
+
+    has_way_back = customers.all_changes(before.customers, (_, was, now) => {
+      keeps_way_back((was else return true).account, (now else return true).account)
+    })
+
+    kept_way_back = tx.keeps_rule("the way back is kept until it's used", has_way_back)
+    proved require kept_way_back
+
+    if not tx.skips_proof {
+      proved require every id: Text {
+        if before.customers.row(id) is some(was) and customers.row(id) is some(now) {
+          moves_fairly(was.account, now.account)
+        }
+      }
+    }
   }
+}
+
+// A downgrade saves the way back, and returning to the old limits follows it. Only an edit to the
+// resources, the favorites or what's active, or another change of limits, ends it before that.
+fn keeps_way_back(was: Account, now: Account) -> Bool {
+  if now.limits == was.limits {
+    is_edited = now.owned != was.owned or now.active != was.active
+    return if is_edited { now.way_back is none } else { now.way_back == was.way_back }
+  }
+
+  if now.owned != was.owned { return false }
+  if was.way_back is some(back) and back.limits == now.limits and now.active != back.active {
+    return false
+  }
+
+  if not is_downgrade(was.limits, now.limits) { return now.way_back is none }
+  now.way_back is some(saved) and saved.limits == was.limits and saved.active == was.active
+}
+
+// That rule is enough: going straight back restores the same set, however many changes come
+// between.
+pub proof fn way_back_leads_back(start: Account, between: [Account], end: Account) {
+  require between.size > 0,
+    is_downgrade(start.limits, between[0].limits),
+    end.limits == start.limits
+  require keeps_way_back(start, between[0]), keeps_way_back(between[between.size - 1], end)
+  require every i in 1..between.size {
+    keeps_way_back(between[i - 1], between[i])
+      and between[i].limits == between[0].limits
+      and between[i].owned == between[0].owned
+      and between[i].active == between[0].active
+  }
+
+  claim end.active == start.active
+
+  prove every account in between { account.way_back == between[0].way_back }
 }

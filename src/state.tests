@@ -1,4 +1,5 @@
 // Each test breaks a rule in `State.rules` on purpose, so that it's noticed if one is weakened.
+import ./inventory { Resource }
 
 fn is_allowed(before: State, change: fn(edit State)) -> Bool {
   var after = copy before, tx = saved_state.fake_tx("", Moment.epoch())
@@ -58,4 +59,38 @@ test "when a customer joined can't be edited" {
   expect not is_allowed(with_customers(), state => {
     _ = state.customers.update("acme", customer => { customer.joined_at += 1s })
   })
+}
+
+// Under `limits`, with the given projects. No account that's made this way has a way back.
+fn fresh(limits: Limits, projects: [Id]) -> Account {
+  Account(limits).with_resources(projects.map(id => Resource { id, kind: :project }), Map())
+}
+
+fn may_become(was: Account, now: Account) -> Bool {
+  var before = State {}
+  for projects in 1..=2 {
+    before.plans.insert(("pro", projects), PlanVersion { limits: Limits { projects } })
+  }
+
+  before.customers.insert("acme", holder_of(was))
+  is_allowed(before, state => state.customers.put("acme", holder_of(now)))
+}
+
+fn holder_of(account: Account) -> Customer {
+  subscription = Subscription { plan: "pro", version: account.limits.projects else 1 }
+  Customer { joined_at: Moment.epoch(), subscription, account }
+}
+
+test "a downgrade has to save the way back, which then can't be lost or ignored" {
+  smaller = Limits { projects: 1 }
+  start = fresh(sample_limits, ["a", "b", "c"])
+  downgraded = start.under(smaller, Map())
+  forgetful = fresh(smaller, ["a", "b", "c"])
+  expect may_become(start, downgraded) and not may_become(start, forgetful)
+  expect not may_become(downgraded, forgetful)
+  expect may_become(downgraded, fresh(smaller, ["a", "b", "c", "d"]))
+
+  last_uses: LastUses = Map.of_pairs([("c", Moment.epoch())])
+  expect may_become(downgraded, downgraded.under(sample_limits, last_uses))
+  expect not may_become(downgraded, forgetful.under(sample_limits, last_uses))
 }
