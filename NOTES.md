@@ -29,6 +29,7 @@ SPEC.md is a brief, so these were decided without the owner.
 6. The preview shows what the change will do, and changes nothing itself.
 7. My limits are what my plan version, my kept limits and my add-ons give, and change only when my
    subscription does.
+8. A request about another customer, or about the catalog, leaves my account and my uses alone.
 
 ## Other rules
 - A change that lowers any limit is a downgrade, even if it raises another. It takes effect at once.

@@ -8,3 +8,6 @@ limits src/main.stet
   may edit ($DATA or data) including $MORE_DATA
   // A change that skipped its proof could break a rule that README.md calls proved.
   nobody may use saved_state.Tx.skip_proof
+  // The two functions there that write say whose rows a request may change.
+  only src/state may use saved_state.Database.write
+  nobody may use saved_state.Database.change

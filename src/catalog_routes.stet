@@ -4,7 +4,7 @@ import server/http { Request, Response, SignedIn, Staff }
 import server/verbs { Verbs }
 import ./catalog { AddOn, PlanVersion, Version }
 import ./ids { Id }
-import ./state { database }
+import ./state { database, write_catalog }
 
 pub fn add_routes(edit router: http.Router<Text>) {
   // allow(mass-assignment): staff set every field of what they publish.
@@ -23,7 +23,7 @@ fn publish_plan(
   version: Version,
   new: PlanVersion,
 ) -> Response {
-  database.write(request, caller, (state, _) => {
+  write_catalog(request, caller, state => {
     if state.plans.get((plan, version)) is some(published) {
       if published != new { fail already_published() }
       return http.json_of(200, new)
@@ -39,7 +39,7 @@ fn show_plan(_: SignedIn<Text>, request: Request, plan: Id, version: Version) ->
 }
 
 fn publish_add_on(caller: Staff<Text>, request: Request, add_on: Id, new: AddOn) -> Response {
-  database.write(request, caller, (state, _) => {
+  write_catalog(request, caller, state => {
     if state.add_ons.get(add_on) is some(published) {
       if published != new { fail already_published() }
       return http.json_of(200, new)

@@ -6,7 +6,7 @@ import server/http { Request, Response, SignedIn }
 import server/verbs { Verbs }
 import ./account { Account }
 import ./ids { Id }
-import ./state { State, database, Customer, Subscription }
+import ./state { State, database, write_customer, Customer, Subscription }
 import ./views { ChangeView, CustomerView }
 
 pub fn add_routes(edit router: http.Router<Text>) {
@@ -20,19 +20,19 @@ pub fn add_routes(edit router: http.Router<Text>) {
 data NewCustomer is Json { joined_at: Moment, subscription: Subscription }
 
 fn add(caller: SignedIn<Text>, request: Request, customer: Id, new: NewCustomer) -> Response {
-  database.write(request, caller, (state, _) => {
-    if state.customers.get(customer) is some(known) {
+  write_customer(request, caller, customer, (state, owner, _) => {
+    if state.customers.get(owner) is some(known) {
       if known.joined_at != new.joined_at or known.subscription != new.subscription {
         fail error.conflict("That customer exists, with other details.", code: "customer_exists")
       }
 
-      return http.json_of(200, views.of_customer(customer, known))
+      return http.json_of(200, views.of_customer(owner, known))
     }
 
     account = Account(state.limits_for(new.subscription, new.joined_at))
     added = Customer { joined_at: new.joined_at, subscription: new.subscription, account }
-    state.customers.insert(customer, added)
-    http.json_of(201, views.of_customer(customer, added))
+    state.customers.insert(owner, added)
+    http.json_of(201, views.of_customer(owner, added))
   })
 }
 
@@ -41,10 +41,10 @@ fn show(_: SignedIn<Text>, request: Request, customer: Id) -> CustomerView {
 }
 
 fn remove(caller: SignedIn<Text>, request: Request, customer: Id) -> Response {
-  database.write(request, caller, (state, _) => {
-    if not state.customers.has(customer) { fail error.not_found() }
-    state.customers.remove(customer)
-    for key in state.last_uses.all().under(customer).keys() { state.last_uses.remove(key) }
+  write_customer(request, caller, customer, (state, owner, _) => {
+    if not state.customers.has(owner) { fail error.not_found() }
+    state.customers.remove(owner)
+    for key in state.last_uses.all().under(owner).keys() { state.last_uses.remove(key) }
     http.empty(204)
   })
 }
@@ -67,14 +67,14 @@ fn resubscribe(
   customer: Id,
   sent: SubscriptionChange,
 ) -> Response {
-  database.write(request, caller, (state, _) => {
-    (changed, outcome) = resubscribed(state, customer, sent.subscription.value)
+  write_customer(request, caller, customer, (state, owner, _) => {
+    (changed, outcome) = resubscribed(state, owner, sent.subscription.value)
     pauses = Set.of(outcome.pauses.map(resource => copy resource.id))
     if sent.expected_pauses is some(expected) and Set.of(expected.map(id => "{id}")) != pauses {
       fail error.conflict("That's no longer what would be paused.", code: "preview_outdated")
     }
 
-    state.customers.put(customer, changed)
+    state.customers.put(owner, changed)
     http.json_of(200, outcome)
   })
 }

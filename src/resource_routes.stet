@@ -7,7 +7,7 @@ import ./account { Account }
 import ./ids { Id }
 import ./inventory { Refusal, Resource, max_dependencies, max_resources }
 import ./limits { Kind }
-import ./state { database, State }
+import ./state { database, write_customer, State }
 import ./views { ResourceView, Status }
 
 pub fn add_routes(edit router: http.Router<Text>) {
@@ -30,17 +30,17 @@ fn register(
 ) -> Response {
   resources =
     sent.resources.map(new => Resource { id: new.id, kind: new.kind, depends_on: new.depends_on })
-  database.write(request, caller, (state, tx) => {
-    before = state.customer(customer).account
+  write_customer(request, caller, customer, (state, owner, now) => {
+    before = state.customer(owner).account
     for new in sent.resources {
-      if new.last_used_at is some(at) { save_use(edit state, customer, new.id, at, tx.now) }
+      if new.last_used_at is some(at) { save_use(edit state, owner, new.id, at, now) }
     }
 
-    after = before.with_resources(resources, state.last_uses_of(customer)) catch e {
+    after = before.with_resources(resources, state.last_uses_of(owner)) catch e {
       fail error_for(e)
     }
 
-    save_account(edit state, customer, before, after)
+    save_account(edit state, owner, before, after)
   })
 }
 
@@ -65,12 +65,12 @@ fn show(_: SignedIn<Text>, request: Request, customer: Id, resource: Id) -> Reso
 }
 
 fn remove(caller: SignedIn<Text>, request: Request, customer: Id, resource: Id) -> Response {
-  database.write(request, caller, (state, _) => {
-    before = state.customer(customer).account
+  write_customer(request, caller, customer, (state, owner, _) => {
+    before = state.customer(owner).account
     position = error.found(before.owned.ids.find(resource))
-    after = before.without(position, state.last_uses_of(customer)) catch e { fail error_for(e) }
-    state.last_uses.remove((customer, resource))
-    save_account(edit state, customer, before, after)
+    after = before.without(position, state.last_uses_of(owner)) catch e { fail error_for(e) }
+    state.last_uses.remove((owner, resource))
+    save_account(edit state, owner, before, after)
   })
 }
 
@@ -82,13 +82,13 @@ fn set_favorites(
   customer: Id,
   sent: Favorites,
 ) -> Response {
-  database.write(request, caller, (state, _) => {
-    before = state.customer(customer).account
-    after = before.with_favorites(sent.favorites, state.last_uses_of(customer)) catch e {
+  write_customer(request, caller, customer, (state, owner, _) => {
+    before = state.customer(owner).account
+    after = before.with_favorites(sent.favorites, state.last_uses_of(owner)) catch e {
       fail error_for(e)
     }
 
-    save_account(edit state, customer, before, after)
+    save_account(edit state, owner, before, after)
   })
 }
 
@@ -101,10 +101,10 @@ fn record_use(
   resource: Id,
   sent: Use,
 ) -> Response {
-  database.write(request, caller, (state, tx) => {
-    is_known = state.customers.read(customer, owner => owner.account.owned.ids.has(resource))
+  write_customer(request, caller, customer, (state, owner, now) => {
+    is_known = state.customers.read(owner, row => row.account.owned.ids.has(resource))
     if is_known != true { fail error.not_found() }
-    save_use(edit state, customer, resource, sent.at else tx.now, tx.now)
+    save_use(edit state, owner, resource, sent.at else now, now)
     http.empty(204)
   })
 }

@@ -1,6 +1,7 @@
 // The stored data, and the rules that every change to it has to pass.
 import error
 import json { Json }
+import server/http { Request, Response, SignedIn, Staff }
 import server/saved_state { Tx }
 import server/store
 import ./account { Account, moves_fairly }
@@ -23,6 +24,59 @@ pub type State {
 pub State is store.Tables
 
 pub const database = saved_state.Database<State>.new()
+
+// Routes change the State only through the next two functions, as package.stet requires. This one
+// is for a request about one customer, which has to leave the catalog and every other customer
+// alone.
+// `change` is handed the customer's id, since the proof knows nothing of what a closure captures.
+pub inline fn write_customer(
+  request: Request,
+  caller: SignedIn<Text>,
+  customer: Str,
+  change: fn(edit State, Str, Moment) -> Response fails error.Error,
+) -> Response {
+  database.write(request, caller, (state, tx) => {
+    state.change_customer(customer, edited => change(edit edited, customer, tx.now))
+  })
+}
+
+// Only staff change the catalog, and that leaves every customer alone.
+pub inline fn write_catalog(
+  request: Request,
+  caller: Staff<Text>,
+  change: fn(edit State) -> Response fails error.Error,
+) -> Response {
+  database.write(request, caller, (state, _) => state.change_catalog(change))
+}
+
+inline fn State.change_customer(
+  edit self,
+  customer: Str,
+  change: fn(edit State) -> Response fails error.Error,
+) -> Response {
+  spec before = self
+  response = change(edit self)
+  proved require identical(@plans, before.plans) and identical(@add_ons, before.add_ons)
+  proved require every id: Text {
+    id == customer or identical(@customers.row(id), before.customers.row(id))
+  }
+
+  proved require every key: (Text, Text) {
+    key.0 == customer or @last_uses.row(key) == before.last_uses.row(key)
+  }
+
+  response
+}
+
+inline fn State.change_catalog(
+  edit self,
+  change: fn(edit State) -> Response fails error.Error,
+) -> Response {
+  spec before = self
+  response = change(edit self)
+  proved require identical(@customers, before.customers) and identical(@last_uses, before.last_uses)
+  response
+}
 
 pub fn State.customer(self, id: Str) -> Customer { error.found(@customers.get(id)) }
 
