@@ -23,6 +23,8 @@ pub fn Limits.on(self, kind: Kind) -> Count? {
 }
 
 pub fn Limits.has_room(self, kind: Kind, active_count: Int) -> Bool {
+  claim result == if @on(kind) is some(limit) { active_count + 1 <= limit } else { true }
+
   active_count < (@on(kind) else return true)
 }
 

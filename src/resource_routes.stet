@@ -102,11 +102,18 @@ fn record_use(
   sent: Use,
 ) -> Response {
   write_customer(request, caller, customer, (state, owner, now) => {
-    is_known = state.customers.read(owner, row => row.account.owned.ids.has(resource))
-    if is_known != true { fail error.not_found() }
-    save_use(edit state, owner, resource, sent.at else now, now)
+    save_known_use(edit state, owner, resource, sent.at else now, now)
     http.empty(204)
   })
+}
+
+fn save_known_use(edit state: State, customer: Str, resource: Str, at: Moment, now: Moment) {
+  // A use pauses nothing, and leaves the way back as it is.
+  claim identical(state.customers, (old state).customers)
+
+  is_known = state.customers.read(customer, row => row.account.owned.ids.has(resource))
+  if is_known != true { fail error.not_found() }
+  save_use(edit state, customer, resource, at, now)
 }
 
 const max_clock_skew = 5m
@@ -114,6 +121,12 @@ const max_clock_skew = 5m
 // Uses may arrive out of order, so the latest one is kept. One from the future is refused, since
 // it would outrank every real use and couldn't be corrected.
 fn save_use(edit state: State, customer: Str, resource: Str, at: Moment, now: Moment) {
+  spec key = (customer, resource)
+  claim fails == (at > now + 5m)
+  claim if succeeds {
+    state.last_uses.row(key) == max(at, (old state).last_uses.row(key) else at)
+  }
+
   if at > now + max_clock_skew {
     fail error.new(422, "A use can't be in the future.", code: "use_in_future")
   }
