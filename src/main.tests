@@ -312,36 +312,47 @@ test "a resource shows its last use, which doesn't outlive it" {
 }
 
 // The rest of this file runs generated requests, and judges the replies by the words of SPEC.md.
-// It has six resources, two of each kind, so that limits and dependencies often get in the way.
-type Slot = Int where 0 <= it <= 5
+// It has seven resources, of which 0, 3 and 6 are projects, so that limits and dependencies often
+// get in the way.
+type Slot = Int where 0 <= it <= 6
 type Slots = List<Slot> where it.size <= 2
 type Room = Int where 0 <= it <= 2
 type Rooms = [Room; 3]  // a limit for each kind
 
-type Action =
-  | put(Slot, Slots)
-  | drop(Slot)
-  | use(Slot)
-  | favor(Slots)
-  | move(Rooms)
-  | visit(Rooms, Slot)
+type Batch = List<(Slot, Slots)> where 1 <= it.size <= 3  // resources, with what each depends on
+
+type Action = put(Batch) | drop(Slot) | use(Slot) | favor(Slots) | move(Rooms) | visit(Rooms, Slot)
 
 type Actions = List<Action> where it.size <= 10
 
-data Model { needs: Map<Text, List<Text>> = Map(), favorites: List<Text> = [], rooms: Rooms }
+const unlimited = 1_000
+
+data Model {
+  needs: Map<Text, List<Text>> = Map(),
+  favorites: List<Text> = [],
+  rooms: [Int; 3] = [3, 3, unlimited],  // as on the plan "pro"
+}
 
 fn kind_of(id: Str) -> Int { (id.to_int() else panic("ids are slots")) % 3 }
 
-fn Model.allows(self, active: [Text]) -> Bool {
-  [0, 1, 2].all(kind => active.count(id => kind_of(id) == kind) <= @rooms[kind])
-    and active.all(id => @needs[id].all(need => active.has(need)))
+fn Model.has_room_for(self, ids: [Text]) -> Bool {
+  [0, 1, 2].all(kind => ids.count(id => kind_of(id) == kind) <= @rooms[kind])
 }
 
-// Tries every set of resources, to see if any that's allowed has all of those wanted.
-fn Model.could_run(self, wanted: [Text]) -> Bool {
+fn Model.allows(self, active: [Text]) -> Bool {
+  @has_room_for(active) and active.all(id => @needs[id].all(need => active.has(need)))
+}
+
+fn Model.allowed_sets(self) -> List<List<Text>> {
   var sets: List<List<Text>> = [[]]
   for id, _ in @needs { sets += sets.map(set => set + [id]) }
-  sets.any(set => @allows(set) and wanted.all(id => set.has(id)))
+  sets.filter(set => @allows(set))
+}
+
+fn has_all(set: [Text], wanted: [Text]) -> Bool { wanted.all(id => set.has(id)) }
+
+fn Model.could_run(self, wanted: [Text]) -> Bool {
+  @allowed_sets().any(set => has_all(set, wanted))
 }
 
 fn Model.expect_favorites_honored(self) {
@@ -352,15 +363,42 @@ fn Model.expect_favorites_honored(self) {
   }
 }
 
-fn Model.put(edit self, slot: Slot, needs: Slots) {
-  wanted = needs.map(need => "{need}")
-  is_valid = wanted.all(id => id == "{slot}" or @needs.has(id))
-  reply = register("{slot}", Kind.all[slot % 3], wanted.map(id => Id(id)))
+fn Model.put(edit self, batch: Batch) {
+  resources = batch.map(((slot, needs)) => Resource {
+    id: "{slot}",
+    kind: Kind.all[slot % 3],
+    depends_on: needs.map(need => Id("{need}")),
+  })
+
+  listed = resources.map(resource => "{resource.id}")
+  is_valid = Set.of(listed).size == listed.size
+    and resources.all(resource => resource.depends_on.all(id => listed.has(id) or @needs.has(id)))
+  before = running()
+  reply = app().post(acme_resources, json.object().put("resources", resources).finish())
   expect reply.status() == if is_valid { 200 } else { 422 }
-  if is_valid { @needs["{slot}"] = wanted }
+  if is_valid {
+    for resource in resources { @needs[resource.id] = resource.depends_on.map(id => "{id}") }
+  }
+
+  @expect_no_needless_pause(before, running())
 }
 
-fn move_to(rooms: Rooms) {
+fn Model.expect_no_needless_pause(self, before: [Text], after: [Text]) {
+  stayed = before.filter(id => after.has(id))
+  for id in before { expect after.has(id) or not @could_run(stayed + [id]) }
+
+  // The sets that have room while all that was running holds its place. The running resources of
+  // one that can't take in any more of them have to have stayed.
+  roomy = @allowed_sets().filter(set => @has_room_for(set + before.filter(id => not set.has(id))))
+  expect roomy.any(kept => {
+    has_all(stayed, kept.filter(id => before.has(id)))
+      and roomy.all(
+        set => not has_all(set, kept) or has_all(kept, set.filter(id => before.has(id)))
+      )
+  })
+}
+
+fn move_to(rooms: [Int; 3]) {
   plan = "plan-{rooms[0]}{rooms[1]}{rooms[2]}"
   counts = json.object()
     .put("projects", rooms[0])
@@ -379,10 +417,7 @@ fn move_to(rooms: Rooms) {
 fn Model.act(edit self, action: Action) {
   before = running()
   match action {
-    :put(slot, needs) => {
-      @put(slot, needs)
-      if @allows(before) { expect Set.of(running()).has_all(Set.of(before)) }
-    }
+    :put(batch) => @put(batch)
     :drop(slot) => {
       id = "{slot}"
       is_needed = @needs.any((other, needs) => other != id and needs.has(id))
@@ -404,11 +439,11 @@ fn Model.act(edit self, action: Action) {
       @expect_favorites_honored()
     }
     :move(rooms) => {
-      move_to(rooms)
-      @rooms = rooms
+      move_to([rooms[0], rooms[1], rooms[2]])
+      @rooms = [rooms[0], rooms[1], rooms[2]]
     }
     :visit(rooms, used) => if [0, 1, 2].any(kind => rooms[kind] < @rooms[kind]) {
-      move_to(rooms)
+      move_to([rooms[0], rooms[1], rooms[2]])
       _ = app().post("{acme_resources}/{used}/uses", `{}`)
       move_to(@rooms)
       expect running() == before
@@ -416,19 +451,37 @@ fn Model.act(edit self, action: Action) {
   }
 }
 
-test "the rules hold after any requests" (needs: [Slots; 6], rooms: Rooms, actions: Actions) {
+fn Model.act_and_check(edit self, action: Action) {
+  @act(action)
+  active = running()
+  expect @allows(active)
+  expect @needs.all((id, _) => active.has(id) or not @allows(active + [id]))
+}
+
+test "the rules hold after any requests" (needs: [Slots; 7], rooms: Rooms, actions: Actions) {
   set_time_limit(120s)
   with_acme(() => {
-    var model = Model { rooms }
-    for slot in 0..6 { model.put(slot, []) }
-    for slot in 0..6 { model.put(slot, needs[slot]) }
-    move_to(rooms)
+    var model = Model {}
+    for slot in 0..7 { model.put([(slot, [])]) }
+    for slot in 0..7 { model.put([(slot, needs[slot])]) }
+    model.act_and_check(:move(rooms))
     model.expect_favorites_honored()
-    for action in actions {
-      model.act(action)
-      active = running()
-      expect model.allows(active)
-      expect model.needs.all((id, _) => active.has(id) or not model.allows(active + [id]))
-    }
+    for action in actions { model.act_and_check(action) }
+  })
+}
+
+test "a favorite that needs a new project with no room is paused, and no other project is" {
+  with_acme(() => {
+    var model = Model {}
+    model.act_and_check(:move([2, 1, 0]))
+    model.act_and_check(:put([(0, []), (3, [])]))
+    model.act_and_check(:favor([0]))
+    model.act_and_check(:put([(6, []), (0, [6])]))
+    expect running() == ["3", "6"]
+
+    // Now 3 needs 0, which has no room, and 6 needs a new automation, which has.
+    model.act_and_check(:put([(0, [])]))
+    model.act_and_check(:put([(3, [0]), (6, [1]), (1, [])]))
+    expect running() == ["0", "6", "1"]
   })
 }
