@@ -321,7 +321,25 @@ type Rooms = [Room; 3]  // a limit for each kind
 
 type Batch = List<(Slot, Slots)> where 1 <= it.size <= 3  // resources, with what each depends on
 
-type Action = put(Batch) | drop(Slot) | use(Slot) | favor(Slots) | move(Rooms) | visit(Rooms, Slot)
+// A plan version, and the add-ons that go with it. A cap of none is unlimited.
+type Caps = [Room?; 3]
+type Cutoff = before_joining | at_joining | after_joining
+type KeptCaps = List<(Cutoff, Caps)> where it.size <= 2
+type AddOns = List<(Caps, Room)> where it.size <= 2  // what each adds, and how many are bought
+data Offer { plan: Caps, kept: KeptCaps = [], add_ons: AddOns = [] }
+
+// What may happen between a downgrade and going straight back.
+type Meanwhile = use(Slot) | resubscribe | reregister(Slot) | look(Rooms) | be_refused | crash
+type Meanwhiles = List<Meanwhile> where it.size <= 3
+
+type Action =
+  | put(Batch)
+  | drop(Slot)
+  | use(Slot)
+  | favor(Slots)
+  | move(Rooms)
+  | buy(Offer)
+  | visit(Rooms, Meanwhiles)
 
 type Actions = List<Action> where it.size <= 10
 
@@ -331,6 +349,9 @@ data Model {
   needs: Map<Text, List<Text>> = Map(),
   favorites: List<Text> = [],
   rooms: [Int; 3] = [3, 3, unlimited],  // as on the plan "pro"
+  subscription: Text = pro,
+  way_back: ([Int; 3], List<Text>)? = none,  // the limits and the active set before a downgrade
+  published: Int = 0,
 }
 
 fn kind_of(id: Str) -> Int { (id.to_int() else panic("ids are slots")) % 3 }
@@ -377,7 +398,11 @@ fn Model.put(edit self, batch: Batch) {
   reply = app().post(acme_resources, json.object().put("resources", resources).finish())
   expect reply.status() == if is_valid { 200 } else { 422 }
   if is_valid {
-    for resource in resources { @needs[resource.id] = resource.depends_on.map(id => "{id}") }
+    for resource in resources {
+      needs = resource.depends_on.map(id => "{id}")
+      if @needs.get(resource.id).map(ids => Set.of(ids)) != Set.of(needs) { @way_back = none }
+      @needs[resource.id] = needs
+    }
   }
 
   @expect_no_needless_pause(before, running())
@@ -398,20 +423,95 @@ fn Model.expect_no_needless_pause(self, before: [Text], after: [Text]) {
   })
 }
 
-fn move_to(rooms: [Int; 3]) {
-  plan = "plan-{rooms[0]}{rooms[1]}{rooms[2]}"
-  counts = json.object()
-    .put("projects", rooms[0])
-    .put("automations", rooms[1])
-    .put("integrations", rooms[2])
-  _ = staff().put("/plans/{plan}/versions/1", json.object().object("limits", counts).finish())
-  subscription = json.object().put("plan", plan).put("version", 1).finish()
+fn limits_json(caps: Caps) -> Text {
+  fields = [0, 1, 2].map(kind => {
+    count = caps[kind].map(room => "{room}") else "null"
+    "\"{Kind.all[kind].name}s\":{count}"
+  })
+
+  "\{" + fields.join(",") + "}"
+}
+
+// Publishes an offer under new names, and returns a subscription to it.
+fn Model.publish(edit self, offer: Offer) -> Text {
+  @published += 1
+  kept = offer.kept.map(((cutoff, caps)) => {
+    time = ["2025-12-31T23:59:59Z", "2026-01-01T00:00:00Z", "2026-01-01T00:00:01Z"][Int(cutoff)]
+    `{"joined_before":"` + time + `","limits":` + limits_json(caps) + "}"
+  })
+
+  plan = `{"limits":` + limits_json(offer.plan) + `,"kept_limits":[` + kept.join(",") + "]}"
+  expect staff().put("/plans/drawn/versions/{@published}", plan).status() == 201
+  var bought = Map<Text, Int>()
+  for at, (adds, quantity) in offer.add_ons {
+    name = "drawn-{@published}-{at}"
+    expect staff().put("/add-ons/{name}", `{"adds":` + limits_json(adds) + "}").status() == 201
+    if quantity > 0 { bought[name] = quantity }
+  }
+
+  json.object().put("plan", "drawn").put("version", @published).put("add_ons", bought).finish()
+}
+
+fn Offer.room_for(self, kind: Int) -> Int {
+  var room: Int = @plan[kind] else unlimited
+  for (cutoff, caps) in @kept {
+    if cutoff is :after_joining { room = max(room, caps[kind] else unlimited) }
+  }
+
+  for (adds, quantity) in @add_ons { room += (adds[kind] else unlimited) * quantity }
+  min(room, unlimited)
+}
+
+fn plain_offer(rooms: Rooms) -> Offer { Offer { plan: [rooms[0], rooms[1], rooms[2]] } }
+
+fn Model.buy(edit self, offer: Offer) {
+  subscription = @publish(offer)
+  @move_to(subscription, [offer.room_for(0), offer.room_for(1), offer.room_for(2)])
+}
+
+fn Model.move_to(edit self, take subscription: Text, rooms: [Int; 3]) {
   before = running()
   shown = preview(subscription)
+  expect running() == before
   expect subscribe(subscription).body == shown.body
   after = running()
   expect ids_in(shown, "pauses") == before.filter(id => not after.has(id))
   expect ids_in(shown, "restores") == after.filter(id => not before.has(id))
+
+  earlier = @rooms
+  @rooms = rooms
+  @subscription = subscription
+  is_downgrade = [0, 1, 2].any(kind => rooms[kind] < earlier[kind])
+  if rooms == earlier {
+    expect after == before
+    return
+  }
+
+  if @way_back is some((old_rooms, old_set)) and old_rooms == rooms {
+    expect after == old_set
+  } else if is_downgrade {
+    @expect_favorites_honored()
+  } else {
+    expect has_all(after, before)
+  }
+
+  @way_back = if is_downgrade { some((earlier, before)) } else { none }
+}
+
+fn Model.linger(edit self, meanwhile: Meanwhile) {
+  match meanwhile {
+    :use(slot) => _ = app().post("{acme_resources}/{slot}/uses", `{}`)
+    :resubscribe => expect subscribe(@subscription).status() == 200
+    :reregister(slot) => if @needs.get("{slot}") is some(needs) {
+      expect register("{slot}", Kind.all[slot % 3], needs.map(id => Id(id))).status() == 200
+    }
+    :look(rooms) => expect preview(@publish(plain_offer(rooms))).status() == 200
+    :be_refused => expect register("new", :project, ["unknown"]).status() == 422
+    :crash => {
+      kill()
+      start([])
+    }
+  }
 }
 
 fn Model.act(edit self, action: Action) {
@@ -426,6 +526,7 @@ fn Model.act(edit self, action: Action) {
       expect Set.of(running() + [id]).has_all(Set.of(before))
       if status == 200 {
         _ = @needs.swap_remove(id)
+        @way_back = none
         @favorites.retain(favorite => favorite != id)
       }
     }
@@ -434,18 +535,19 @@ fn Model.act(edit self, action: Action) {
       expect running() == before
     }
     :favor(slots) => {
-      @favorites = Set.of(slots).map(slot => "{slot}").filter(id => @needs.has(id))
-      expect prefer(@favorites).status() == 200
+      favorites = Set.of(slots).map(slot => "{slot}").filter(id => @needs.has(id))
+      expect prefer(favorites).status() == 200
+      if favorites != @favorites or running() != before { @way_back = none }
+      @favorites = favorites
       @expect_favorites_honored()
     }
-    :move(rooms) => {
-      move_to([rooms[0], rooms[1], rooms[2]])
-      @rooms = [rooms[0], rooms[1], rooms[2]]
-    }
-    :visit(rooms, used) => if [0, 1, 2].any(kind => rooms[kind] < @rooms[kind]) {
-      move_to([rooms[0], rooms[1], rooms[2]])
-      _ = app().post("{acme_resources}/{used}/uses", `{}`)
-      move_to(@rooms)
+    :move(rooms) => @buy(plain_offer(rooms))
+    :buy(offer) => @buy(offer)
+    :visit(rooms, meanwhiles) => if [0, 1, 2].any(kind => rooms[kind] < @rooms[kind]) {
+      (home, home_rooms) = (copy @subscription, @rooms)
+      @buy(plain_offer(rooms))
+      for meanwhile in meanwhiles { @linger(meanwhile) }
+      @move_to(home, home_rooms)
       expect running() == before
     }
   }
@@ -453,6 +555,12 @@ fn Model.act(edit self, action: Action) {
 
 fn Model.act_and_check(edit self, action: Action) {
   @act(action)
+  customer = app().get("/customers/acme")
+  for kind, room in @rooms {
+    expect customer.json_at("limits.{Kind.all[kind].name}s")
+      == if room == unlimited { "null" } else { "{room}" }
+  }
+
   active = running()
   expect @allows(active)
   expect @needs.all((id, _) => active.has(id) or not @allows(active + [id]))
@@ -467,6 +575,16 @@ test "the rules hold after any requests" (needs: [Slots; 7], rooms: Rooms, actio
     model.act_and_check(:move(rooms))
     model.expect_favorites_honored()
     for action in actions { model.act_and_check(action) }
+  })
+}
+
+test "limits are what any plan version, kept limits and add-ons give" (
+  first: Offer,
+  second: Offer,
+) {
+  with_acme(() => {
+    var model = Model {}
+    for offer in [first, second] { model.act_and_check(:buy(offer)) }
   })
 }
 
