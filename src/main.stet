@@ -19,6 +19,11 @@ const application_role = 0
 const staff_role = 1
 
 fn add_routes(edit router: http.Router<Text>) {
+  // Only the health check may be called without a token.
+  claim before http.Router.adds(_, route, _) {
+    route.entry is :credential | :staff or route.text == "GET /healthz"
+  }
+
   catalog_routes.add_routes(edit router)
 
   // A request may list all of a customer's resources.

@@ -1,6 +1,6 @@
 // These tests run the real server on a simulated network, disk and clock.
 import tasks
-import server/scenarios { Reply, TestClient, anonymous, as_user, kill, power_loss, start }
+import server/scenarios { Reply, TestClient, anonymous, as_user, kill, power_loss, start, wait }
 import ./ids { Id }
 import ./inventory { Resource }
 import ./limits { Kind }
@@ -308,6 +308,93 @@ test "a resource shows its last use, which doesn't outlive it" {
     _ = app().delete("{acme_resources}/site")
     _ = register("site", :project)
     expect not app().get("{acme_resources}/site").contains("last_used_at")
+  })
+}
+
+// Every route but /healthz, as a request that works in `with_workspace`, in this order.
+data Route { method: Text, path: Text, body: Text = "" }
+
+const catalog_writes: List<Route> = [
+  Route { method: "PUT", path: "/plans/team/versions/1", body: `{"limits":{}}` },
+  Route { method: "PUT", path: "/add-ons/extra", body: `{"adds":{}}` },
+]
+
+const reads: List<Route> = [
+  Route { method: "GET", path: "/plans/pro/versions/1" },
+  Route { method: "GET", path: "/add-ons/pack" },
+  Route { method: "GET", path: "/customers/acme" },
+  Route { method: "GET", path: acme_resources },
+  Route { method: "GET", path: "/customers/acme/resources/blog" },
+  Route { method: "POST", path: "/customers/acme/subscription/preview", body: free },
+]
+
+const customer_writes: List<Route> = [
+  Route { method: "PUT", path: "/customers/acme/favorites", body: `{"favorites":["blog"]}` },
+  Route {
+    method: "POST",
+    path: acme_resources,
+    body: `{"resources":[{"id":"wiki","kind":"project"}]}`,
+  },
+  Route { method: "POST", path: "/customers/acme/resources/blog/uses", body: `{}` },
+  Route { method: "DELETE", path: "/customers/acme/resources/alerts" },
+  Route { method: "PUT", path: "/customers/acme/subscription", body: free },
+  Route { method: "DELETE", path: "/customers/acme" },
+  Route {
+    method: "PUT",
+    path: "/customers/acme",
+    body: `{"joined_at":"2026-01-01T00:00:00Z","subscription":{"plan":"pro","version":1}}`,
+  },
+]
+
+fn Route.send(self, client: TestClient) -> Reply { client.call(@method, @path, @body) }
+
+// All that can be read of a customer.
+fn shown_of(customer: Str) -> List<Text> {
+  ["", "/resources"].map(rest => copy app().get("/customers/{customer}{rest}").body)
+}
+
+test "every route refuses a caller who has no token, or a wrong one" {
+  with_workspace(() => {
+    strangers = [anonymous()]
+      + [
+        "Bearer",
+        "Bearer wrong",
+        "Bearer {app_token}x",
+        "Bearer app:{app_token}",
+        "Basic {staff_token}",
+      ].map(header => anonymous().with_header("authorization", header))
+
+    for route in catalog_writes + reads + customer_writes {
+      before = shown_of("acme")
+      for stranger in strangers {
+        expect route.send(stranger).status() == 401
+        wait(1m)
+      }
+
+      expect shown_of("acme") == before
+      if catalog_writes.has(route) { expect route.send(app()).status() == 403 }
+      expect 200 <= route.send(staff()).status() <= 204
+    }
+
+    expect anonymous().get("/healthz").status() == 200
+  })
+}
+
+test "no request about one customer touches another, even with the same resource ids" {
+  with_workspace(() => {
+    // The one's id begins with the other's, so that their rows are next to each other.
+    _ = join("acme2", 2026, pro)
+    twins = `{"resources":[{"id":"alerts","kind":"project","last_used_at":"2026-02-01T00:00:00Z"},`
+      + `{"id":"blog","kind":"project","last_used_at":"2026-03-01T00:00:00Z"}]}`
+    expect app().post("/customers/acme2/resources", twins).status() == 200
+    expect app().put("/customers/acme2/subscription", free).int_at("pauses.size") == 1
+    expect not app().get("{acme_resources}/blog").contains("last_used_at")
+
+    before = shown_of("acme2")
+    for route in reads + customer_writes {
+      expect 200 <= route.send(app()).status() <= 204
+      expect shown_of("acme2") == before
+    }
   })
 }
 
