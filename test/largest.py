@@ -13,8 +13,10 @@ IDS = [f"{i:064}" for i in range(5000)]
 CUSTOMER = "/customers/big"
 
 
-def call(method, path, body=None, status=200, token=APP):
+def call(method, path, body=None, status=200, token=APP, key=None):
     headers = {"authorization": f"Bearer {token}", "content-type": "application/json"}
+    if key:
+        headers["idempotency-key"] = key
     data = None if body is None else json.dumps(body).encode()
     request = urllib.request.Request(os.environ["URL"] + path, data, headers, method=method)
     began = time.monotonic()
@@ -68,7 +70,9 @@ def downgrade():
     call("PUT", f"{CUSTOMER}/favorites", {"favorites": IDS})
     shown = call("POST", f"{CUSTOMER}/subscription/preview", plan("one-short"))
     agreed = {**plan("one-short"), "expected_pauses": IDS}
-    assert call("PUT", f"{CUSTOMER}/subscription", agreed) == shown
+    assert call("PUT", f"{CUSTOMER}/subscription", agreed, key="down") == shown
+    # That reply is too large to keep, so a repeat is only told that it was done.
+    assert call("PUT", f"{CUSTOMER}/subscription", agreed, 409, key="down")["error"] == "already_done"
     call("PUT", f"{CUSTOMER}/favorites", {"favorites": IDS})
 
     flood = [{**resources[0], "id": str(i), "depends_on": []} for i in range(40_000)]
