@@ -1,5 +1,7 @@
 // These tests run the real server on a simulated network, disk and clock.
 import tasks
+import server/access_test
+import server/request_search
 import server/scenarios { Reply, TestClient, anonymous, as_user, kill, power_loss, start, wait }
 import ./ids { Id }
 import ./inventory { Resource }
@@ -455,6 +457,25 @@ test "repeats that are sent at the same time all get the one reply" {
     expect replies.all(reply => reply.status() == 200 and reply.body == replies[0].body)
     expect running() == ["blog", "shop", "slack", "alerts"]
   })
+}
+
+fn set_up_customer(name: Str) -> access_test.Customer {
+  path = "/customers/{name}"
+  resources = `{"resources":[{"id":"a","kind":"project"},{"id":"b","kind":"project"},`
+    + `{"id":"job","kind":"automation","depends_on":["b"]}]}`
+  expect join(name, 2026, pro).status() == 201
+  expect app().post("{path}/resources", resources).status() == 200
+  expect app().post("{path}/resources/a/uses", `{}`).status() == 204
+  expect app().put("{path}/favorites", `{"favorites":["job"]}`).status() == 200
+  expect app().put("{path}/subscription", free).status() == 200
+  access_test.Customer { people: [staff(), app()] }
+}
+
+test "no sequence of requests breaks a rule of the store, or gets a 500" (
+  seed: request_search.Seed,
+) {
+  set_time_limit(5m)
+  request_search.run(with_acme, seed, set_up_customer)
 }
 
 // The rest of this file runs generated requests, and judges the replies by the words of SPEC.md.
