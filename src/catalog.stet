@@ -119,9 +119,7 @@ fn with_add_ons(base: Count?, purchases: [Purchase], kind: Kind) -> Count? {
   claim if succeeds { is_at_least(result, base) }
 
   var total = i128(try base)
-  for at, purchase in purchases {
-    invariant total == (base else 0) + bought(purchases[..at], kind) and total >= (base else 0)
-
+  for purchase in purchases {
     total += i128(try purchase.add_on.adds.on(kind)) * purchase.quantity
   }
 

@@ -53,15 +53,13 @@ pub fn pick_around(
   holders = were_running.filter(at => staying[at])
   full_ranking = holders[..] + were_running[..] + ranking
   active = selection.choose(owned.nodes, limits, full_ranking)
+
+  // The holders rank first, and `staying` shows that they fit together, so they're all active.
   prove every at, is_running in running { were_running.has(at) == is_running }
-  prove were_running[..were_running.size] == were_running
   prove honors_beside(owned.nodes, limits, staying, were_running, running)
   proof selection.what_fits_is_allowed(owned.nodes, limits, staying, running)
   prove full_ranking[..holders.size] == holders
-  prove honors(owned.nodes, limits, active, holders)
-  prove is_subset_among(holders, staying, active)
   prove has_running_of(running, staying, active)
-  prove full_ranking[..holders.size + were_running.size] == holders + were_running
   prove honors(owned.nodes, limits, active, holders + were_running)
   active
 }

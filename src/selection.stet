@@ -207,6 +207,7 @@ pub fn choose_beside(nodes: [Node], limits: Limits, ranking: [Size], held: [Bool
 
   var rejected = List.filled(nodes.size, false)
   for place, wanted in ranking {
+    // What's chosen so far is always an answer that could be given.
     invariant fits(nodes, limits, chosen.active, held) and is_counted(nodes, chosen, held)
     invariant every count in 0..=place {
       honors_beside(nodes, limits, chosen.active, ranking[..count], held)
@@ -423,6 +424,4 @@ pub proof fn paused_additions_take_no_room(
   prove range_list(nodes.size, more_nodes.size)
       .count(at => has(more_active, at) and more_nodes[at].kind == kind)
     == 0
-  prove range_list(0, nodes.size).count(at => has(more_active, at) and more_nodes[at].kind == kind)
-    == active_count(nodes, active, kind)
 }

@@ -205,6 +205,4 @@ pub proof fn way_back_leads_back(start: Account, between: [Account], end: Accoun
   }
 
   claim end.active == start.active
-
-  prove every account in between { account.way_back == between[0].way_back }
 }
