@@ -45,7 +45,8 @@ SPEC.md is a brief, so these were decided without the owner.
 - A dependency has to be registered first or in the same request, and can't be removed while another
   resource depends on it. So a cycle has to be broken before its members are removed.
 - The latest use is kept, even of a paused resource. One over 5 minutes in the future gets 422.
-- Removing a customer removes their resources, favorites and uses.
+- Removing a customer removes their resources, favorites and uses. A reply that was kept under an
+  idempotency key can still be repeated until the key is a day old.
 - An id is 1 to 64 ASCII letters, digits, hyphens or underscores, and case matters. A customer's
   resources share one set of ids, whatever their kinds.
 - A customer may have 5,000 resources and 20,000 dependencies, even on an unlimited plan. A limit that

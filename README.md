@@ -52,23 +52,53 @@ is 0. A customer gets the best of the plan's limit and those that they may keep,
 
 A preview, or a change to a subscription, favorites or resources, replies with `limits`, `pauses` and
 `restores`. A paused resource has a `reason`: whether its kind is `at_limit`, and which paused
-resources it `waits_for`. An error is `{error, message}`. Writes accept an `idempotency-key` header.
+resources it `waits_for`. An error is `{error, message}`.
+
+A write that's repeated within a day under the same `idempotency-key` header gets the first reply, and
+isn't done again. If that reply was over 1 MiB, the repeat gets 409 `already_done`. Another request
+under a used key gets 409 `key_reused`.
 
 ## What's proved
 
-- In every stored account, each count is within the account's limit, nothing active depends on
-  something paused, and no paused resource could be restored alone.
-- Lowering an account's limits and then putting them back restores exactly the same set, whatever
-  was used in between.
-- After a downgrade, or a choice of favorites, a favorite is paused only if it can't be active beside
-  the active favorites listed before it. An upgrade pauses nothing. Going straight back is the
-  exception to both, since it restores the old set.
-- The limits that are worked out are never below the plan's, or any that the customer may keep.
-- No route edits or removes a published plan version or add-on.
+The numbers are those of the rules in NOTES.md. These hold for every route, including any added later:
 
-That a customer's stored limits are those of their subscription is checked on every change.
+- In every stored account, each count is within its limit, nothing active depends on something paused,
+  and no paused resource could be restored alone (1 to 3).
+- A downgrade saves what was active, and going straight back restores exactly that set. Only another
+  change of limits, or a change to the resources, the favorites or what's active, ends the way back (4).
+- Apart from going straight back, a downgrade pauses a favorite only if it can't be active beside the
+  active favorites listed before it, and an upgrade pauses nothing (5).
+- Each stored limit is exactly the best of the plan's and those that the customer may keep, plus their
+  add-ons. Published plan versions and add-ons never change, and nor does when a customer joined (7).
+- A write changes the account and uses of at most the one customer that it's made for, and publishing
+  changes no customer's (8). That this is the customer in the path is only tested.
+- Only the health check is open to a caller who isn't signed in. Checking a token is only tested.
 
-The rest is only tested: the exact sum of the limits, the order among resources that aren't
-favorites, matching ids to resources, the routes and their replies (including that a preview matches
-its change), sign-in, races and crashes. src/main.tests also judges generated requests by a plain
-model, and test/largest.py runs the largest customer through the built server.
+These are proved of the function that decides. That a route passes it what was sent, and saves its
+answer, is only tested:
+
+- A registration pauses a running resource only if what it needs doesn't fit while all that was running
+  holds its place, and it can't be active beside the running resources that stay. One that depends only
+  on what was running always stays.
+- A removal pauses nothing, and is refused just when another resource depends on the one removed.
+- A choice of favorites honors them as a downgrade does.
+- Kinds, dependencies and favorites are stored as they were sent, and the other resources keep theirs.
+- A use changes no account, and the latest one is kept.
+- Limits are refused as too large just when one would be over 1,000,000,000.
+
+The proofs take the store's tables on trust, and the one about stored limits starts from a store where
+they're right, such as an empty one. They cover calls that finish, and not whether a valid request is
+accepted. Every change is also checked as it runs, for the way back, the stored limits, the catalog and
+`joined_at`. No change may skip its proof.
+
+## What's only tested
+
+- That valid requests are accepted, and which refusal the others get.
+- The replies, including that a preview matches its change (6). The compiler checks that a preview
+  saves nothing.
+- The order among resources that aren't favorites, and among those that compete in a registration.
+- That a removed customer's or resource's uses go too, and that no reply shows another customer's.
+- Tokens and roles, idempotency keys, races and crashes.
+
+src/main.tests judges generated requests, plans, kept limits and add-ons by a plain model, and searches
+for requests that get a 500. test/largest.py runs the largest customer through the built server.
