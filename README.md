@@ -77,9 +77,9 @@ The numbers are those of the rules in NOTES.md. These hold for every route, incl
 These are proved of the function that decides. That a route passes it what was sent, and saves its
 answer, is only tested:
 
-- A registration pauses a running resource only if what it needs doesn't fit while all that was running
-  holds its place, and it can't be active beside the running resources that stay. One that depends only
-  on what was running always stays.
+- A registration pauses a running resource only if what it needs doesn't fit, beside what the others
+  that stay need, while all that was running holds its place. Nor could it be active beside just those
+  that stay. One that depends only on what was running always stays.
 - A removal pauses nothing, and is refused just when another resource depends on the one removed.
 - A choice of favorites honors them as a downgrade does.
 - Kinds, dependencies and favorites are stored as they were sent, and the other resources keep theirs.
