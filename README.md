@@ -56,7 +56,9 @@ resources it `waits_for`. An error is `{error, message}`.
 
 A write that's repeated within a day under the same `idempotency-key` header gets the first reply, and
 isn't done again. If that reply was over 1 MiB, the repeat gets 409 `already_done`. Another request
-under a used key gets 409 `key_reused`.
+under a used key gets 409 `key_reused`. Only memory limits how many keys are kept. A use's takes about
+200 bytes, and another write's holds its reply too. Once 70% of `STET_MEMORY` is in use, a write under
+a new key may get 507 until older keys expire, while writes without one go on.
 
 ## What's proved
 
@@ -101,4 +103,5 @@ accepted. Every change is also checked as it runs, for the way back, the stored 
 - Tokens and roles, idempotency keys, races and crashes.
 
 src/main.tests judges generated requests, plans, kept limits and add-ons by a plain model, and searches
-for requests that get a 500. test/largest.py runs the largest customer through the built server.
+for requests that get a 500. test/largest.py runs the largest customer through the built server, and
+test/busy_day.py sends it 128,000 writes under idempotency keys.

@@ -70,9 +70,12 @@ fn main() {
     logged_params: ["plan", "version", "add_on", "customer", "resource"],
   }
 
+  // The application is one caller for every customer, so they'd all share any limit on its keys.
+  store_options = saved_state.Options { max_idempotency_keys_per_caller: system.no_limit }
+
   // Check the settings first, since opening the data may upgrade it, and that can't be undone.
   http_config.validate(host)
-  with saved_state.Store = database.open() {
+  with saved_state.Store = database.open(store_options) {
     cores.each(config.core_count(port), _ => {
       http.serve(
         host,
