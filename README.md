@@ -69,7 +69,8 @@ The numbers are those of the rules in NOTES.md. These hold for every route, incl
 - A downgrade saves what was active, and going straight back restores exactly that set. Only another
   change of limits, or a change to the resources, the favorites or what's active, ends the way back (4).
 - Apart from going straight back, a downgrade pauses a favorite only if it can't be active beside the
-  active favorites listed before it, and an upgrade pauses nothing (5).
+  active favorites listed before it (5). It pauses anything else only if that can't be active beside
+  the active favorites and the running resources that stay. An upgrade pauses nothing.
 - Each stored limit is exactly the best of the plan's and those that the customer may keep, plus their
   add-ons. Published plan versions and add-ons never change, and nor does when a customer joined (7).
 - A write changes the account and uses of at most the one customer that it's made for, and publishing
@@ -83,7 +84,7 @@ answer, is only tested:
   that stay need, while all that was running holds its place. Nor could it be active beside just those
   that stay. One that depends only on what was running always stays.
 - A removal pauses nothing, and is refused just when another resource depends on the one removed.
-- A choice of favorites honors them as a downgrade does.
+- A choice of favorites honors them, and spares what's running, as a downgrade does.
 - Kinds, dependencies and favorites are stored as they were sent, and the other resources keep theirs.
 - A use changes no account, and the latest one is kept.
 - Limits are refused as too large just when one would be over 1,000,000,000.

@@ -3,7 +3,10 @@ import server/store
 import ./ids { Id }
 import ./inventory { Inventory, Resource, lacks_only }
 import ./limits { Kind, Limits, is_downgrade }
-import ./ranking { LastUses, has_running_of, spares_what_fits, honors_favorites, pick, pick_around }
+import ./ranking {
+  LastUses, has_running_of, spares_what_fits, honors_favorites, pick, pick_around,
+  yields_only_to_favorites,
+}
 import ./selection { Node, active_count, check_settled, has, has_all_needs, is_allowed, is_subset }
 
 pub type Account {
@@ -47,12 +50,14 @@ pub fn Account.under(self, limits: Limits, last_uses: LastUses) -> Account {
   Account { owned: @owned, limits, active, way_back }
 }
 
-// Apart from going straight back, a downgrade honors the favorites and an upgrade pauses nothing.
+// Apart from going straight back, a downgrade honors the favorites and pauses no more than it then
+// has to, and an upgrade pauses nothing.
 pub spec fn moves_fairly(was: Account, now: Account) -> Bool {
   now.limits == was.limits
     or was.way_back?.limits == now.limits
     or if is_downgrade(was.limits, now.limits) {
       honors_favorites(was.owned, now.limits, now.active)
+        and yields_only_to_favorites(was.owned, now.limits, was.active, now.active)
     } else {
       is_subset(was.active, now.active)
     }
@@ -184,6 +189,7 @@ pub fn Account.with_favorites(self, favorites: [Id], last_uses: LastUses) -> Acc
     result.limits == @limits
       and result.owned == @owned.with_favorites(favorites)
       and honors_favorites(result.owned, @limits, result.active)
+      and yields_only_to_favorites(result.owned, @limits, @active, result.active)
   }
 
   owned = @owned.with_favorites(favorites)

@@ -301,6 +301,19 @@ test "after a downgrade, a new favorite takes another resource's place" {
   })
 }
 
+test "a paused resource doesn't take a running one's place just by being used later" {
+  with_acme(() => {
+    for id in ["a", "b", "c", "late"] { _ = register(id, :project) }
+    _ = use_at("late", "2026-07-01T00:00:00Z")
+    _ = subscribe(free)
+    expect running() == ["a"]
+    expect prefer([]).status() == 200
+    expect running() == ["a"]
+    _ = subscribe(pro)
+    expect running() == ["a", "b", "c"]
+  })
+}
+
 test "a resource shows its last use, which doesn't outlive it" {
   with_acme(() => {
     site =
@@ -551,6 +564,13 @@ fn Model.expect_favorites_honored(self) {
   }
 }
 
+// What was running makes way only for the limits and the favorites.
+fn Model.expect_running_spared(self, before: [Text]) {
+  active = running()
+  staying = active.filter(id => before.has(id) or @favorites.has(id))
+  for id in before { expect active.has(id) or not @could_run(staying + [id]) }
+}
+
 fn Model.put(edit self, batch: Batch) {
   resources = batch.map(((slot, needs)) => Resource {
     id: "{slot}",
@@ -658,6 +678,7 @@ fn Model.move_to(edit self, take subscription: Text, rooms: [Int; 3]) {
     expect after == old_set
   } else if is_downgrade {
     @expect_favorites_honored()
+    @expect_running_spared(before)
   } else {
     expect has_all(after, before)
   }
@@ -707,6 +728,7 @@ fn Model.act(edit self, action: Action) {
       if favorites != @favorites or running() != before { @way_back = none }
       @favorites = favorites
       @expect_favorites_honored()
+      @expect_running_spared(before)
     }
     :move(rooms) => @buy(plain_offer(rooms))
     :buy(offer) => @buy(offer)

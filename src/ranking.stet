@@ -9,8 +9,8 @@ import ./selection {
 // When each resource was last used, by its id. One that has never been used has no entry.
 pub type LastUses = Map<Text, Moment>
 
-// Picks the active set. `protected` comes first, then the favorites, and then the rest. `running`
-// has a flag for each resource, which says whether it's active now.
+// Picks the active set. `protected` comes first, then the favorites, then what's running, and then
+// the rest. `running` has a flag for each resource, which says whether it's active now.
 pub fn pick(
   owned: Inventory,
   limits: Limits,
@@ -20,11 +20,17 @@ pub fn pick(
 ) -> List<Bool> {
   claim is_settled(owned.nodes, limits, result)
   claim honors(owned.nodes, limits, result, protected)
-  claim if protected.is_empty() { honors_favorites(owned, limits, result) }
+  claim if protected.is_empty() {
+    honors_favorites(owned, limits, result)
+      and yields_only_to_favorites(owned, limits, running, result)
+  }
 
-  ranking = protected + owned.favorites + by_use(owned, running, last_uses)
-
-  selection.choose(owned.nodes, limits, ranking)
+  everything = by_use(owned, last_uses)
+  were_running = everything.filter(at => running[at])
+  ranking = protected + owned.favorites + were_running[..] + everything[..]
+  active = selection.choose(owned.nodes, limits, ranking)
+  prove honors(owned.nodes, limits, active, protected + owned.favorites + were_running)
+  active
 }
 
 // Picks the active set when the running resources may have come to need others. Each holds its
@@ -47,7 +53,7 @@ pub fn pick_around(
     }
   }
 
-  ranking = owned.favorites + by_use(owned, running, last_uses)
+  ranking = owned.favorites + by_use(owned, last_uses)
   were_running = ranking.filter(at => running[at])
   staying = selection.choose_beside(owned.nodes, limits, were_running, running)
   holders = were_running.filter(at => staying[at])
@@ -119,15 +125,31 @@ pub spec fn honors_favorites(owned: Inventory, limits: Limits, active: [Bool]) -
   }
 }
 
-// Every resource: running before paused, then the most recently used, and then by id.
-fn by_use(owned: Inventory, running: [Bool], last_uses: LastUses) -> List<Size> {
+// A running resource is paused only if it can't be active beside the active favorites and the
+// running resources that stay.
+pub spec fn yields_only_to_favorites(
+  owned: Inventory,
+  limits: Limits,
+  running: [Bool],
+  active: [Bool],
+) -> Bool {
+  every other: List<Bool> {
+    if is_allowed(owned.nodes, limits, other)
+        and is_subset_among(owned.favorites, active, other)
+        and has_running_of(running, active, other) {
+      has_running_of(running, other, active)
+    }
+  }
+}
+
+// Every resource: the most recently used first, and then by id.
+fn by_use(owned: Inventory, last_uses: LastUses) -> List<Size> {
   claim every at in 0..owned.nodes.size { result.has(at) }
 
   times = owned.ids.map(id => last_uses.get(id).map(time => copy time))
   var positions = List<Size>()
   for at in 0..owned.nodes.size { positions.push(at) }
   positions.sort_with((a, b) => {
-    if running[a] != running[b] { return running[a] }
     if times[a] != times[b] { return is_later(times[a], times[b]) }
     owned.ids[a] < owned.ids[b]
   })
