@@ -70,7 +70,9 @@ The numbers are those of the rules in NOTES.md. These hold for every route, incl
   change of limits, or a change to the resources, the favorites or what's active, ends the way back (4).
 - Apart from going straight back, a downgrade pauses a favorite only if it can't be active beside the
   active favorites listed before it (5). It pauses anything else only if that can't be active beside
-  the active favorites and the running resources that stay. An upgrade pauses nothing.
+  the active favorites and the running resources that stay. An upgrade pauses nothing, and gives its
+  room to the favorites first, in their order. Neither leaves paused what could be restored together,
+  such as a cycle.
 - Each stored limit is exactly the best of the plan's and those that the customer may keep, plus their
   add-ons. Published plan versions and add-ons never change, and nor does when a customer joined (7).
 - A write changes the account and uses of at most the one customer that it's made for, and publishing
@@ -83,8 +85,10 @@ answer, is only tested:
 - A registration pauses a running resource only if what it needs doesn't fit, beside what the others
   that stay need, while all that was running holds its place. Nor could it be active beside just those
   that stay. One that depends only on what was running always stays.
-- A removal pauses nothing, and is refused just when another resource depends on the one removed.
+- A removal pauses nothing, and gives its room to the favorites first. It's refused just when another
+  resource depends on the one removed.
 - A choice of favorites honors them, and spares what's running, as a downgrade does.
+- If one of those three changes the account, it leaves nothing paused that could be restored together.
 - Kinds, dependencies and favorites are stored as they were sent, and the other resources keep theirs.
 - A use changes no account, and the latest one is kept.
 - Limits are refused as too large just when one would be over 1,000,000,000.

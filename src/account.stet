@@ -5,9 +5,11 @@ import ./inventory { Inventory, Resource, lacks_only }
 import ./limits { Kind, Limits, is_downgrade }
 import ./ranking {
   LastUses, has_running_of, spares_what_fits, honors_favorites, pick, pick_around,
-  yields_only_to_favorites,
+  restores_favorites_first, yields_only_to_favorites,
 }
-import ./selection { Node, active_count, check_settled, has, has_all_needs, is_allowed, is_subset }
+import ./selection {
+  Node, active_count, check_settled, has, has_all_needs, is_allowed, is_maximal, is_subset,
+}
 
 pub type Account {
   pub readonly owned: Inventory,
@@ -51,15 +53,17 @@ pub fn Account.under(self, limits: Limits, last_uses: LastUses) -> Account {
 }
 
 // Apart from going straight back, a downgrade honors the favorites and pauses no more than it then
-// has to, and an upgrade pauses nothing.
+// has to. An upgrade pauses nothing, and gives its room to the favorites first. Neither leaves
+// anything paused that would fit.
 pub spec fn moves_fairly(was: Account, now: Account) -> Bool {
-  now.limits == was.limits
-    or was.way_back?.limits == now.limits
-    or if is_downgrade(was.limits, now.limits) {
+  if now.limits == was.limits or was.way_back?.limits == now.limits { return true }
+  is_maximal(was.owned.nodes, now.limits, now.active)
+    and if is_downgrade(was.limits, now.limits) {
       honors_favorites(was.owned, now.limits, now.active)
         and yields_only_to_favorites(was.owned, now.limits, was.active, now.active)
     } else {
       is_subset(was.active, now.active)
+        and restores_favorites_first(was.owned, now.limits, was.active, now.active)
     }
 }
 
@@ -89,6 +93,10 @@ pub fn Account.with_resources(self, resources: [Resource], last_uses: LastUses) 
       padded(@active, result.active.size),
       result.active,
     )
+  }
+
+  claim if succeeds {
+    result == self or is_maximal(result.owned.nodes, @limits, result.active)
   }
 
   // Whatever depends only on what was running keeps running.
@@ -136,8 +144,14 @@ pub fn Account.without(self, removed: Size, last_uses: LastUses) -> Account {
     result.limits == @limits and result.owned == @owned.without(removed)
   }
 
-  // A removal pauses nothing.
+  claim fails == any at, node in @owned.nodes { at != removed and node.needs.has(removed) }
+
+  // A removal pauses nothing, and restores all that then fits, with the favorites first.
   claim if succeeds { is_subset(@active.without(removed), result.active) }
+  claim if succeeds {
+    is_maximal(result.owned.nodes, @limits, result.active)
+      and restores_favorites_first(result.owned, @limits, @active.without(removed), result.active)
+  }
 
   owned = @owned.without(removed)
   var running = copy @active
@@ -190,6 +204,7 @@ pub fn Account.with_favorites(self, favorites: [Id], last_uses: LastUses) -> Acc
       and result.owned == @owned.with_favorites(favorites)
       and honors_favorites(result.owned, @limits, result.active)
       and yields_only_to_favorites(result.owned, @limits, @active, result.active)
+      and is_maximal(result.owned.nodes, @limits, result.active)
   }
 
   owned = @owned.with_favorites(favorites)

@@ -556,11 +556,12 @@ fn Model.could_run(self, wanted: [Text]) -> Bool {
   @allowed_sets().any(set => has_all(set, wanted))
 }
 
-fn Model.expect_favorites_honored(self) {
+// The favorites get the room that's left by those that are `protected`.
+fn Model.expect_favorites_honored(self, protected: [Text] = []) {
   active = running()
   for at, favorite in @favorites {
     earlier = @favorites[..at].filter(id => active.has(id))
-    expect active.has(favorite) == @could_run(earlier + [favorite])
+    expect active.has(favorite) == @could_run(protected + earlier + [favorite])
   }
 }
 
@@ -681,6 +682,7 @@ fn Model.move_to(edit self, take subscription: Text, rooms: [Int; 3]) {
     @expect_running_spared(before)
   } else {
     expect has_all(after, before)
+    @expect_favorites_honored(before)
   }
 
   @way_back = if is_downgrade { some((earlier, before)) } else { none }
@@ -716,6 +718,7 @@ fn Model.act(edit self, action: Action) {
         _ = @needs.swap_remove(id)
         @way_back = none
         @favorites.retain(favorite => favorite != id)
+        @expect_favorites_honored(before.filter(other => other != id))
       }
     }
     :use(slot) => {
@@ -752,7 +755,7 @@ fn Model.act_and_check(edit self, action: Action) {
 
   active = running()
   expect @allows(active)
-  expect @needs.all((id, _) => active.has(id) or not @allows(active + [id]))
+  expect @needs.all((id, _) => active.has(id) or not @could_run(active + [id]))
 }
 
 test "the rules hold after any requests" (needs: [Slots; 7], rooms: Rooms, actions: Actions) {

@@ -2,8 +2,8 @@
 import ./inventory { Inventory }
 import ./limits { Limits }
 import ./selection {
-  Node, fits, has, has_all_needs, honors, honors_beside, is_subset_among, is_allowed, is_settled,
-  is_subset, is_within_limits,
+  Node, fits, has, has_all_needs, honors, honors_beside, is_subset_among, is_allowed, is_maximal,
+  is_settled, is_subset, is_within_limits,
 }
 
 // When each resource was last used, by its id. One that has never been used has no entry.
@@ -18,8 +18,12 @@ pub fn pick(
   running: [Bool],
   last_uses: LastUses,
 ) -> List<Bool> {
-  claim is_settled(owned.nodes, limits, result)
+  claim is_settled(owned.nodes, limits, result) and is_maximal(owned.nodes, limits, result)
   claim honors(owned.nodes, limits, result, protected)
+  claim every count in 0..=owned.favorites.size {
+    honors(owned.nodes, limits, result, protected + owned.favorites[..count])
+  }
+
   claim if protected.is_empty() {
     honors_favorites(owned, limits, result)
       and yields_only_to_favorites(owned, limits, running, result)
@@ -43,7 +47,7 @@ pub fn pick_around(
   last_uses: LastUses,
 ) -> List<Bool> {
   proved require running.size == owned.nodes.size and is_within_limits(owned.nodes, limits, running)
-  claim is_settled(owned.nodes, limits, result)
+  claim is_settled(owned.nodes, limits, result) and is_maximal(owned.nodes, limits, result)
   claim spares_what_fits(owned.nodes, limits, running, result)
 
   // Nor could one that's paused be active beside all of those that stay.
@@ -122,6 +126,25 @@ pub spec fn has_running_of(running: [Bool], smaller: [Bool], larger: [Bool]) -> 
 pub spec fn honors_favorites(owned: Inventory, limits: Limits, active: [Bool]) -> Bool {
   every count in 0..=owned.favorites.size {
     honors(owned.nodes, limits, active, owned.favorites[..count])
+  }
+}
+
+// A favorite stays paused only if it can't be active beside all that was running and the active
+// favorites listed before it.
+pub spec fn restores_favorites_first(
+  owned: Inventory,
+  limits: Limits,
+  running: [Bool],
+  active: [Bool],
+) -> Bool {
+  every count in 0..=owned.favorites.size {
+    every other: List<Bool> {
+      if is_allowed(owned.nodes, limits, other)
+          and is_subset(running, other)
+          and is_subset_among(owned.favorites[..count], active, other) {
+        is_subset_among(owned.favorites[..count], other, active)
+      }
+    }
   }
 }
 

@@ -54,6 +54,13 @@ pub spec fn is_subset(smaller: [Bool], larger: [Bool]) -> Bool {
   }
 }
 
+// No paused nodes could be restored even together, as a cycle has to be.
+pub spec fn is_maximal(nodes: [Node], limits: Limits, active: [Bool]) -> Bool {
+  every other: List<Bool> {
+    if is_allowed(nodes, limits, other) and is_subset(active, other) { is_subset(other, active) }
+  }
+}
+
 // No allowed set has more of the wanted nodes, without giving up one of them that's active.
 pub spec fn honors(nodes: [Node], limits: Limits, active: [Bool], wanted: [Size]) -> Bool {
   every other: List<Bool> {
@@ -168,8 +175,9 @@ pub fn choose(nodes: [Node], limits: Limits, ranking: [Size]) -> List<Bool> {
   // Every count is within its limit, and nothing active depends on something paused.
   claim is_allowed(nodes, limits, result)
 
-  // If every node is ranked, none that's paused could be restored alone.
+  // If every node is ranked, none that's paused could be restored, alone or with others.
   claim if every at in 0..nodes.size { ranking.has(at) } { is_settled(nodes, limits, result) }
+  claim if every at in 0..nodes.size { ranking.has(at) } { is_maximal(nodes, limits, result) }
 
   // A node is paused only if it can't be active beside the active nodes that rank above it.
   claim every count in 0..=ranking.size { honors(nodes, limits, result, ranking[..count]) }
@@ -182,8 +190,15 @@ pub fn choose(nodes: [Node], limits: Limits, ranking: [Size]) -> List<Bool> {
     nothing_held(nodes, limits, other, nothing)
   }
 
+  prove honors(nodes, limits, active, ranking)
+  proof honoring_all_is_maximal(nodes, limits, active, ranking)
   proof settled_means_none_can_be_restored(nodes, limits, active)
   active
+}
+
+proof fn honoring_all_is_maximal(nodes: [Node], limits: Limits, active: [Bool], wanted: [Size]) {
+  require honors(nodes, limits, active, wanted)
+  claim if every at in 0..nodes.size { wanted.has(at) } { is_maximal(nodes, limits, active) }
 }
 
 // Does the same while each node that's `held` takes up room, whether or not it becomes active.
