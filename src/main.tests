@@ -314,6 +314,34 @@ test "a paused resource doesn't take a running one's place just by being used la
   })
 }
 
+test "a registration gives room to the latest used, counting the uses that it brings" {
+  with_acme(() => {
+    _ = subscribe(free)
+    resources = `{"resources":[{"id":"a","kind":"project","last_used_at":"2026-01-01T00:00:00Z"},`
+      + `{"id":"b","kind":"project","last_used_at":"2026-02-01T00:00:00Z"}]}`
+    expect ids_in(app().post(acme_resources, resources), "pauses") == ["a"]
+  })
+}
+
+test "a new favorite takes the place of the resource that was used longest ago" {
+  with_acme(() => {
+    for id in ["a", "b", "c", "best"] { _ = register(id, :project) }
+    _ = use_at("a", "2026-01-01T00:00:00Z")
+    for id in ["b", "c"] { _ = use_at(id, "2026-02-01T00:00:00Z") }
+    expect ids_in(prefer(["best"]), "pauses") == ["a"]
+  })
+}
+
+test "an update that leaves out a resource's dependencies drops them, but keeps its last use" {
+  with_workspace(() => {
+    _ = use_at("digest", "2026-01-01T00:00:00Z")
+    _ = app().post(acme_resources, `{"resources":[{"id":"digest","kind":"automation"}]}`)
+    digest = app().get("{acme_resources}/digest")
+    expect digest.json_at("depends_on") == "[]"
+    expect digest.text_at("last_used_at") == "2026-01-01T00:00:00.000Z"
+  })
+}
+
 test "a resource shows its last use, which doesn't outlive it" {
   with_acme(() => {
     site =
