@@ -138,6 +138,10 @@ fn running() -> List<Text> {
   ids_in(app().get("{acme_resources}?status=active"), "resources")
 }
 
+fn paused() -> List<Text> {
+  ids_in(app().get("{acme_resources}?status=paused"), "resources")
+}
+
 fn use_at(id: Str, time: Str) -> Reply {
   app().post("{acme_resources}/{id}/uses", json.object().put("at", time).finish())
 }
@@ -600,6 +604,12 @@ fn Model.expect_running_spared(self, before: [Text]) {
   for id in before { expect active.has(id) or not @could_run(staying + [id]) }
 }
 
+// The application pauses and restores just what a reply lists. A new resource counts as running.
+fn expect_change_shown(reply: Reply, was_paused: [Text]) {
+  expect ids_in(reply, "pauses") == paused().filter(id => not was_paused.has(id))
+  expect ids_in(reply, "restores") == running().filter(id => was_paused.has(id))
+}
+
 fn Model.put(edit self, batch: Batch) {
   resources = batch.map(((slot, needs)) => Resource {
     id: "{slot}",
@@ -610,10 +620,11 @@ fn Model.put(edit self, batch: Batch) {
   listed = resources.map(resource => "{resource.id}")
   is_valid = Set.of(listed).size == listed.size
     and resources.all(resource => resource.depends_on.all(id => listed.has(id) or @needs.has(id)))
-  before = running()
+  (before, was_paused) = (running(), paused())
   reply = app().post(acme_resources, json.object().put("resources", resources).finish())
   expect reply.status() == if is_valid { 200 } else { 422 }
   if is_valid {
+    expect_change_shown(reply, was_paused)
     for resource in resources {
       needs = resource.depends_on.map(id => "{id}")
       if @needs.get(resource.id).map(ids => Set.of(ids)) != Set.of(needs) { @way_back = none }
@@ -733,16 +744,18 @@ fn Model.linger(edit self, meanwhile: Meanwhile) {
 }
 
 fn Model.act(edit self, action: Action) {
-  before = running()
+  (before, was_paused) = (running(), paused())
   match action {
     :put(batch) => @put(batch)
     :drop(slot) => {
       id = "{slot}"
       is_needed = @needs.any((other, needs) => other != id and needs.has(id))
-      status = app().delete("{acme_resources}/{id}").status()
+      reply = app().delete("{acme_resources}/{id}")
+      status = reply.status()
       expect status == if is_needed { 409 } else if @needs.has(id) { 200 } else { 404 }
       expect Set.of(running() + [id]).has_all(Set.of(before))
       if status == 200 {
+        expect_change_shown(reply, was_paused)
         _ = @needs.swap_remove(id)
         @way_back = none
         @favorites.retain(favorite => favorite != id)
@@ -755,7 +768,9 @@ fn Model.act(edit self, action: Action) {
     }
     :favor(slots) => {
       favorites = Set.of(slots).map(slot => "{slot}").filter(id => @needs.has(id))
-      expect prefer(favorites).status() == 200
+      reply = prefer(favorites)
+      expect reply.status() == 200
+      expect_change_shown(reply, was_paused)
       if favorites != @favorites or running() != before { @way_back = none }
       @favorites = favorites
       @expect_favorites_honored()
@@ -773,15 +788,37 @@ fn Model.act(edit self, action: Action) {
   }
 }
 
+fn texts_in(reply: Reply, field: Str) -> Set<Text> {
+  Set.of(List.filled_by(reply.int_at("{field}.size"), i => reply.text_at("{field}.{i}")))
+}
+
+fn Model.expect_resource_shown(self, id: Str, active: [Text]) {
+  shown = app().get("{acme_resources}/{id}")
+  expect shown.text_at("kind") == Kind.all[kind_of(id)].name
+  expect texts_in(shown, "depends_on") == Set.of(@needs[id])
+  expect shown.json_at("is_favorite") == "{@favorites.has(id)}"
+  expect shown.text_at("status") == if active.has(id) { "active" } else { "paused" }
+  expect shown.contains("reason") == not active.has(id)
+  if active.has(id) { return }
+
+  expect shown.json_at("reason.at_limit") == "{not @has_room_for(active + [id])}"
+  expect texts_in(shown, "reason.waits_for")
+    == Set.of(@needs[id].filter(need => need != id and not active.has(need)))
+}
+
 fn Model.act_and_check(edit self, action: Action) {
   @act(action)
+  active = running()
   customer = app().get("/customers/acme")
+  expect customer.json_at("favorites") == json.encode(@favorites)
+  for id, _ in @needs { @expect_resource_shown(id, active) }
   for kind, room in @rooms {
+    expect customer.int_at("usage.{Kind.all[kind].name}s")
+      == active.count(id => kind_of(id) == kind)
     expect customer.json_at("limits.{Kind.all[kind].name}s")
       == if room == unlimited { "null" } else { "{room}" }
   }
 
-  active = running()
   expect @allows(active)
   expect @needs.all((id, _) => active.has(id) or not @could_run(active + [id]))
 }
