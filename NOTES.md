@@ -8,22 +8,31 @@ SPEC.md is a brief, so these were decided without the owner.
   and p1 and p2 running, making p1 depend on a new p3 leaves p2 and p3 running. The only other answer
   that SPEC.md allows pauses p2, which the request didn't touch. Sending the favorites again makes
   that swap, if p1 is one.
+- **Does an update that leaves out `depends_on` keep the dependencies?** No, it drops them. So one
+  that's only meant to report a use can restore a resource while what it really needs is paused, and
+  ends the way back. The alternative is to keep them unless `[]` is sent.
 - **What is going "straight" back?** That the next change of limits after a downgrade returns to the
   ones before, and that no resource was added, removed or given other dependencies, and no choice of
   favorites changed anything, in between. Time may pass, and uses may be recorded.
+- **Is undoing an upgrade going straight back?** No, it's an ordinary downgrade, so it may keep other
+  resources than those that ran before the upgrade. The alternative is to save a way back then too.
 - **May going back pause something?** Yes. A downgrade can free a slot, which a paused resource then
   has to take. Going straight back pauses it again, since the set has to be exactly the old one.
 - **May an upgrade pause something to make room for a favorite?** No. What is running stays. Sending
   the favorites again makes that swap.
 - **Who is a longtime customer?** One who joined before a date that staff put on a plan version. They
   have its kept limits whenever they're on that version, even after leaving it and coming back.
+- **Should uses be kept under idempotency keys?** They are, like every write, so enough of them in a day
+  fill memory and get every keyed write refused (README.md). The alternative is to ignore a use's key,
+  and a repeat that has no `at` would then count as a slightly later use.
 - **Do customers call the service?** No. The application calls for them, and is trusted with them all.
 
 ## Rules that must always hold
 1. I never have more active projects, automations or integrations than my limits allow.
 2. Nothing of mine is active while something that it depends on is paused.
 3. Nothing of mine stays paused if it could be restored alone.
-4. If I go straight back to my old plan, exactly what was active before is active again.
+4. If I go straight back to my old plan after a downgrade, exactly what was active before is active
+   again.
 5. A downgrade pauses a favorite of mine only if it can't fit beside those that I listed before it,
    unless rule 4 says otherwise.
 6. The preview shows what the change will do, and changes nothing itself.
@@ -33,6 +42,7 @@ SPEC.md is a brief, so these were decided without the owner.
 
 ## Other rules
 - A change that lowers any limit is a downgrade, even if it raises another. It takes effect at once.
+- A downgrade may swap a running resource for a paused favorite, even of a kind whose limit it keeps.
 - A subscription is replaced whole, so add-ons that it leaves out are dropped.
 - A published plan version or add-on never changes, and nor does a customer's `joined_at` or a
   resource's kind. Sending the same again is fine, and anything else gets 409.

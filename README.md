@@ -103,7 +103,8 @@ accepted. Every change is also checked as it runs, for the way back, the stored 
 - That valid requests are accepted, and which refusal the others get.
 - The replies, including that a preview matches its change (6). The compiler checks that a preview
   saves nothing.
-- The order among resources that aren't favorites, and among those that compete in a registration.
+- That the most recently used come first, and then by id, and all of the order in which a registration
+  gives out room.
 - That a removed customer's or resource's uses go too, and that no reply shows another customer's.
 - Tokens and roles, idempotency keys, races and crashes.
 
