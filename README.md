@@ -70,9 +70,10 @@ The numbers are those of the rules in NOTES.md. These hold for every route, incl
   change of limits, or a change to the resources, the favorites or what's active, ends the way back (4).
 - Apart from going straight back, a downgrade pauses a favorite only if it can't be active beside the
   active favorites listed before it (5). It pauses anything else only if that can't be active beside
-  the active favorites and the running resources that stay. An upgrade pauses nothing, and gives its
-  room to the favorites first, in their order. Neither leaves paused what could be restored together,
-  such as a cycle.
+  the active favorites and the running resources that stay.
+- Apart from going straight back, an upgrade pauses nothing, and gives its room to the favorites first,
+  in their order. Neither it nor a downgrade leaves paused what could be restored together, such as a
+  cycle.
 - Each stored limit is exactly the best of the plan's and those that the customer may keep, plus their
   add-ons. Published plan versions and add-ons never change, and nor does when a customer joined (7).
 - A write changes the account and uses of at most the one customer that it's made for, and publishing
