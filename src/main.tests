@@ -336,13 +336,142 @@ test "a new favorite takes the place of the resource that was used longest ago" 
   })
 }
 
-test "an update that leaves out a resource's dependencies drops them, but keeps its last use" {
+test "an update that leaves out a resource's dependencies and last use keeps both" {
   with_workspace(() => {
     _ = use_at("digest", "2026-01-01T00:00:00Z")
     _ = app().post(acme_resources, `{"resources":[{"id":"digest","kind":"automation"}]}`)
     digest = app().get("{acme_resources}/digest")
-    expect digest.json_at("depends_on") == "[]"
+    expect digest.json_at("depends_on") == `["blog"]`
     expect digest.text_at("last_used_at") == "2026-01-01T00:00:00.000Z"
+  })
+}
+
+// Registers resources that are written out as JSON, to choose which fields are sent.
+fn register_json(resources: [Str]) -> Reply {
+  app().post(acme_resources, `{"resources":[` + resources.join(",") + "]}")
+}
+
+// "digest" depends on "blog", and a downgrade has paused both to keep "shop".
+fn with_paused_digest(scene: fn()) {
+  with_acme(() => {
+    for id in ["blog", "shop"] { _ = register(id, :project) }
+    _ = register("digest", :automation, ["blog"])
+    _ = prefer(["shop"])
+    expect ids_in(subscribe(free), "pauses") == ["blog", "digest"]
+    scene()
+  })
+}
+
+test "an update that only reports a use leaves a resource waiting for what it needs" {
+  with_paused_digest(() => {
+    reply =
+      register_json([`{"id":"digest","kind":"automation","last_used_at":"2026-01-02T00:00:00Z"}`])
+    expect reply.status() == 200
+    expect reply.json_at("pauses") == "[]" and reply.json_at("restores") == "[]"
+
+    digest = app().get("{acme_resources}/digest")
+    expect digest.text_at("status") == "paused"
+    expect digest.json_at("depends_on") == `["blog"]`
+    expect digest.json_at("reason.waits_for") == `["blog"]`
+    expect digest.text_at("last_used_at") == "2026-01-02T00:00:00.000Z"
+
+    removal = app().delete("{acme_resources}/blog")
+    expect removal.status() == 409 and removal.text_at("error") == "still_needed"
+  })
+}
+
+test "an empty list clears a resource's dependencies" {
+  with_paused_digest(() => {
+    reply = register_json([`{"id":"digest","kind":"automation","depends_on":[]}`])
+    expect ids_in(reply, "restores") == ["digest"]
+    expect app().get("{acme_resources}/digest").json_at("depends_on") == "[]"
+    expect app().delete("{acme_resources}/blog").status() == 200
+  })
+}
+
+test "a resource keeps its dependencies when the same request adds one that needs it" {
+  with_paused_digest(() => {
+    reply = register_json([
+      `{"id":"digest","kind":"automation"}`,
+      `{"id":"alert","kind":"automation","depends_on":["digest"]}`,
+    ])
+
+    expect ids_in(reply, "pauses") == ["alert"] and reply.json_at("restores") == "[]"
+    expect reply.json_at("pauses.0.reason.waits_for") == `["digest"]`
+  })
+}
+
+test "a resource that's removed and registered again doesn't get its old dependencies" {
+  with_paused_digest(() => {
+    expect app().delete("{acme_resources}/digest").status() == 200
+    expect register_json([`{"id":"digest","kind":"automation"}`]).status() == 200
+    digest = app().get("{acme_resources}/digest")
+    expect digest.text_at("status") == "active" and digest.json_at("depends_on") == "[]"
+  })
+}
+
+test "an update's dependencies can't be null, though its last use can" {
+  with_paused_digest(() => {
+    refused = register_json([
+      `{"id":"digest","kind":"automation","depends_on":null,"last_used_at":"2026-01-02T00:00:00Z"}`,
+    ])
+
+    expect refused.status() == 400
+    digest = app().get("{acme_resources}/digest")
+    expect digest.json_at("depends_on") == `["blog"]` and not digest.contains("last_used_at")
+
+    _ = use_at("shop", "2026-01-01T00:00:00Z")
+    expect register_json([`{"id":"shop","kind":"project","last_used_at":null}`]).status() == 200
+    expect app().get("{acme_resources}/shop").text_at("last_used_at") == "2026-01-01T00:00:00.000Z"
+  })
+}
+
+test "an update that sends no dependencies keeps the way back" {
+  with_acme(() => {
+    duo = `{"plan":"duo","version":1}`
+    _ = staff().put("/plans/duo/versions/1", `{"limits":{"projects":2,"automations":1}}`)
+    expect subscribe(duo).status() == 200
+    first = register_json([
+      `{"id":"a","kind":"project"}`,
+      `{"id":"b","kind":"project"}`,
+      `{"id":"c","kind":"project"}`,
+      `{"id":"digest","kind":"automation","depends_on":["a"]}`,
+    ])
+
+    expect ids_in(first, "pauses") == ["c"]
+    expect ids_in(subscribe(free), "pauses") == ["b"]
+
+    // A fresh choice would now prefer "c".
+    update = register_json([
+      `{"id":"c","kind":"project","last_used_at":"2026-01-02T00:00:00Z"}`,
+      `{"id":"digest","kind":"automation"}`,
+    ])
+
+    expect update.status() == 200
+    expect ids_in(subscribe(duo), "restores") == ["b"]
+    expect paused() == ["c"]
+  })
+}
+
+test "the dependencies that an update keeps count toward the quota" {
+  with_acme(() => {
+    // That's 200 times 100 dependencies, of which the first resource gives one up to "x".
+    ids = List.filled_by(200, i => Id("r{i}"))
+    resources = List.filled_by(200, i => Resource {
+      id: ids[i],
+      kind: :project,
+      depends_on: copy ids[..if i == 0 { 99 } else { 100 }],
+    })
+
+    expect app().post(acme_resources, json.object().put("resources", resources).finish()).status()
+      == 200
+    expect register("x", :project, ["r0"]).status() == 200
+
+    y = `{"id":"y","kind":"project","depends_on":["x"]}`
+    refused = register_json([`{"id":"x","kind":"project"}`, y])
+    expect refused.status() == 409 and refused.text_at("error") == "over_quota"
+    expect app().get("{acme_resources}/y").status() == 404
+    expect register_json([`{"id":"x","kind":"project","depends_on":[]}`, y]).status() == 200
   })
 }
 
