@@ -86,6 +86,9 @@ pub fn Account.with_resources(self, resources: [Resource], last_uses: LastUses) 
     result.limits == @limits and result.owned == @owned.with_resources(resources)
   }
 
+  // An update that only reports uses pauses nothing, restores nothing and keeps the way back.
+  claim if succeeds and @owned.learns_nothing_from(resources) { result == self }
+
   claim if succeeds {
     spares_what_fits(
       result.owned.nodes,

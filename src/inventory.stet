@@ -25,7 +25,8 @@ pub type Inventory {
 
 pub Inventory is store.Row
 
-pub data Resource is Json { id: Id, kind: Kind, depends_on: List<Id> = [] }
+// `depends_on` is none if it wasn't sent, which isn't the same as an empty list.
+pub data Resource is Json { id: Id, kind: Kind, depends_on: List<Id>? = none }
 
 pub type Refusal =
   | unknown_resource(Text)
@@ -44,7 +45,7 @@ pub fn Inventory.with_resources(take self, resources: [Resource]) -> Inventory {
     result.extends(old self) and result.favorites == (old self).favorites
   }
 
-  // What's listed is stored as it was sent, and the others keep their dependencies.
+  // What's listed is stored as it was sent.
   claim if succeeds {
     every resource in resources {
       any at in 0..result.nodes.size {
@@ -53,11 +54,19 @@ pub fn Inventory.with_resources(take self, resources: [Resource]) -> Inventory {
     }
   }
 
+  // Unless its dependencies are sent, a resource has those that it had, and a new one has none.
   claim if succeeds {
-    every at, node in (old self).nodes {
-      result.nodes[at] == node or any resource in resources { resource.id == result.ids[at] }
+    every at, node in result.nodes {
+      sends_dependencies(resources, result.ids[at])
+        or if at < (old self).nodes.size {
+          node == (old self).nodes[at]
+        } else {
+          node.needs.is_empty()
+        }
     }
   }
+
+  claim if succeeds and (old self).learns_nothing_from(resources) { result == old self }
 
   refuse_repeats(resources.map(resource => resource.id))
   var positions = @positions()
@@ -79,7 +88,7 @@ pub fn Inventory.with_resources(take self, resources: [Resource]) -> Inventory {
 
     position = positions[resource.id]
     if @nodes[position].kind != resource.kind { fail Refusal.kind_changed(resource.id) }
-    var needs = look_up(positions, resource.depends_on).sorted()
+    var needs = look_up(positions, resource.depends_on else []).sorted()
     needs.dedup()
     prove every need in needs { need < @nodes.size }
     @nodes[position].needs = needs
@@ -93,13 +102,23 @@ pub fn Inventory.with_resources(take self, resources: [Resource]) -> Inventory {
 }
 
 spec fn is_stored(ids: [Text], node: Node, resource: Resource) -> Bool {
+  sent = resource.depends_on else return node.kind == resource.kind
   node.kind == resource.kind
-    and every id in resource.depends_on {
+    and every id in sent {
       any need in node.needs { need < ids.size and ids[need] == id }
     }
     and every need in node.needs {
-      any id in resource.depends_on { need < ids.size and ids[need] == id }
+      any id in sent { need < ids.size and ids[need] == id }
     }
+}
+
+spec fn sends_dependencies(resources: [Resource], id: Str) -> Bool {
+  any resource in resources { resource.id == id and resource.depends_on is not none }
+}
+
+// The resources are all registered already, and no dependencies are sent for any of them.
+pub spec fn Inventory.learns_nothing_from(self, resources: [Resource]) -> Bool {
+  every resource in resources { @ids.has(resource.id) and resource.depends_on is none }
 }
 
 spec fn is_index_of(ids: [Text], positions: Map<Text, Size>) -> Bool {

@@ -660,7 +660,8 @@ type Slots = List<Slot> where it.size <= 2
 type Room = Int where 0 <= it <= 2
 type Rooms = [Room; 3]  // a limit for each kind
 
-type Batch = List<(Slot, Slots)> where 1 <= it.size <= 3  // resources, with what each depends on
+// Resources, with what each depends on, or none to leave that out.
+type Batch = List<(Slot, Slots?)> where 1 <= it.size <= 3
 
 // A plan version, and the add-ons that go with it. A cap of none is unlimited.
 type Caps = [Room?; 3]
@@ -670,7 +671,15 @@ type AddOns = List<(Caps, Room)> where it.size <= 2  // what each adds, and how 
 data Offer { plan: Caps, kept: KeptCaps = [], add_ons: AddOns = [] }
 
 // What may happen between a downgrade and going straight back.
-type Meanwhile = use(Slot) | resubscribe | reregister(Slot) | look(Rooms) | be_refused | crash
+type Meanwhile =
+  | use(Slot)
+  | resubscribe
+  | reregister(Slot)
+  | mention(Slot)
+  | look(Rooms)
+  | be_refused
+  | crash
+
 type Meanwhiles = List<Meanwhile> where it.size <= 3
 
 type Action =
@@ -743,24 +752,30 @@ fn Model.put(edit self, batch: Batch) {
   resources = batch.map(((slot, needs)) => Resource {
     id: "{slot}",
     kind: Kind.all[slot % 3],
-    depends_on: needs.map(need => Id("{need}")),
+    depends_on: needs.map(sent => sent.map(need => Id("{need}"))),
   })
 
   listed = resources.map(resource => "{resource.id}")
   is_valid = Set.of(listed).size == listed.size
-    and resources.all(resource => resource.depends_on.all(id => listed.has(id) or @needs.has(id)))
+    and resources.all(
+      resource => (resource.depends_on else []).all(id => listed.has(id) or @needs.has(id))
+    )
+  is_mere_mention =
+    resources.all(resource => resource.depends_on is none and @needs.has(resource.id))
   (before, was_paused) = (running(), paused())
   reply = app().post(acme_resources, json.object().put("resources", resources).finish())
   expect reply.status() == if is_valid { 200 } else { 422 }
   if is_valid {
     expect_change_shown(reply, was_paused)
     for resource in resources {
-      needs = resource.depends_on.map(id => "{id}")
+      if resource.depends_on is none and @needs.has(resource.id) { continue }
+      needs = (resource.depends_on else []).map(id => "{id}")
       if @needs.get(resource.id).map(ids => Set.of(ids)) != Set.of(needs) { @way_back = none }
       @needs[resource.id] = needs
     }
   }
 
+  if is_mere_mention { expect running() == before }
   @expect_no_needless_pause(before, running())
 }
 
@@ -863,6 +878,7 @@ fn Model.linger(edit self, meanwhile: Meanwhile) {
     :reregister(slot) => if @needs.get("{slot}") is some(needs) {
       expect register("{slot}", Kind.all[slot % 3], needs.map(id => Id(id))).status() == 200
     }
+    :mention(slot) => if @needs.has("{slot}") { @put([(slot, none)]) }
     :look(rooms) => expect preview(@publish(plain_offer(rooms))).status() == 200
     :be_refused => expect register("new", :project, ["unknown"]).status() == 422
     :crash => {
@@ -961,6 +977,9 @@ test "the rules hold after any requests" (needs: [Slots; 7], rooms: Rooms, actio
     model.act_and_check(:move(rooms))
     model.expect_favorites_honored()
     for action in actions { model.act_and_check(action) }
+
+    // A drawn batch seldom leaves out the dependencies of a resource that has some.
+    for slot in 0..7 { model.act_and_check(:put([(slot, none)])) }
   })
 }
 

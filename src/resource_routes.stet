@@ -19,7 +19,10 @@ pub fn add_routes(edit router: http.Router<Text>) {
   router.write("PUT /customers/:customer/favorites", set_favorites)
 }
 
-data NewResource { id: Id, kind: Kind, depends_on: List<Id> = [], last_used_at: Moment? = none }
+// Both optional fields may be left out, but only `last_used_at` may be null.
+data NewResource { id: Id, kind: Kind, depends_on: List<Id>? = none, last_used_at: Moment?? = none }
+NewResource is Json { null_is_none = false }
+
 data Registration is Json { resources: List<NewResource> }
 
 fn register(
@@ -33,7 +36,7 @@ fn register(
   write_customer(request, caller, customer, (state, owner, now) => {
     before = state.customer(owner).account
     for new in sent.resources {
-      if new.last_used_at is some(at) { save_use(edit state, owner, new.id, at, now) }
+      if new.last_used_at is some(some(at)) { save_use(edit state, owner, new.id, at, now) }
     }
 
     after = before.with_resources(resources, state.last_uses_of(owner)) catch e {
