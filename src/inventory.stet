@@ -37,8 +37,8 @@ pub type Refusal =
 
 pub fn Inventory.new() -> Inventory { Inventory { ids: [], nodes: [], favorites: [] } }
 
-// Adds the resources that are new, and replaces the dependencies of the others. They may name each
-// other in any order.
+// Adds the resources that are new, and replaces each list of dependencies that's sent. They may
+// name each other in any order.
 pub fn Inventory.with_resources(take self, resources: [Resource]) -> Inventory {
   // Every resource keeps its position, its id and its kind.
   claim if succeeds {
@@ -73,6 +73,9 @@ pub fn Inventory.with_resources(take self, resources: [Resource]) -> Inventory {
   for done, resource in resources {
     invariant @ids.size == @nodes.size and is_index_of(@ids, positions)
     invariant every earlier in resources[..done] { positions.has(earlier.id) }
+    invariant if (old self).learns_nothing_from(resources) {
+      @ids == (old self).ids and @nodes == (old self).nodes
+    }
 
     if positions.has(resource.id) { continue }
     positions[resource.id] = @ids.size
@@ -88,7 +91,8 @@ pub fn Inventory.with_resources(take self, resources: [Resource]) -> Inventory {
 
     position = positions[resource.id]
     if @nodes[position].kind != resource.kind { fail Refusal.kind_changed(resource.id) }
-    var needs = look_up(positions, resource.depends_on else []).sorted()
+    sent = resource.depends_on else continue
+    var needs = look_up(positions, sent).sorted()
     needs.dedup()
     prove every need in needs { need < @nodes.size }
     @nodes[position].needs = needs
@@ -172,6 +176,7 @@ pub fn Inventory.ids_at(self, positions: [Size]) -> List<Text> {
 
 fn Inventory.positions(self) -> Map<Text, Size> {
   claim is_index_of(@ids, result)
+  claim every id in @ids { result.has(id) }
 
   var positions = Map<Text, Size>()
   for at, id in @ids { positions[id] = at }
