@@ -82,6 +82,9 @@ def downgrade():
 def go_back():
     assert len(call("GET", f"{CUSTOMER}/resources?status=paused")["resources"]) == len(IDS)
     call("POST", f"{CUSTOMER}/resources/{IDS[-1]}/uses", {}, 204)
+    uses = [{"id": id, "kind": "project", "last_used_at": "2021-01-01T00:00:00Z"} for id in IDS]
+    reply = call("POST", f"{CUSTOMER}/resources", {"resources": uses})
+    assert reply["pauses"] == reply["restores"] == []
     assert len(call("PUT", f"{CUSTOMER}/subscription", plan("all"))["restores"]) == len(IDS)
     assert call("GET", f"{CUSTOMER}/resources/{IDS[-1]}")["status"] == "active"
     assert call("GET", CUSTOMER)["usage"]["projects"] == len(IDS)
