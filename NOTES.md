@@ -1,32 +1,5 @@
 # Notes
 
-## Open questions
-SPEC.md is a brief, so these were decided without the owner.
-- **What if a running resource comes to depend on one that there's no room for?** It's paused, even if
-  it's a favorite, and the others keep running. SPEC.md then requires that its place is filled if
-  anything fits, and that may be the very resource that it waits for. So with room for two projects,
-  and p1 and p2 running, making p1 depend on a new p3 leaves p2 and p3 running. The only other answer
-  that SPEC.md allows pauses p2, which the request didn't touch. Sending the favorites again makes
-  that swap, if p1 is one.
-- **Does an update that leaves out `depends_on` keep the dependencies?** No, it drops them. So one
-  that's only meant to report a use can restore a resource while what it really needs is paused, and
-  ends the way back. The alternative is to keep them unless `[]` is sent.
-- **What is going "straight" back?** That the next change of limits after a downgrade returns to the
-  ones before, and that no resource was added, removed or given other dependencies, and no choice of
-  favorites changed anything, in between. Time may pass, and uses may be recorded.
-- **Is undoing an upgrade going straight back?** No, it's an ordinary downgrade, so it may keep other
-  resources than those that ran before the upgrade. The alternative is to save a way back then too.
-- **May going back pause something?** Yes. A downgrade can free a slot, which a paused resource then
-  has to take. Going straight back pauses it again, since the set has to be exactly the old one.
-- **May an upgrade pause something to make room for a favorite?** No. What is running stays. Sending
-  the favorites again makes that swap.
-- **Who is a longtime customer?** One who joined before a date that staff put on a plan version. They
-  have its kept limits whenever they're on that version, even after leaving it and coming back.
-- **Should uses be kept under idempotency keys?** They are, like every write, so enough of them in a day
-  fill memory and get every keyed write refused (README.md). The alternative is to ignore a use's key,
-  and a repeat that has no `at` would then count as a slightly later use.
-- **Do customers call the service?** No. The application calls for them, and is trusted with them all.
-
 ## Rules that must always hold
 1. I never have more active projects, automations or integrations than my limits allow.
 2. Nothing of mine is active while something that it depends on is paused.
@@ -39,11 +12,23 @@ SPEC.md is a brief, so these were decided without the owner.
 7. My limits are what my plan version, my kept limits and my add-ons give, and change only when my
    subscription does.
 8. A request about another customer, or about the catalog, leaves my account and my uses alone.
+9. A resource's dependencies change only when a request sends a `depends_on` for that resource.
+10. A registration that lists only resources I already have, and sends no `depends_on`, pauses nothing,
+    restores nothing, and leaves my way back as it was.
 
 ## Other rules
 - A change that lowers any limit is a downgrade, even if it raises another. It takes effect at once.
 - A downgrade may swap a running resource for a paused favorite, even of a kind whose limit it keeps.
-- A subscription is replaced whole, so add-ons that it leaves out are dropped.
+- Going "straight" back means that the next change of limits after a downgrade returns to the ones
+  before, and that no resource was added, removed or given other dependencies, and no choice of
+  favorites changed anything, in between. Time may pass, and uses may be recorded.
+- Going straight back may pause something. A downgrade can free a slot, which a paused resource then
+  has to take. Going back pauses it again, since the set has to be exactly the old one.
+- Undoing an upgrade is an ordinary downgrade, so it may keep other resources than those that ran
+  before the upgrade.
+- An upgrade pauses nothing to make room for a favorite. Sending the favorites again makes that swap.
+- A longtime customer is one who joined before a date that staff put on a plan version. They have its
+  kept limits whenever they're on that version, even after leaving it and coming back.
 - A published plan version or add-on never changes, and nor does a customer's `joined_at` or a
   resource's kind. Sending the same again is fine, and anything else gets 409.
 - A resource that's registered when there's no room is accepted, and starts paused, unless it gets a
@@ -51,13 +36,20 @@ SPEC.md is a brief, so these were decided without the owner.
 - A registration pauses a running resource only if that now depends, directly or not, on one that
   there's no room for while all that was running holds its place. If several compete for room,
   favorites come first. A use or a removal pauses nothing, and a removal restores what then fits.
+- A running resource that comes to depend on one with no room is paused, even if it's a favorite, and
+  the others keep running. Its place is filled if anything fits, which may be the very resource that it
+  waits for. So with room for two projects, and p1 and p2 running, making p1 depend on a new p3 leaves
+  p2 and p3 running. If p1 is a favorite, sending the favorites again swaps it for p2.
 - Dependencies may form a cycle, which is active or paused as a whole.
 - A dependency has to be registered first or in the same request, and can't be removed while another
   resource depends on it. So a cycle has to be broken before its members are removed.
 - The latest use is kept, even of a paused resource. One over 5 minutes in the future gets 422.
+- A use is kept under its idempotency key, like any write.
 - Removing a customer removes their resources, favorites and uses. A reply that was kept under an
   idempotency key can still be repeated until the key is a day old.
 - An id is 1 to 64 ASCII letters, digits, hyphens or underscores, and case matters. A customer's
   resources share one set of ids, whatever their kinds.
 - A customer may have 5,000 resources and 20,000 dependencies, even on an unlimited plan. A limit that
   would add up to over 1,000,000,000 gets 422.
+- Only the application and staff call the service. The application calls for the customers, and is
+  trusted with them all.

@@ -50,6 +50,17 @@ Only staff may publish a plan or an add-on. The other routes take either kind of
 Limits are `{projects, automations, integrations}`, where null is unlimited and one that's left out
 is 0. A customer gets the best of the plan's limit and those that they may keep, plus their add-ons.
 
+A resource is always listed with its `id` and `kind`. Its other two fields work like this:
+
+| Field | Left out of an update | Left out of a new resource | Sent | Null |
+|-|-|-|-|-|
+| `depends_on` | Keeps its dependencies | It depends on nothing | Replaces the whole list, and `[]` clears it | 400 |
+| `last_used_at` | Keeps its last use | It has no last use | The later use is kept | As if left out |
+
+An update without `depends_on` is answered just as if it had listed the dependencies that it keeps, also
+for the way back and the limit of 20,000. An id that was removed and is registered again is new. A
+subscription, though, is replaced whole, so add-ons that it leaves out are dropped.
+
 A preview, or a change to a subscription, favorites or resources, replies with `limits`, `pauses` and
 `restores`. A paused resource has a `reason`: whether its kind is `at_limit`, and which paused
 resources it `waits_for`. An error is `{error, message}`.
@@ -58,7 +69,8 @@ A write that's repeated within a day under the same `idempotency-key` header get
 isn't done again. If that reply was over 1 MiB, the repeat gets 409 `already_done`. Another request
 under a used key gets 409 `key_reused`. Only memory limits how many keys are kept. A use's takes about
 200 bytes, and another write's holds its reply too. Once 70% of `STET_MEMORY` is in use, a write under
-a new key may get 507 until older keys expire, while writes without one go on.
+a new key may get 507 until older keys expire, while writes without one go on. So an application that
+records very many uses can send them without keys.
 
 ## What's proved
 
@@ -90,7 +102,10 @@ answer, is only tested:
   resource depends on the one removed.
 - A choice of favorites honors them, and spares what's running, as a downgrade does.
 - If one of those three changes the account, it leaves nothing paused that could be restored together.
-- Kinds, dependencies and favorites are stored as they were sent, and the other resources keep theirs.
+- Kinds, dependencies and favorites are stored as they were sent. A resource keeps its dependencies
+  unless a `depends_on` is sent for it, and a new one without that has none (9).
+- A registration that lists only known resources, and sends no `depends_on`, leaves the account as it
+  was, including what's active and the way back (10).
 - A use changes no account, and the latest one is kept.
 - Limits are refused as too large just when one would be over 1,000,000,000.
 
@@ -102,6 +117,8 @@ accepted. Every change is also checked as it runs, for the way back, the stored 
 ## What's only tested
 
 - That valid requests are accepted, and which refusal the others get.
+- That a `depends_on` which is left out of a request's JSON is read as not sent, and that the
+  dependencies which an update keeps count toward the limit.
 - The replies, including that a preview matches its change (6). The compiler checks that a preview
   saves nothing.
 - That the most recently used come first, and then by id, and all of the order in which a registration
