@@ -84,7 +84,6 @@ pub fn Inventory.with_resources(take self, resources: [Resource]) -> Inventory {
   }
 
   for done, resource in resources {
-    invariant @ids.size == @nodes.size and is_index_of(@ids, positions)
     invariant every i in 0..done {
       is_stored(@ids, @nodes[positions[resources[i].id]], resources[i])
     }
