@@ -15,9 +15,15 @@
 9. A resource's dependencies change only when a request sends a `depends_on` for that resource.
 10. A registration that lists only resources I already have, and sends no `depends_on`, pauses nothing,
     restores nothing, and leaves my way back as it was.
+11. Before its time, a booking leaves my limits, what's active and my way back alone.
+12. A booking that still stands at its time takes effect exactly once, just as an immediate change would
+    then.
+13. The feed records every pause and restore exactly once, in order, and none that didn't happen, even
+    across a crash.
 
 ## Other rules
-- A change that lowers any limit is a downgrade, even if it raises another. It takes effect at once.
+- A change that lowers any limit is a downgrade, even if it raises another. It takes effect at once,
+  unless it's booked.
 - A downgrade may swap a running resource for a paused favorite, even of a kind whose limit it keeps.
 - Going "straight" back means that the next change of limits after a downgrade returns to the ones
   before, and that no resource was added, removed or given other dependencies, and no choice of
@@ -45,8 +51,15 @@
   resource depends on it. So a cycle has to be broken before its members are removed.
 - The latest use is kept, even of a paused resource. One over 5 minutes in the future gets 422.
 - A use is kept under its idempotency key, like any write.
-- Removing a customer removes their resources, favorites and uses. A reply that was kept under an
-  idempotency key can still be repeated until the key is a day old.
+- Removing a customer removes their resources, favorites, uses and booking. A booking whose time has
+  come takes effect first, and makes its event. A reply that was kept under an idempotency key can still
+  be repeated until the key is a day old.
+- An immediate change cancels a booking if its plan or version isn't the present one, even if it's the
+  one that was booked.
+- A booking replaces the whole subscription, so an add-on that's bought after it was made is dropped at
+  its time.
+- A booking whose time and subscription are both wrong gets `not_in_future`.
+- An `after` that's above the latest `seq` gets an empty list.
 - An id is 1 to 64 ASCII letters, digits, hyphens or underscores, and case matters. A customer's
   resources share one set of ids, whatever their kinds.
 - A customer may have 5,000 resources and 20,000 dependencies, even on an unlimited plan. A limit that
