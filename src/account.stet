@@ -216,6 +216,28 @@ pub fn Account.with_favorites(self, favorites: [Id], last_uses: LastUses) -> Acc
   Account { owned, limits: @limits, active, way_back: none }
 }
 
+// The ids that a change paused, in the order that they were registered. That includes any new
+// resource that starts out paused.
+pub fn Account.pauses_since(self, before: Account) -> List<Text> {
+  was_paused = Set.of(before.ids_that_are(active: false))
+  @ids_that_are(active: false).filter(id => not was_paused.has(id))
+}
+
+// The ids that a change restored, in the same order.
+pub fn Account.restores_since(self, before: Account) -> List<Text> {
+  was_paused = Set.of(before.ids_that_are(active: false))
+  @ids_that_are(active: true).filter(id => was_paused.has(id))
+}
+
+fn Account.ids_that_are(self, active: Bool) -> List<Text> {
+  var found = List<Text>()
+  for at, id in @owned.ids {
+    if @active[at] == active { found.push(id) }
+  }
+
+  found
+}
+
 // The flags, with the new resources after them as not running.
 fn padded(flags: [Bool], size: Size) -> List<Bool> {
   claim result.size == max(size, flags.size)

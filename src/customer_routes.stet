@@ -67,14 +67,14 @@ fn resubscribe(
   customer: Id,
   sent: SubscriptionChange,
 ) -> Response {
-  write_customer(request, caller, customer, (state, owner, _) => {
+  write_customer(request, caller, customer, (state, owner, now) => {
     (changed, outcome) = resubscribed(state, owner, sent.subscription.value)
     pauses = Set.of(outcome.pauses.map(resource => copy resource.id))
     if sent.expected_pauses is some(expected) and Set.of(expected.map(id => "{id}")) != pauses {
       fail error.conflict("That's no longer what would be paused.", code: "preview_outdated")
     }
 
-    state.customers.put(owner, changed)
+    state.save_customer(owner, changed, :subscription, now)
     http.json_of(200, outcome)
   })
 }

@@ -12,6 +12,7 @@ import server/http
 import server/saved_state
 import ./catalog_routes
 import ./customer_routes
+import ./feed_routes
 import ./resource_routes
 import ./state { database }
 
@@ -25,6 +26,7 @@ fn add_routes(edit router: http.Router<Text>) {
   }
 
   catalog_routes.add_routes(edit router)
+  feed_routes.add_routes(edit router)
 
   // A request may list all of a customer's resources.
   router.with(http.Options { max_body: 4 << 20 }, group => {

@@ -2,7 +2,9 @@
 import tasks
 import server/access_test
 import server/request_search
-import server/scenarios { Reply, TestClient, anonymous, as_user, kill, power_loss, start, wait }
+import server/scenarios {
+  Reply, TestClient, anonymous, as_user, checkpoint, kill, power_loss, start, wait,
+}
 import ./ids { Id }
 import ./inventory { Resource }
 import ./limits { Kind }
@@ -64,6 +66,7 @@ test "only staff publish an add-on, and it can't be changed" {
 }
 
 const pro = `{"plan":"pro","version":1}`
+const duo = `{"plan":"duo","version":1}`
 const free = `{"plan":"free","version":1}`
 
 fn join(customer: Str, year: Int, subscription: Str) -> Reply {
@@ -428,7 +431,6 @@ test "an update's dependencies can't be null, though its last use can" {
 
 test "an update that sends no dependencies keeps the way back" {
   with_acme(() => {
-    duo = `{"plan":"duo","version":1}`
     _ = staff().put("/plans/duo/versions/1", `{"limits":{"projects":2,"automations":1}}`)
     expect subscribe(duo).status() == 200
     first = register_json([
@@ -487,6 +489,108 @@ test "a resource shows its last use, which doesn't outlive it" {
   })
 }
 
+// "acme" is on "pro", with the projects "blog" and "shop", and "digest", which depends on "blog".
+// Its favorite is "shop". All of that fits in "duo" too, and the feed is empty.
+fn with_three_plans(scene: fn()) {
+  with_server(() => {
+    for (plan, projects, automations) in [("pro", 10, 10), ("duo", 2, 1), ("free", 1, 1)] {
+      room = json.object().put("projects", projects).put("automations", automations)
+      _ = staff().put("/plans/{plan}/versions/1", json.object().object("limits", room).finish())
+    }
+
+    _ = staff().put("/add-ons/one", `{"adds":{"projects":1}}`)
+    _ = join("acme", 2026, pro)
+    for id in ["blog", "shop"] { _ = register(id, :project) }
+    _ = register("digest", :automation, ["blog"])
+    expect prefer(["shop"]).status() == 200 and events().is_empty()
+    scene()
+  })
+}
+
+fn server_time() -> Moment { Moment.from_ms(checkpoint().at) }
+
+// A page of the feed, with a line for each event. Its pauses follow a -, and its restores a +.
+fn events(query: Str = "") -> List<Text> {
+  reply = app().get("/events{query}")
+  List.filled_by(reply.int_at("events.size"), i => {
+    [seq, customer, cause, pauses, restores] = [
+      "seq", "customer", "cause", "pauses", "restores",
+    ].map(field => reply.json_at("events.{i}.{field}").replace(`"`, "")) else panic("five fields")
+    "{seq} {customer} {cause} -{pauses} +{restores}"
+  })
+}
+
+test "each change that pauses or restores makes one event, and nothing else does" {
+  with_three_plans(() => {
+    _ = preview(free)
+    expect subscribe(`{"plan":"free","version":1,"expected_pauses":[]}`).status() == 409
+    expect subscribe(duo).status() == 200 and events().is_empty()
+    for client in [with_key(app(), "key"), with_key(app(), "key"), app()] {
+      expect client.put("/customers/acme/subscription", free).status() == 200
+    }
+
+    _ = prefer(["blog"])
+    for id in ["digest", "blog"] { expect app().delete("{acme_resources}/{id}").status() == 200 }
+    _ = register("wiki", :project)
+    expect app().delete("/customers/acme").status() == 204
+    expect events() == [
+      "1 acme subscription -[blog,digest] +[]",
+      "2 acme favorites -[shop] +[blog,digest]",
+      "3 acme removal -[] +[shop]",
+      "4 acme registration -[wiki] +[]",
+    ]
+  })
+}
+
+test "an event has its time, and the limits after the change" {
+  with_three_plans(() => {
+    began = server_time()
+    _ = subscribe(free)
+    reply = staff().get("/events")
+    at = reply.json_at("events.0.at")
+    expect began <= json.decode<Moment>(at) <= server_time()
+    expect reply.body
+      == `{"events":[{"seq":1,"at":`
+        + at
+        + `,"customer":"acme","cause":"subscription",`
+        + `"limits":{"projects":1,"automations":1,"integrations":0},`
+        + `"pauses":["blog","digest"],"restores":[]}]}`
+  })
+}
+
+test "the feed comes in pages of 100, after a whole number" {
+  with_three_plans(() => {
+    for turn in 0..102 {
+      _ = subscribe(if turn % 2 == 0 { free } else { pro })
+    }
+
+    all = List.filled_by(102, turn => {
+      lists = if turn % 2 == 0 { "-[blog,digest] +[]" } else { "-[] +[blog,digest]" }
+      "{turn + 1} acme subscription {lists}"
+    })
+
+    expect events() == all[..100] and events("?after=0") == all[..100]
+    expect events("?after=1") == all[1..101] and events("?after=100") == all[100..]
+    for after in [102, 103, Int.max_value()] { expect events("?after={after}").is_empty() }
+    for after in ["-1", "1.5", "1e2", "x", "", "%201"] {
+      expect app().get("/events?after={after}").status() == 400
+    }
+  })
+}
+
+test "whatever fails, a change and its event are saved together" {
+  with_three_plans(() => {
+    _ = simulate(() => subscribe(free))
+    expect events().is_empty() == paused().is_empty()
+    expect subscribe(free).status() == 200
+    power_loss()
+    start([])
+    _ = subscribe(pro)
+    expect events()
+      == ["1 acme subscription -[blog,digest] +[]", "2 acme subscription -[] +[blog,digest]"]
+  })
+}
+
 // Every route but /healthz, as a request that works in `with_workspace`, in this order.
 data Route { method: Text, path: Text, body: Text = "" }
 
@@ -502,6 +606,7 @@ const reads: List<Route> = [
   Route { method: "GET", path: acme_resources },
   Route { method: "GET", path: "/customers/acme/resources/blog" },
   Route { method: "POST", path: "/customers/acme/subscription/preview", body: free },
+  Route { method: "GET", path: "/events" },
 ]
 
 const customer_writes: List<Route> = [

@@ -4,10 +4,11 @@ import json { Json }
 import server/http { Request, Response, SignedIn }
 import server/verbs { Verbs }
 import ./account { Account }
+import ./feed { Cause }
 import ./ids { Id }
 import ./inventory { Refusal, Resource, max_dependencies, max_resources }
 import ./limits { Kind }
-import ./state { database, write_customer, State }
+import ./state { database, write_customer, Customer, State }
 import ./views { ResourceView, Status }
 
 pub fn add_routes(edit router: http.Router<Text>) {
@@ -43,7 +44,7 @@ fn register(
       fail error_for(e)
     }
 
-    save_account(edit state, owner, before, after)
+    save_account(edit state, owner, after, :registration, now)
   })
 }
 
@@ -68,12 +69,12 @@ fn show(_: SignedIn<Text>, request: Request, customer: Id, resource: Id) -> Reso
 }
 
 fn remove(caller: SignedIn<Text>, request: Request, customer: Id, resource: Id) -> Response {
-  write_customer(request, caller, customer, (state, owner, _) => {
+  write_customer(request, caller, customer, (state, owner, now) => {
     before = state.customer(owner).account
     position = error.found(before.owned.ids.find(resource))
     after = before.without(position, state.last_uses_of(owner)) catch e { fail error_for(e) }
     state.last_uses.remove((owner, resource))
-    save_account(edit state, owner, before, after)
+    save_account(edit state, owner, after, :removal, now)
   })
 }
 
@@ -85,13 +86,13 @@ fn set_favorites(
   customer: Id,
   sent: Favorites,
 ) -> Response {
-  write_customer(request, caller, customer, (state, owner, _) => {
+  write_customer(request, caller, customer, (state, owner, now) => {
     before = state.customer(owner).account
     after = before.with_favorites(sent.favorites, state.last_uses_of(owner)) catch e {
       fail error_for(e)
     }
 
-    save_account(edit state, owner, before, after)
+    save_account(edit state, owner, after, :favorites, now)
   })
 }
 
@@ -138,9 +139,16 @@ fn save_use(edit state: State, customer: Str, resource: Str, at: Moment, now: Mo
   state.last_uses.put((customer, resource), at)
 }
 
-fn save_account(edit state: State, customer: Str, before: Account, after: Account) -> Response {
-  _ = state.customers.update(customer, owner => { owner.account = after })
-  http.json_of(200, views.of_change(before, after, state.last_uses_of(customer)))
+fn save_account(
+  edit state: State,
+  customer: Str,
+  account: Account,
+  cause: Cause,
+  now: Moment,
+) -> Response {
+  before = state.customer(customer)
+  state.save_customer(customer, Customer { ..before, account }, cause, now)
+  http.json_of(200, views.of_change(before.account, account, state.last_uses_of(customer)))
 }
 
 fn error_for(refusal: Refusal) -> error.Error {

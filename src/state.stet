@@ -6,6 +6,7 @@ import server/saved_state { Tx }
 import server/store
 import ./account { Account, moves_fairly }
 import ./catalog { AddOn, PlanVersion, Purchase, Quantity, Version }
+import ./feed { Cause, Feed }
 import ./ids { Id }
 import ./limits { Limits, is_downgrade, max_count }
 import ./ranking { LastUses }
@@ -19,6 +20,7 @@ pub type State {
   pub customers: store.Table<Text, Customer> = store.Table(),
   // By customer and resource. These change often, so they're kept out of the customer's large row.
   pub last_uses: store.Table<(Text, Text), Moment> = store.Table(),
+  pub feed: Feed = Feed(),
 }
 
 pub State is store.Tables
@@ -80,6 +82,13 @@ inline fn State.change_catalog(
 
 pub fn State.customer(self, id: Str) -> Customer { error.found(@customers.get(id)) }
 
+// Replaces a customer, and tells the feed what that pauses and restores.
+pub fn State.save_customer(edit self, id: Str, take changed: Customer, cause: Cause, now: Moment) {
+  before = @customer(id)
+  @feed.record(id, cause, before.account, changed.account, now)
+  @customers.put(id, changed)
+}
+
 pub fn State.last_uses_of(self, customer: Str) -> LastUses {
   var times = Map<Text, Moment>()
   for row in @last_uses.all().under(customer) { times[row.key().1] = row.value() }
@@ -127,7 +136,7 @@ pub proof fn new_state_has_due_limits() { claim State {}.has_due_limits() }
 
 pub State is saved_state.Stored {
   fn rules(before: State, after: State, edit tx: Tx) {
-    State { plans, add_ons, customers, last_uses: _ } = after
+    State { plans, add_ons, customers, last_uses: _, feed: _ } = after
 
     is_fixed = plans.all_old_rows(before.plans, _ => false)
       and add_ons.all_old_rows(before.add_ons, _ => false)

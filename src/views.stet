@@ -92,22 +92,11 @@ pub data ChangeView is Json {
 }
 
 pub fn of_change(before: Account, after: Account, last_uses: LastUses) -> ChangeView {
-  var was_paused = Set<Text>()
-  for at, id in before.owned.ids {
-    if not before.active[at] { was_paused.add(id) }
-  }
-
+  pauses = Set.of(after.pauses_since(before))
+  restores = Set.of(after.restores_since(before))
   ChangeView {
     limits: after.limits,
-    pauses: of_resources(
-      after,
-      last_uses,
-      at => not after.active[at] and not was_paused.has(after.owned.ids[at]),
-    ),
-    restores: of_resources(
-      after,
-      last_uses,
-      at => after.active[at] and was_paused.has(after.owned.ids[at]),
-    ),
+    pauses: of_resources(after, last_uses, at => pauses.has(after.owned.ids[at])),
+    restores: of_resources(after, last_uses, at => restores.has(after.owned.ids[at])),
   }
 }
