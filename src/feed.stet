@@ -6,6 +6,9 @@ import ./limits { Limits }
 
 const page_size = 100
 
+// That's 30 days, and an hour more so that a correction of the clock can't cut them short.
+const lifetime = 24h * 30 + 1h
+
 pub type Cause = subscription | favorites | registration | removal
 
 // Callers are shown all of an event.
@@ -18,9 +21,19 @@ pub data Event is Json {
   restores: List<Text>,
 }
 
+fn Event.expires_at(self) -> Moment { @at + lifetime }
+
+pub data EventIndexes { expires: store.Due }
+
+pub EventIndexes is store.Indexes<Int, Event> {
+  fn add_keys(edit self, _seq: Int, event: Event) { @expires.add(event.expires_at()) }
+}
+
 pub type Feed {
-  pub readonly events: store.Table<Int, Event> = store.Table(),  // by seq
+  // by seq
+  pub readonly events: store.Table<Int, Event, store.InMemory, EventIndexes> = store.Table(),
   pub readonly last_seq: Int = 0,
+  last_dropped: Int = 0,
 }
 
 pub Feed is store.Tables
@@ -44,7 +57,28 @@ pub fn Feed.record(
   @events.insert(@last_seq, Event { at, customer, cause, limits: after.limits, pauses, restores })
 }
 
-// The next events for a caller who has seen those up to `after`, each with its seq.
-pub fn Feed.page(self, after: Int?) -> List<(Int, Event)> {
-  @events.all().after(after else 0).limit(page_size).to_list()
+pub fn Feed.drop_if_expired(edit self, seq: Int, now: Moment) {
+  if @events.read(seq, event => event.expires_at() <= now) != true { return }
+  @events.remove(seq)
+  @last_dropped = max(@last_dropped, seq)
+}
+
+// The next events for a caller who has seen those up to `after`, each with its seq. Returns none if
+// one that they haven't seen has expired.
+pub fn Feed.page(self, after: Int?, now: Moment) -> List<(Int, Event)>? {
+  last_expired = @last_expired(now)
+  seen = after else last_expired
+  if seen < last_expired { return none }
+  @events.all().after(seen).limit(page_size).to_list()
+}
+
+// This counts the events that are still waiting to be dropped, as they may be after a long stop.
+fn Feed.last_expired(self, now: Moment) -> Int {
+  var seq = @last_dropped
+  for row in @events.all().after(@last_dropped) {
+    if row.read(event => now < event.expires_at()) { break }
+    seq = row.key()
+  }
+
+  seq
 }

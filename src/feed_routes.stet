@@ -1,4 +1,5 @@
 // The route by which the application follows what's paused and restored.
+import error
 import format
 import json { Json }
 import server/http { Request, Response, SignedIn }
@@ -18,9 +19,12 @@ data EventView { seq: Int, event: format.Flat<Event> }
 data EventList is Json { events: List<EventView> }
 
 fn list(_: SignedIn<Text>, request: Request, position: Position) -> Response {
+  now = Clock.now()
+
   // A page may be over 30 MB, so it's encoded inside the read, which lets other requests go on.
   database.read(request, state => {
-    page = state.feed.page(position.after)
+    page = state.feed.page(position.after, now)
+      else fail error.new(410, "Some of those events are no longer kept.", code: "events_expired")
     events = page.map(((seq, event)) => EventView { seq, event: format.Flat(event) })
     http.json_of(200, EventList { events })
   })

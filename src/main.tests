@@ -3,7 +3,8 @@ import tasks
 import server/access_test
 import server/request_search
 import server/scenarios {
-  Reply, TestClient, anonymous, as_user, checkpoint, kill, power_loss, start, wait,
+  Reply, TestClient, anonymous, as_user, checkpoint, day, kill, move_clock, power_loss, start,
+  stored_rows, wait,
 }
 import ./ids { Id }
 import ./inventory { Resource }
@@ -531,14 +532,19 @@ test "each change that pauses or restores makes one event, and nothing else does
 
     _ = prefer(["blog"])
     for id in ["digest", "blog"] { expect app().delete("{acme_resources}/{id}").status() == 200 }
-    _ = register("wiki", :project)
-    expect app().delete("/customers/acme").status() == 204
     expect events() == [
       "1 acme subscription -[blog,digest] +[]",
       "2 acme favorites -[shop] +[blog,digest]",
       "3 acme removal -[] +[shop]",
-      "4 acme registration -[wiki] +[]",
     ]
+
+    wait(day * 32)
+    expired = app().get("/events?after=2")
+    expect expired.status() == 410 and expired.text_at("error") == "events_expired"
+    expect events("?after=3").is_empty() and events().is_empty()
+    _ = register("wiki", :project)
+    expect app().delete("/customers/acme").status() == 204
+    expect events() == ["4 acme registration -[wiki] +[]"]
   })
 }
 
@@ -588,6 +594,32 @@ test "whatever fails, a change and its event are saved together" {
     _ = subscribe(pro)
     expect events()
       == ["1 acme subscription -[blog,digest] +[]", "2 acme subscription -[] +[blog,digest]"]
+  })
+}
+
+test "an event is kept for 30 days, is gone a day later, and its seq is never used again" {
+  with_three_plans(() => {
+    _ = subscribe(free)
+    wait(day * 2)
+    _ = subscribe(pro)
+    wait(day * 28)
+    expect events("?after=0").size == 2 and stored_rows("feed.events").size == 2
+
+    wait(day)
+    expect app().get("/events?after=0").status() == 410 and stored_rows("feed.events").size == 1
+    expect events() == ["2 acme subscription -[] +[blog,digest]"] and events("?after=1") == events()
+
+    // The reply doesn't depend on whether the job that drops events has noticed the time yet.
+    move_clock(day * 2)
+    expect app().get("/events?after=1").status() == 410 and events().is_empty()
+    wait(5s)
+    expect stored_rows("feed.events").is_empty()
+
+    kill()
+    start([])
+    _ = subscribe(free)
+    expect app().get("/events?after=1").status() == 410
+    expect events("?after=2") == ["3 acme subscription -[blog,digest] +[]"]
   })
 }
 

@@ -2,6 +2,7 @@
 import error
 import json { Json }
 import server/http { Request, Response, SignedIn, Staff }
+import server/jobs
 import server/saved_state { Tx }
 import server/store
 import ./account { Account, moves_fairly }
@@ -49,6 +50,15 @@ pub inline fn write_catalog(
   change: fn(edit State) -> Response fails error.Error,
 ) -> Response {
   database.write(request, caller, (state, _) => state.change_catalog(change))
+}
+
+// Runs until the server stops.
+pub fn drop_expired_events() {
+  jobs.when_due(
+    database,
+    state => state.feed.events.times(it => it.expires),
+    (state, tx, seq) => state.feed.drop_if_expired(seq, tx.now),
+  )
 }
 
 inline fn State.change_customer(
