@@ -50,7 +50,7 @@ fn remove(caller: SignedIn<Text>, request: Request, customer: Id) -> Response {
 }
 
 fn preview(_: SignedIn<Text>, request: Request, customer: Id, wanted: Subscription) -> ChangeView {
-  database.read(request, state => resubscribed(state, customer, wanted).1)
+  database.read(request, state => resubscribed(state, customer, state.customer(customer), wanted).1)
 }
 
 // `expected_pauses` has the ids that the customer agreed to, from a preview.
@@ -68,7 +68,7 @@ fn resubscribe(
   sent: SubscriptionChange,
 ) -> Response {
   write_customer(request, caller, customer, (state, owner, now) => {
-    (changed, outcome) = resubscribed(state, owner, sent.subscription.value)
+    (changed, outcome) = resubscribed(state, owner, state.customer(owner), sent.subscription.value)
     pauses = Set.of(outcome.pauses.map(resource => copy resource.id))
     if sent.expected_pauses is some(expected) and Set.of(expected.map(id => "{id}")) != pauses {
       fail error.conflict("That's no longer what would be paused.", code: "preview_outdated")
@@ -79,13 +79,16 @@ fn resubscribe(
   })
 }
 
-// The customer as they would be with another subscription. A preview and a change both use this,
-// so that they can't disagree.
-fn resubscribed(state: State, id: Str, subscription: Subscription) -> (Customer, ChangeView) {
-  before = state.customer(id)
-  limits = state.limits_for(subscription, before.joined_at)
+// The customer after an immediate change, and the reply to it or to its preview.
+fn resubscribed(
+  state: State,
+  id: Str,
+  before: Customer,
+  subscription: Subscription,
+) -> (Customer, ChangeView) {
   last_uses = state.last_uses_of(id)
-  account = before.account.under(limits, last_uses)
-  outcome = views.of_change(before.account, account, last_uses)
-  (Customer { ..before, subscription, account }, outcome)
+  after = state.resubscribed(before, subscription, last_uses)
+  var outcome = views.of_change(before.account, after.account, last_uses)
+  if before.booking is not none and after.booking is none { outcome.cancels_booking = true }
+  (after, outcome)
 }

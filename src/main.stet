@@ -10,6 +10,7 @@ import server/auth
 import server/config
 import server/http
 import server/saved_state
+import ./booking_routes
 import ./catalog_routes
 import ./customer_routes
 import ./feed_routes
@@ -31,6 +32,7 @@ fn add_routes(edit router: http.Router<Text>) {
   // A request may list all of a customer's resources.
   router.with(http.Options { max_body: 4 << 20 }, group => {
     customer_routes.add_routes(edit group)
+    booking_routes.add_routes(edit group)
     resource_routes.add_routes(edit group)
   })
 

@@ -623,7 +623,97 @@ test "an event is kept for 30 days, is gone a day later, and its seq is never us
   })
 }
 
-// Every route but /healthz, as a request that works in `with_workspace`, in this order.
+const acme_booking = "/customers/acme/subscription/booking"
+const pro_and_one = `{"plan":"pro","version":1,"add_ons":{"one":1}}`
+
+fn book(subscription: Str, time: Moment, customer: Str = "acme") -> Reply {
+  body = `{"effective_at":` + "{json.encode(time)},{subscription[1..]}"
+  app().put("/customers/{customer}/subscription/booking", body)
+}
+
+fn present_plan() -> Text { app().get("/customers/acme").text_at("subscription.plan") }
+
+test "a booking shows what a preview would, and changes nothing else" {
+  with_three_plans(() => {
+    before = shown_of("acme")
+    expect app().get(acme_booking).status() == 404 and not before[0].contains("booking")
+    expect book(duo, server_time() + 1m).status() == 200
+
+    booked = `{"subscription":{"plan":"free","version":1,"add_ons":{}},`
+      + `"effective_at":"9999-12-31T23:59:59.000Z"`
+    reply =
+      app().put(acme_booking, `{"plan":"free","version":1,"effective_at":"9999-12-31T23:59:59Z"}`)
+    expect reply.status() == 200 and ids_in(reply, "pauses") == ["blog", "digest"]
+    wait(2m)
+    expect app().get(acme_booking).body == reply.body
+    expect app().get("/customers/acme").json_at("booking") == booked + "}"
+    expect present_plan() == "pro" and paused().is_empty() and events().is_empty()
+
+    expect app().delete(acme_booking).status() == 204
+    expect app().delete(acme_booking).status() == 404
+    expect shown_of("acme") == before
+    expect reply.body == "{booked},{preview(free).body[1..]}"
+  })
+}
+
+test "a refused request leaves the booking" {
+  with_three_plans(() => {
+    time = server_time() + 1m
+    booked = book(free, time)
+    for (reply, status, code) in [
+      (book(duo, time - day), 422, "not_in_future"),
+      (book(duo, server_time()), 422, "not_in_future"),
+      (book(`{"plan":"gold","version":1}`, time), 422, "unknown_plan"),
+      (book(`{"plan":"duo","version":1,"add_ons":{"x":1}}`, time), 422, "unknown_add_on"),
+      (
+        book(`{"plan":"duo","version":1,"add_ons":{"one":999999999}}`, time),
+        422,
+        "limit_too_large",
+      ),
+      (subscribe(`{"plan":"duo","version":1,"expected_pauses":["shop"]}`), 409, "preview_outdated"),
+    ] {
+      expect reply.status() == status and reply.text_at("error") == code
+    }
+
+    expect app().put(acme_booking, duo).status() == 400
+    expect book(duo, time, "nobody").status() == 404
+    expect app().get(acme_booking).body == booked.body
+  })
+}
+
+test "an immediate change cancels a booking only if it's to another plan or version" {
+  other = each(duo, `{"plan":"pro","version":2}`)
+  with_three_plans(() => {
+    _ = staff().put("/plans/pro/versions/2", `{"limits":{"projects":11,"automations":10}}`)
+    booked = book(free, server_time() + 10s)
+    for reply in [preview(pro_and_one), subscribe(pro_and_one)] {
+      expect reply.int_at("limits.projects") == 11 and not reply.contains("cancels_booking")
+    }
+
+    shown = preview(other)
+    expect shown.json_at("cancels_booking") == "true"
+    expect app().get(acme_booking).body == booked.body
+    expect subscribe(other).body == shown.body
+    expect app().get(acme_booking).status() == 404
+
+    before = shown_of("acme")
+    wait(15s)
+    expect shown_of("acme") == before and events().is_empty()
+  })
+}
+
+test "a customer's booking is removed with them" {
+  with_three_plans(() => {
+    _ = book(free, server_time() + 10s)
+    _ = app().delete("/customers/acme")
+    expect not join("acme", 2026, pro).contains("booking")
+    wait(15s)
+    expect present_plan() == "pro" and events().is_empty()
+  })
+}
+
+// Every route but /healthz, as a request that works in `with_workspace`, in this order. Reading
+// the booking needs one to be made first.
 data Route { method: Text, path: Text, body: Text = "" }
 
 const catalog_writes: List<Route> = [
@@ -638,10 +728,17 @@ const reads: List<Route> = [
   Route { method: "GET", path: acme_resources },
   Route { method: "GET", path: "/customers/acme/resources/blog" },
   Route { method: "POST", path: "/customers/acme/subscription/preview", body: free },
+  Route { method: "GET", path: acme_booking },
   Route { method: "GET", path: "/events" },
 ]
 
 const customer_writes: List<Route> = [
+  Route {
+    method: "PUT",
+    path: acme_booking,
+    body: `{"plan":"free","version":1,"effective_at":"2999-01-01T00:00:00Z"}`,
+  },
+  Route { method: "DELETE", path: acme_booking },
   Route { method: "PUT", path: "/customers/acme/favorites", body: `{"favorites":["blog"]}` },
   Route {
     method: "POST",
@@ -668,6 +765,7 @@ fn shown_of(customer: Str) -> List<Text> {
 
 test "every route refuses a caller who has no token, or a wrong one" {
   with_workspace(() => {
+    _ = book(pro, server_time() + day)
     strangers = [anonymous()]
       + [
         "Bearer",
@@ -703,6 +801,7 @@ test "no request about one customer touches another, even with the same resource
     expect app().put("/customers/acme2/subscription", free).int_at("pauses.size") == 1
     expect not app().get("{acme_resources}/blog").contains("last_used_at")
 
+    for customer in ["acme", "acme2"] { _ = book(pro, server_time() + day, customer) }
     before = shown_of("acme2")
     for route in reads + customer_writes {
       expect 200 <= route.send(app()).status() <= 204

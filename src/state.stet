@@ -13,7 +13,14 @@ import ./limits { Limits, is_downgrade, max_count }
 import ./ranking { LastUses }
 
 pub data Subscription is Json { plan: Id, version: Version, add_ons: Map<Id, Quantity> = Map() }
-pub data Customer { joined_at: Moment, subscription: Subscription, account: Account }
+pub data Booking is Json { subscription: Subscription, effective_at: Moment }
+
+pub data Customer {
+  joined_at: Moment,
+  subscription: Subscription,
+  account: Account,
+  booking: Booking? = none,
+}
 
 pub type State {
   pub plans: store.Table<(Text, Int), PlanVersion> = store.Table(),  // by plan and version
@@ -91,6 +98,25 @@ inline fn State.change_catalog(
 }
 
 pub fn State.customer(self, id: Str) -> Customer { error.found(@customers.get(id)) }
+
+// The customer as they would be with another subscription. Previews, immediate changes and bookings
+// all use this, so that they can't disagree.
+pub fn State.resubscribed(
+  self,
+  before: Customer,
+  subscription: Subscription,
+  last_uses: LastUses,
+) -> Customer {
+  account = before.account.under(@limits_for(subscription, before.joined_at), last_uses)
+  keeps_plan = subscription.plan == before.subscription.plan
+    and subscription.version == before.subscription.version
+  Customer {
+    ..before,
+    subscription,
+    account,
+    booking: if keeps_plan { before.booking } else { none },
+  }
+}
 
 // Replaces a customer, and tells the feed what that pauses and restores.
 pub fn State.save_customer(edit self, id: Str, take changed: Customer, cause: Cause, now: Moment) {

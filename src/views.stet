@@ -4,7 +4,7 @@ import ./account { Account }
 import ./limits { Kind, Limits }
 import ./ranking { LastUses }
 import ./selection { count_active }
-import ./state { Customer, Subscription }
+import ./state { Booking, Customer, Subscription }
 
 pub data Usage { projects: Int, automations: Int, integrations: Int }
 
@@ -15,6 +15,7 @@ pub data CustomerView is Json {
   limits: Limits,
   usage: Usage,
   favorites: List<Text>,
+  booking: Booking?,
 }
 
 pub fn of_customer(id: Str, customer: Customer) -> CustomerView {
@@ -31,6 +32,7 @@ pub fn of_customer(id: Str, customer: Customer) -> CustomerView {
       integrations: count_active(owned.nodes, active, :integration),
     },
     favorites: owned.ids_at(owned.favorites),
+    booking: customer.booking,
   }
 }
 
@@ -89,6 +91,7 @@ pub data ChangeView is Json {
   limits: Limits,
   pauses: List<ResourceView>,
   restores: List<ResourceView>,
+  cancels_booking: Bool? = none,  // true, or left out
 }
 
 pub fn of_change(before: Account, after: Account, last_uses: LastUses) -> ChangeView {
