@@ -9,7 +9,7 @@ const page_size = 100
 // That's 30 days, and an hour more so that a correction of the clock can't cut them short.
 const lifetime = 24h * 30 + 1h
 
-pub type Cause = subscription | favorites | registration | removal
+pub type Cause = booking | subscription | favorites | registration | removal
 
 // Callers are shown all of an event.
 pub data Event is Json {
@@ -51,7 +51,7 @@ pub fn Feed.record(
 ) {
   pauses = after.pauses_since(before)
   restores = after.restores_since(before)
-  if pauses.is_empty() and restores.is_empty() { return }
+  if pauses.is_empty() and restores.is_empty() and cause is not :booking { return }
 
   @last_seq += 1
   @events.insert(@last_seq, Event { at, customer, cause, limits: after.limits, pauses, restores })

@@ -36,6 +36,7 @@ fn add_routes(edit router: http.Router<Text>) {
     resource_routes.add_routes(edit group)
   })
 
+  router.background(() => state.carry_out_bookings())
   router.background(() => state.drop_expired_events())
   router.health("/healthz", () => true)
 }

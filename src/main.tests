@@ -712,6 +712,78 @@ test "a customer's booking is removed with them" {
   })
 }
 
+const booked_downgrade = "1 acme booking -[blog,digest] +[]"
+
+test "a booking takes effect at its time, with no request to set it off" {
+  // A change's time is in whole milliseconds, and a booking's needn't be.
+  delay = each(10s, 10s + 500us)
+  with_three_plans(() => {
+    time = server_time() + delay
+    limits = book(free, time).json_at("limits")
+    wait(9s)
+    expect events().is_empty() and paused().is_empty()
+
+    wait(6s)
+    feed = app().get("/events")
+    expect events() == [booked_downgrade] and feed.json_at("events.0.limits") == limits
+    expect time <= json.decode<Moment>(feed.json_at("events.0.at")) <= time + 5s
+    expect present_plan() == "free" and app().get(acme_booking).status() == 404
+    expect ids_in(subscribe(pro), "restores") == ["blog", "digest"]
+    expect events("?after=1") == ["2 acme subscription -[] +[blog,digest]"]
+  })
+}
+
+test "a booking goes by the favorites and the uses of its time" {
+  is_by_favorite = each(true, false)
+  with_three_plans(() => {
+    _ = use_at("shop", "2026-01-01T00:00:00Z")
+    if not is_by_favorite { _ = prefer([]) }
+    expect ids_in(book(free, server_time() + 10s), "pauses") == ["blog", "digest"]
+    _ = if is_by_favorite { prefer(["blog"]) } else { use_at("blog", "2026-02-01T00:00:00Z") }
+    expect ids_in(app().get(acme_booking), "pauses") == ["shop"]
+    wait(15s)
+    expect paused() == ["shop"]
+  })
+}
+
+test "only the booking that stands takes effect, and it makes an event even if it pauses nothing" {
+  with_three_plans(() => {
+    _ = book(free, server_time() + 10s)
+    expect app().delete(acme_booking).status() == 204
+    wait(15s)
+    expect present_plan() == "pro" and events().is_empty()
+
+    time = server_time() + 10s
+    for plan in [free, duo] { _ = book(plan, time) }
+    wait(15s)
+    expect present_plan() == "duo" and paused().is_empty()
+    expect events() == ["1 acme booking -[] +[]"]
+
+    _ = book(duo, server_time() + 10s)
+    wait(15s)
+    expect events("?after=1") == ["2 acme booking -[] +[]"]
+  })
+}
+
+test "a booking can go straight back" {
+  with_three_plans(() => {
+    before = shown_of("acme")
+    _ = join("bo", 2026, duo)
+    projects = ["a", "b", "c"].map(id => Resource { id: Id(id), kind: :project })
+    _ = app().post("/customers/bo/resources", json.object().put("resources", projects).finish())
+    _ = book(free, server_time() + 10s, "bo")
+    wait(15s)
+
+    // A fresh choice would now prefer "c".
+    expect app().post("/customers/bo/resources/c/uses", `{}`).status() == 204
+    _ = book(duo, server_time() + 10s, "bo")
+    wait(15s)
+    expect events()
+      == ["1 bo registration -[c] +[]", "2 bo booking -[b] +[]", "3 bo booking -[] +[b]"]
+    expect shown_of("acme") == before
+  })
+}
+
 // Every route but /healthz, as a request that works in `with_workspace`, in this order. Reading
 // the booking needs one to be made first.
 data Route { method: Text, path: Text, body: Text = "" }

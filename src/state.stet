@@ -22,10 +22,23 @@ pub data Customer {
   booking: Booking? = none,
 }
 
+fn Customer.due_booking(self, now: Moment) -> Booking? {
+  booking = try @booking
+  if booking.effective_at <= now { booking } else { none }
+}
+
+pub data CustomerIndexes { booked_for: store.Due }
+
+pub CustomerIndexes is store.Indexes<Text, Customer> {
+  fn add_keys(edit self, _id: Text, customer: Customer) {
+    @booked_for.add(customer.booking?.effective_at)
+  }
+}
+
 pub type State {
   pub plans: store.Table<(Text, Int), PlanVersion> = store.Table(),  // by plan and version
   pub add_ons: store.Table<Text, AddOn> = store.Table(),
-  pub customers: store.Table<Text, Customer> = store.Table(),
+  pub customers: store.Table<Text, Customer, store.InMemory, CustomerIndexes> = store.Table(),
   // By customer and resource. These change often, so they're kept out of the customer's large row.
   pub last_uses: store.Table<(Text, Text), Moment> = store.Table(),
   pub feed: Feed = Feed(),
@@ -59,7 +72,15 @@ pub inline fn write_catalog(
   database.write(request, caller, (state, _) => state.change_catalog(change))
 }
 
-// Runs until the server stops.
+// This job and the next run until the server stops.
+pub fn carry_out_bookings() {
+  jobs.when_due(
+    database,
+    state => state.customers.times(it => it.booked_for),
+    (state, tx, customer) => state.carry_out_booking(customer, tx.now),
+  )
+}
+
 pub fn drop_expired_events() {
   jobs.when_due(
     database,
@@ -116,6 +137,18 @@ pub fn State.resubscribed(
     account,
     booking: if keeps_plan { before.booking } else { none },
   }
+}
+
+// The customer with their booking carried out, or none if they have none that's due.
+fn State.after_booking(self, id: Str, now: Moment) -> Customer? {
+  before = try @customers.get(id)
+  booking = try before.due_booking(now)
+  @resubscribed(Customer { ..before, booking: none }, booking.subscription, @last_uses_of(id))
+}
+
+fn State.carry_out_booking(edit self, id: Str, now: Moment) {
+  changed = @after_booking(id, now) else return
+  @save_customer(id, changed, :booking, now)
 }
 
 // Replaces a customer, and tells the feed what that pauses and restores.
