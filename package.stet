@@ -10,4 +10,5 @@ limits src/main.stet
   nobody may use saved_state.Tx.skip_proof
   // The two functions there that write say whose rows a request may change.
   only src/state may use saved_state.Database.write
-  nobody may use saved_state.Database.change
+  // This is for a booking that's due, which has to be saved before a request's own write.
+  only src/state may use saved_state.Database.change

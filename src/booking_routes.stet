@@ -5,7 +5,7 @@ import json { Json }
 import server/http { Request, Response, SignedIn }
 import server/verbs { Verbs }
 import ./ids { Id }
-import ./state { Booking, Customer, State, Subscription, database, write_customer }
+import ./state { Booking, Customer, State, Subscription, read_customer, write_customer }
 import ./views { ChangeView }
 
 pub fn add_routes(edit router: http.Router<Text>) {
@@ -32,8 +32,7 @@ fn book(caller: SignedIn<Text>, request: Request, customer: Id, sent: NewBooking
 }
 
 fn show(_: SignedIn<Text>, request: Request, customer: Id) -> BookingView {
-  database.read(request, state => {
-    found = state.customer(customer)
+  read_customer(request, customer, (state, found) => {
     preview(state, customer, found, error.found(found.booking))
   })
 }

@@ -6,7 +6,7 @@ import server/http { Request, Response, SignedIn }
 import server/verbs { Verbs }
 import ./account { Account }
 import ./ids { Id }
-import ./state { State, database, write_customer, Customer, Subscription }
+import ./state { State, read_customer, write_customer, Customer, Subscription }
 import ./views { ChangeView, CustomerView }
 
 pub fn add_routes(edit router: http.Router<Text>) {
@@ -37,7 +37,7 @@ fn add(caller: SignedIn<Text>, request: Request, customer: Id, new: NewCustomer)
 }
 
 fn show(_: SignedIn<Text>, request: Request, customer: Id) -> CustomerView {
-  database.read(request, state => views.of_customer(customer, state.customer(customer)))
+  read_customer(request, customer, (_, found) => views.of_customer(customer, found))
 }
 
 fn remove(caller: SignedIn<Text>, request: Request, customer: Id) -> Response {
@@ -50,7 +50,7 @@ fn remove(caller: SignedIn<Text>, request: Request, customer: Id) -> Response {
 }
 
 fn preview(_: SignedIn<Text>, request: Request, customer: Id, wanted: Subscription) -> ChangeView {
-  database.read(request, state => resubscribed(state, customer, state.customer(customer), wanted).1)
+  read_customer(request, customer, (state, found) => resubscribed(state, customer, found, wanted).1)
 }
 
 // `expected_pauses` has the ids that the customer agreed to, from a preview.

@@ -784,6 +784,63 @@ test "a booking can go straight back" {
   })
 }
 
+test "a booking whose time passes while the service is down comes before the first request" {
+  with_three_plans(() => {
+    _ = book(free, server_time() + 10s)
+    kill()
+    wait(15s)
+    start([])
+    expect ids_in(register("wiki", :project), "pauses") == ["wiki"]
+    expect app().delete(acme_booking).status() == 404
+    expected: List<Text> = [booked_downgrade, "2 acme registration -[wiki] +[]"]
+    expect events() == expected
+
+    kill()
+    start([])
+    wait(5s)
+    expect events() == expected
+  })
+}
+
+test "whatever fails, a booking takes effect exactly once" {
+  with_three_plans(() => {
+    _ = book(free, server_time() + 1s)
+    simulate(() => wait(2s))
+    power_loss()
+    start([])
+    wait(5s)
+    expect events() == [booked_downgrade] and paused() == ["blog", "digest"]
+  })
+}
+
+// Moves the clock while the jobs are asleep, so that the next requests come before they notice.
+fn skip_unnoticed(time: Duration) {
+  wait(200ms)
+  move_clock(time)
+}
+
+test "requests that race with a due booking all come after it" {
+  with_three_plans(() => {
+    _ = book(free, server_time() + 1h)
+    wiki = `{"resources":[{"id":"wiki","kind":"project"}]}`
+    replies = simulate(only: [], () => {
+      skip_unnoticed(1h)
+      tasks.map_index(3, i => {
+        if i == 0 {
+          app().delete(acme_booking)
+        } else {
+          with_key(app(), "key").post(acme_resources, wiki)
+        }
+      })
+    })
+
+    expect replies[0].status() == 404
+    expect ids_in(replies[1], "pauses") == ["wiki"] and replies[2].body == replies[1].body
+    wait(5s)
+    expect events() == [booked_downgrade, "2 acme registration -[wiki] +[]"]
+  })
+}
+
 // Every route but /healthz, as a request that works in `with_workspace`, in this order. Reading
 // the booking needs one to be made first.
 data Route { method: Text, path: Text, body: Text = "" }
@@ -879,6 +936,34 @@ test "no request about one customer touches another, even with the same resource
       expect 200 <= route.send(app()).status() <= 204
       expect shown_of("acme2") == before
     }
+  })
+}
+
+test "every route finds a due booking done, even before the job has got to it" {
+  route = each(reads.filter(route => route.path.contains("acme")) + customer_writes)
+  with_three_plans(() => {
+    // "twin" is the same as "acme", but makes the change at once.
+    for customer in ["acme", "twin"] {
+      _ = join(customer, 2026, pro)
+      resources = `{"resources":[{"id":"blog","kind":"project"},{"id":"shop","kind":"project"},`
+        + `{"id":"digest","kind":"automation","depends_on":["blog"]},{"id":"alerts","kind":"project"}]}`
+      _ = app().post("/customers/{customer}/resources", resources)
+      _ = app().put("/customers/{customer}/favorites", `{"favorites":["alerts"]}`)
+    }
+
+    _ = app().put("/customers/twin/subscription", free)
+    expected = Route { ..route, path: route.path.replace("acme", "twin") }.send(app())
+    twin_events = events()
+    _ = book(free, server_time() + 1h)
+    skip_unnoticed(1h)
+    reply = route.send(app())
+    if reads.has(route) { expect events() == twin_events }  // So the job hadn't got to it.
+    expect reply.status() == expected.status()
+      and reply.body == expected.body.replace("twin", "acme")
+    wait(5s)
+    as_booked = twin_events.map(line => line.replace("subscription", "booking"))
+    expect events("?after={twin_events.size}").map(line => copy line.cut_text("acme").1)
+      == as_booked.map(line => copy line.cut_text("twin").1)
   })
 }
 

@@ -8,7 +8,7 @@ import ./feed { Cause }
 import ./ids { Id }
 import ./inventory { Refusal, Resource, max_dependencies, max_resources }
 import ./limits { Kind }
-import ./state { database, write_customer, Customer, State }
+import ./state { read_customer, write_customer, Customer, State }
 import ./views { ResourceView, Status }
 
 pub fn add_routes(edit router: http.Router<Text>) {
@@ -52,17 +52,16 @@ data Filter is http.Query { status: Status? = none }
 data ResourceList is Json { resources: List<ResourceView> }
 
 fn list(_: SignedIn<Text>, request: Request, customer: Id, filter: Filter) -> ResourceList {
-  database.read(request, state => {
-    var resources =
-      views.of_resources(state.customer(customer).account, state.last_uses_of(customer), _ => true)
+  read_customer(request, customer, (state, found) => {
+    var resources = views.of_resources(found.account, state.last_uses_of(customer), _ => true)
     if filter.status is some(wanted) { resources.retain(resource => resource.status == wanted) }
     ResourceList { resources }
   })
 }
 
 fn show(_: SignedIn<Text>, request: Request, customer: Id, resource: Id) -> ResourceView {
-  database.read(request, state => {
-    account = state.customer(customer).account
+  read_customer(request, customer, (state, found) => {
+    account = found.account
     position = error.found(account.owned.ids.find(resource))
     views.of_resources(account, state.last_uses_of(customer), at => at == position)[0]
   })

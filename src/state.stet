@@ -3,6 +3,7 @@ import error
 import json { Json }
 import server/http { Request, Response, SignedIn, Staff }
 import server/jobs
+import server/rules
 import server/saved_state { Tx }
 import server/store
 import ./account { Account, moves_fairly }
@@ -20,11 +21,6 @@ pub data Customer {
   subscription: Subscription,
   account: Account,
   booking: Booking? = none,
-}
-
-fn Customer.due_booking(self, now: Moment) -> Booking? {
-  booking = try @booking
-  if booking.effective_at <= now { booking } else { none }
 }
 
 pub data CustomerIndexes { booked_for: store.Due }
@@ -58,10 +54,26 @@ pub inline fn write_customer(
   customer: Str,
   change: fn(edit State, Str, Moment) -> Response fails error.Error,
 ) -> Response {
-  database.write(request, caller, (state, tx) => {
-    state.change_customer(customer, edited => change(edit edited, customer, tx.now))
-  })
+  loop {
+    return database.write(request, caller, (state, tx) => {
+      if state.due_booking(customer, tx.now) is not none {
+        tx.rollback()  // Without this, the request couldn't write again.
+        fail error.conflict(code: booking_is_due)
+      }
+
+      state.change_customer(customer, edited => change(edit edited, customer, tx.now))
+    }) catch e {
+      if e.code != booking_is_due { fail e }
+
+      // The booking goes first, in a change of its own. So it stands even if the request is
+      // refused, and `State.rules` judges the two apart.
+      database.change(rules.no_caller(), (state, tx) => state.carry_out_booking(customer, tx.now))
+      continue
+    }
+  }
 }
+
+const booking_is_due = "booking_is_due"  // No caller is ever sent this.
 
 // Only staff change the catalog, and that leaves every customer alone.
 pub inline fn write_catalog(
@@ -70,6 +82,16 @@ pub inline fn write_catalog(
   change: fn(edit State) -> Response fails error.Error,
 ) -> Response {
   database.write(request, caller, (state, _) => state.change_catalog(change))
+}
+
+// A route that reads a customer does so through this, so that it finds a due booking done.
+pub inline fn read_customer<T: Copy + Owned>(
+  request: Request,
+  customer: Str,
+  show: fn(State, Customer) -> T fails error.Error,
+) -> T {
+  now = Clock.now()
+  database.read(request, state => show(state, state.customer_at(customer, now)))
 }
 
 // This job and the next run until the server stops.
@@ -139,16 +161,21 @@ pub fn State.resubscribed(
   }
 }
 
-// The customer with their booking carried out, or none if they have none that's due.
-fn State.after_booking(self, id: Str, now: Moment) -> Customer? {
-  before = try @customers.get(id)
-  booking = try before.due_booking(now)
+fn State.due_booking(self, id: Str, now: Moment) -> Booking? {
+  some(some(booking)) = @customers.read(id, customer => copy customer.booking) else return none
+  if booking.effective_at <= now { booking } else { none }
+}
+
+// The customer as they are by now. A booking that's due counts, even if it's not carried out yet.
+fn State.customer_at(self, id: Str, now: Moment) -> Customer {
+  before = @customer(id)
+  booking = @due_booking(id, now) else return before
   @resubscribed(Customer { ..before, booking: none }, booking.subscription, @last_uses_of(id))
 }
 
 fn State.carry_out_booking(edit self, id: Str, now: Moment) {
-  changed = @after_booking(id, now) else return
-  @save_customer(id, changed, :booking, now)
+  if @due_booking(id, now) is none { return }
+  @save_customer(id, @customer_at(id, now), :booking, now)
 }
 
 // Replaces a customer, and tells the feed what that pauses and restores.
