@@ -57,6 +57,10 @@ pub fn Feed.record(
   @events.insert(@last_seq, Event { at, customer, cause, limits: after.limits, pauses, restores })
 }
 
+pub fn Feed.has_event_since(self, time: Moment) -> Bool {
+  @events.read(@last_seq, latest => latest.at >= time) == true
+}
+
 pub fn Feed.drop_if_expired(edit self, seq: Int, now: Moment) {
   if @events.read(seq, event => event.expires_at() <= now) != true { return }
   @events.remove(seq)

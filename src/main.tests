@@ -3,8 +3,8 @@ import tasks
 import server/access_test
 import server/request_search
 import server/scenarios {
-  Reply, TestClient, anonymous, as_user, checkpoint, day, kill, move_clock, power_loss, start,
-  stored_rows, wait,
+  Reply, TestClient, anonymous, as_user, checkpoint, day, kill, move_clock, power_loss,
+  set_disk_fault, start, stored_rows, wait,
 }
 import ./ids { Id }
 import ./inventory { Resource }
@@ -841,6 +841,22 @@ test "requests that race with a due booking all come after it" {
   })
 }
 
+test "a booking isn't shown as done while a cancellation that came in time is being saved" {
+  with_three_plans(() => {
+    _ = book(free, server_time() + 1s)
+    set_disk_fault(:slow(2s))
+    (cancelled, plan) = tasks.all(
+      () => app().delete(acme_booking),
+      () => {
+        wait(1500ms)
+        present_plan()
+      },
+    )
+
+    expect cancelled.status() == 204 and plan == "pro"
+  })
+}
+
 // Every route but /healthz, as a request that works in `with_workspace`, in this order. Reading
 // the booking needs one to be made first.
 data Route { method: Text, path: Text, body: Text = "" }
@@ -956,8 +972,12 @@ test "every route finds a due booking done, even before the job has got to it" {
     twin_events = events()
     _ = book(free, server_time() + 1h)
     skip_unnoticed(1h)
+
+    // A read may wait for the job, so for those it's kept from saving anything.
+    if reads.has(route) { set_disk_fault(:full) }
     reply = route.send(app())
-    if reads.has(route) { expect events() == twin_events }  // So the job hadn't got to it.
+    if reads.has(route) { expect events() == twin_events }
+    set_disk_fault(:ok)
     expect reply.status() == expected.status()
       and reply.body == expected.body.replace("twin", "acme")
     wait(5s)

@@ -91,6 +91,10 @@ pub inline fn read_customer<T: Copy + Owned>(
   show: fn(State, Customer) -> T fails error.Error,
 ) -> T {
   now = Clock.now()
+
+  // A read sees only what's on disk, so it could miss a cancellation that came just in time. The
+  // wait has a limit so that reads go on when nothing can be saved.
+  _ = store.on_sync.wait_until(5s, () => database.state().is_certain_of(customer, now))
   database.read(request, state => show(state, state.customer_at(customer, now)))
 }
 
@@ -164,6 +168,13 @@ pub fn State.resubscribed(
 fn State.due_booking(self, id: Str, now: Moment) -> Booking? {
   some(some(booking)) = @customers.read(id, customer => copy customer.booking) else return none
   if booking.effective_at <= now { booking } else { none }
+}
+
+// Whether a due booking's outcome can no longer change. Changes are saved in the order of their
+// times, so any event since the booking's time shows that all of those before it are in this State.
+fn State.is_certain_of(self, id: Str, now: Moment) -> Bool {
+  booking = @due_booking(id, now) else return true
+  @feed.has_event_since(booking.effective_at)
 }
 
 // The customer as they are by now. A booking that's due counts, even if it's not carried out yet.
