@@ -1055,6 +1055,7 @@ fn set_up_customer(name: Str) -> access_test.Customer {
   expect app().post("{path}/resources/a/uses", `{}`).status() == 204
   expect app().put("{path}/favorites", `{"favorites":["job"]}`).status() == 200
   expect app().put("{path}/subscription", free).status() == 200
+  expect book(pro, server_time() + 1s, name).status() == 200
   access_test.Customer { people: [staff(), app()] }
 }
 
@@ -1090,6 +1091,8 @@ type Meanwhile =
   | reregister(Slot)
   | mention(Slot)
   | look(Rooms)
+  | book(Rooms)
+  | cancel
   | be_refused
   | crash
 
@@ -1103,6 +1106,9 @@ type Action =
   | move(Rooms)
   | buy(Offer)
   | visit(Rooms, Meanwhiles)
+  | book(Offer)
+  | cancel
+  | pass_an_hour(is_down: Bool)
 
 type Actions = List<Action> where it.size <= 10
 
@@ -1115,6 +1121,8 @@ data Model {
   subscription: Text = pro,
   way_back: ([Int; 3], List<Text>)? = none,  // the limits and the active set before a downgrade
   published: Int = 0,
+  booking: (Text, [Int; 3])? = none,  // a subscription that's due within an hour, and its limits
+  last_seq: Int = 0,
 }
 
 fn kind_of(id: Str) -> Int { (id.to_int() else panic("ids are slots")) % 3 }
@@ -1156,9 +1164,23 @@ fn Model.expect_running_spared(self, before: [Text]) {
 }
 
 // The application pauses and restores just what a reply lists. A new resource counts as running.
-fn expect_change_shown(reply: Reply, was_paused: [Text]) {
+fn Model.expect_change_shown(edit self, reply: Reply, cause: Str, was_paused: [Text]) {
   expect ids_in(reply, "pauses") == paused().filter(id => not was_paused.has(id))
   expect ids_in(reply, "restores") == running().filter(id => was_paused.has(id))
+  @expect_change_recorded(cause, was_paused)
+}
+
+fn Model.expect_change_recorded(edit self, cause: Str, was_paused: [Text]) {
+  pauses = paused().filter(id => not was_paused.has(id)).join(",")
+  restores = running().filter(id => was_paused.has(id)).join(",")
+  recorded = events("?after={@last_seq}")
+  if cause != "booking" and pauses.is_empty() and restores.is_empty() {
+    expect recorded.is_empty()
+    return
+  }
+
+  @last_seq += 1
+  expect recorded == ["{@last_seq} acme {cause} -[{pauses}] +[{restores}]"]
 }
 
 fn Model.put(edit self, batch: Batch) {
@@ -1179,7 +1201,7 @@ fn Model.put(edit self, batch: Batch) {
   reply = app().post(acme_resources, json.object().put("resources", resources).finish())
   expect reply.status() == if is_valid { 200 } else { 422 }
   if is_valid {
-    expect_change_shown(reply, was_paused)
+    @expect_change_shown(reply, "registration", was_paused)
     for resource in resources {
       if resource.depends_on is none and @needs.has(resource.id) { continue }
       needs = (resource.depends_on else []).map(id => "{id}")
@@ -1253,11 +1275,48 @@ fn Model.buy(edit self, offer: Offer) {
   @move_to(subscription, [offer.room_for(0), offer.room_for(1), offer.room_for(2)])
 }
 
-fn Model.move_to(edit self, take subscription: Text, rooms: [Int; 3]) {
+fn Model.book(edit self, offer: Offer) {
+  subscription = @publish(offer)
   before = running()
+  reply = book(subscription, server_time() + 1h)
+  shown = preview(subscription)
+  for field in ["limits", "pauses", "restores"] {
+    expect reply.json_at(field) == shown.json_at(field)
+  }
+
+  expect running() == before
+  @booking = (subscription, [offer.room_for(0), offer.room_for(1), offer.room_for(2)])
+}
+
+fn Model.cancel(edit self) {
+  before = running()
+  expect app().delete(acme_booking).status() == if @booking is none { 404 } else { 204 }
+  expect running() == before
+  @booking = none
+}
+
+fn pass_an_hour(is_down: Bool) {
+  if is_down { kill() }
+  skip_unnoticed(1h)
+  if is_down { start([]) }
+}
+
+type Timing = at_once | booked(is_down: Bool)
+
+fn Model.move_to(edit self, take subscription: Text, rooms: [Int; 3], timing: Timing = :at_once) {
+  (before, was_paused) = (running(), paused())
   shown = preview(subscription)
   expect running() == before
-  expect subscribe(subscription).body == shown.body
+
+  // Each offer is a new plan version, so moving to one cancels any booking.
+  expect shown.contains("cancels_booking") == (@booking is not none)
+  match timing {
+    :at_once => expect subscribe(subscription).body == shown.body
+    :booked(is_down) => pass_an_hour(is_down)
+  }
+
+  @booking = none
+  @expect_change_recorded(if timing is :at_once { "subscription" } else { "booking" }, was_paused)
   after = running()
   expect ids_in(shown, "pauses") == before.filter(id => not after.has(id))
   expect ids_in(shown, "restores") == after.filter(id => not before.has(id))
@@ -1293,6 +1352,8 @@ fn Model.linger(edit self, meanwhile: Meanwhile) {
     }
     :mention(slot) => if @needs.has("{slot}") { @put([(slot, none)]) }
     :look(rooms) => expect preview(@publish(plain_offer(rooms))).status() == 200
+    :book(rooms) => @book(plain_offer(rooms))
+    :cancel => @cancel()
     :be_refused => expect register("new", :project, ["unknown"]).status() == 422
     :crash => {
       kill()
@@ -1313,7 +1374,7 @@ fn Model.act(edit self, action: Action) {
       expect status == if is_needed { 409 } else if @needs.has(id) { 200 } else { 404 }
       expect Set.of(running() + [id]).has_all(Set.of(before))
       if status == 200 {
-        expect_change_shown(reply, was_paused)
+        @expect_change_shown(reply, "removal", was_paused)
         _ = @needs.swap_remove(id)
         @way_back = none
         @favorites.retain(favorite => favorite != id)
@@ -1328,7 +1389,7 @@ fn Model.act(edit self, action: Action) {
       favorites = Set.of(slots).map(slot => "{slot}").filter(id => @needs.has(id))
       reply = prefer(favorites)
       expect reply.status() == 200
-      expect_change_shown(reply, was_paused)
+      @expect_change_shown(reply, "favorites", was_paused)
       if favorites != @favorites or running() != before { @way_back = none }
       @favorites = favorites
       @expect_favorites_honored()
@@ -1336,6 +1397,14 @@ fn Model.act(edit self, action: Action) {
     }
     :move(rooms) => @buy(plain_offer(rooms))
     :buy(offer) => @buy(offer)
+    :book(offer) => @book(offer)
+    :cancel => @cancel()
+    :pass_an_hour(is_down) => if @booking is some((subscription, rooms)) {
+      @move_to(subscription, rooms, :booked(is_down))
+    } else {
+      pass_an_hour(is_down)
+      expect running() == before
+    }
     :visit(rooms, meanwhiles) => if [0, 1, 2].any(kind => rooms[kind] < @rooms[kind]) {
       (home, home_rooms) = (copy @subscription, @rooms)
       @buy(plain_offer(rooms))
@@ -1369,6 +1438,8 @@ fn Model.act_and_check(edit self, action: Action) {
   active = running()
   customer = app().get("/customers/acme")
   expect customer.json_at("favorites") == json.encode(@favorites)
+  expect customer.contains("booking") == (@booking is not none)
+  expect events("?after={@last_seq}").is_empty()
   for id, _ in @needs { @expect_resource_shown(id, active) }
   for kind, room in @rooms {
     expect customer.int_at("usage.{Kind.all[kind].name}s")
@@ -1391,8 +1462,33 @@ test "the rules hold after any requests" (needs: [Slots; 7], rooms: Rooms, actio
     model.expect_favorites_honored()
     for action in actions { model.act_and_check(action) }
 
+    model.act_and_check(:pass_an_hour(is_down: false))
+
     // A drawn batch seldom leaves out the dependencies of a resource that has some.
     for slot in 0..7 { model.act_and_check(:put([(slot, none)])) }
+  })
+}
+
+test "a booked change is like an immediate one, whatever happens before its time" (
+  needs: [Slots; 7],
+  rooms: Rooms,
+  booked: Offer,
+  meanwhile: Action,
+  is_down: Bool,
+) {
+  set_time_limit(120s)
+  with_acme(() => {
+    var model = Model {}
+    for slot in 0..7 { model.put([(slot, [])]) }
+    for slot in 0..7 { model.put([(slot, needs[slot])]) }
+    model.act(:move(rooms))
+    for action in [Action.book(booked), meanwhile, :pass_an_hour(is_down)] {
+      model.act_and_check(action)
+    }
+
+    // If that was a downgrade, this goes straight back.
+    model.act_and_check(:book(plain_offer(rooms)))
+    model.act_and_check(:pass_an_hour(is_down))
   })
 }
 
