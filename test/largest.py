@@ -1,5 +1,6 @@
 #!/usr/bin/env python3
 """Runs the largest customer through each route of the built server, and through a crash."""
+import datetime
 import json
 import os
 import random
@@ -11,6 +12,7 @@ import urllib.request
 STAFF, APP = "staff-token-for-tests", "application-token-for-tests"
 IDS = [f"{i:064}" for i in range(5000)]
 CUSTOMER = "/customers/big"
+BOOKING = f"{CUSTOMER}/subscription/booking"
 
 
 def call(method, path, body=None, status=200, token=APP, key=None):
@@ -122,7 +124,40 @@ def chain_loses_its_root():
     assert [resource["id"] for resource in paused] == IDS[1:]
 
 
+def book(name, seconds):
+    when = datetime.datetime.now(datetime.timezone.utc) + datetime.timedelta(seconds=seconds)
+    return call("PUT", BOOKING, {**plan(name), "effective_at": when.isoformat()})
+
+
+def book_the_chain_back():
+    limits = {"projects": None, "integrations": 1}
+    call("PUT", "/plans/rooted/versions/1", {"limits": limits}, 201, STAFF)
+    booked = book("rooted", 3600)
+    assert len(booked["restores"]) == len(IDS) and call("GET", BOOKING) == booked
+    call("DELETE", BOOKING, status=204)
+
+    last_seq = call("GET", "/events")["events"][-1]["seq"]
+    book("rooted", 2)
+    time.sleep(7)
+    [event] = call("GET", f"/events?after={last_seq}")["events"]
+    assert event["cause"] == "booking" and event["restores"] == IDS
+
+
+def fullest_page():
+    call("PUT", "/plans/none/versions/1", {"limits": {}}, 201, STAFF)
+    call("DELETE", CUSTOMER, status=204)
+    call("PUT", CUSTOMER, {"joined_at": "2020-01-01T00:00:00Z", "subscription": plan("all")}, 201)
+    call("POST", f"{CUSTOMER}/resources", {"resources": [{"id": id, "kind": "project"} for id in IDS]})
+    last_seq = call("GET", "/events")["events"][-1]["seq"]
+    for name in ["none", "all"] * 50:
+        call("PUT", f"{CUSTOMER}/subscription", plan(name))
+    events = call("GET", f"/events?after={last_seq}")["events"]
+    assert [(event["pauses"], event["restores"]) for event in events] == [(IDS, []), ([], IDS)] * 50
+
+
 with_server(downgrade)
 with_server(go_back)
 with_server(long_chain)
 with_server(chain_loses_its_root)
+with_server(book_the_chain_back)
+with_server(fullest_page)
