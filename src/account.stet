@@ -219,17 +219,35 @@ pub fn Account.with_favorites(self, favorites: [Id], last_uses: LastUses) -> Acc
 // The ids that a change paused, in the order that they were registered. That includes any new
 // resource that starts out paused.
 pub fn Account.pauses_since(self, before: Account) -> List<Text> {
+  claim every id: Text { result.has(id) == is_pause(before, self, id) }
+
   was_paused = Set.of(before.ids_that_are(active: false))
   @ids_that_are(active: false).filter(id => not was_paused.has(id))
 }
 
 // The ids that a change restored, in the same order.
 pub fn Account.restores_since(self, before: Account) -> List<Text> {
+  claim every id: Text { result.has(id) == is_restore(before, self, id) }
+
   was_paused = Set.of(before.ids_that_are(active: false))
   @ids_that_are(active: true).filter(id => was_paused.has(id))
 }
 
+pub spec fn is_pause(was: Account, now: Account, id: Text) -> Bool {
+  now.has_resource(id, active: false) and not was.has_resource(id, active: false)
+}
+
+pub spec fn is_restore(was: Account, now: Account, id: Text) -> Bool {
+  now.has_resource(id, active: true) and was.has_resource(id, active: false)
+}
+
+spec fn Account.has_resource(self, id: Text, active: Bool) -> Bool {
+  any at in 0..@owned.ids.size { @owned.ids[at] == id and has(@active, at) == active }
+}
+
 fn Account.ids_that_are(self, active: Bool) -> List<Text> {
+  claim every id: Text { result.has(id) == @has_resource(id, active) }
+
   var found = List<Text>()
   for at, id in @owned.ids {
     if @active[at] == active { found.push(id) }

@@ -1,7 +1,7 @@
 // The record of what was paused and restored, for all customers, in the order that it happened.
 import json { Json }
 import server/store
-import ./account { Account }
+import ./account { Account, is_pause, is_restore }
 import ./limits { Limits }
 
 const page_size = 100
@@ -19,6 +19,13 @@ pub data Event is Json {
   limits: Limits,
   pauses: List<Text>,
   restores: List<Text>,
+}
+
+// The event lists all that a change paused and restored, and nothing else.
+pub spec fn Event.describes(self, was: Account, now: Account) -> Bool {
+  @limits == now.limits and every id: Text {
+    @pauses.has(id) == is_pause(was, now, id) and @restores.has(id) == is_restore(was, now, id)
+  }
 }
 
 fn Event.expires_at(self) -> Moment { @at + lifetime }
@@ -39,6 +46,24 @@ pub type Feed {
 pub Feed is store.Tables
 
 pub fn Feed.new() -> Feed { Feed {} }
+
+// The event that a change added.
+pub spec fn Feed.added_since(self, before: Feed) -> Event? {
+  if @last_seq == before.last_seq + 1 { @events.row(@last_seq) } else { none }
+}
+
+// A change adds one event at most, under the next seq. It edits none, and drops only old ones.
+pub spec fn Feed.follows(self, before: Feed, now: Moment) -> Bool {
+  has_added = @added_since(before) is not none
+  (has_added or @last_seq == before.last_seq) and every seq: Int {
+    match (before.events.row(seq), @events.row(seq)) {
+      (none, none) => true
+      (none, some(added)) => has_added and seq == @last_seq and added.at == now
+      (some(was), some(kept)) => kept == was
+      (some(dropped), none) => dropped.at + 24h * 30 <= now
+    }
+  }
+}
 
 // Adds the event for a change to an account, if the change calls for one.
 pub fn Feed.record(

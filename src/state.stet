@@ -6,7 +6,7 @@ import server/jobs
 import server/rules
 import server/saved_state { Tx }
 import server/store
-import ./account { Account, moves_fairly }
+import ./account { Account, is_pause, is_restore, moves_fairly }
 import ./catalog { AddOn, PlanVersion, Purchase, Quantity, Version }
 import ./feed { Cause, Feed }
 import ./ids { Id }
@@ -179,12 +179,37 @@ fn State.is_certain_of(self, id: Str, now: Moment) -> Bool {
 
 // The customer as they are by now. A booking that's due counts, even if it's not carried out yet.
 fn State.customer_at(self, id: Str, now: Moment) -> Customer {
+  claim if succeeds { not is_due(result, now) }
+  claim if @customers.row(id) is some(stored) and not is_due(stored, now) {
+    succeeds and identical(result, stored)
+  }
+
+  // A due booking gives the account that an immediate change would, including the way back.
+  claim if succeeds
+      and @customers.row(id) is some(stored)
+      and stored.booking is some(booking)
+      and booking.effective_at <= now {
+    identical(result.subscription, booking.subscription)
+      and result.account == @resubscribed(stored, booking.subscription, @last_uses_of(id)).account
+  }
+
   before = @customer(id)
   booking = @due_booking(id, now) else return before
   @resubscribed(Customer { ..before, booking: none }, booking.subscription, @last_uses_of(id))
 }
 
 fn State.carry_out_booking(edit self, id: Str, now: Moment) {
+  // It leaves the catalog, the uses and every other customer alone.
+  claim identical(self, State { ..old self, customers: @customers, feed: @feed })
+  claim every other: Text {
+    other == id or identical(@customers.row(other), (old self).customers.row(other))
+  }
+
+  // What's saved is what a read would have shown.
+  claim if succeeds and @customers.row(id) is some(saved) {
+    identical(saved, (old self).customer_at(id, now))
+  }
+
   if @due_booking(id, now) is none { return }
   @save_customer(id, @customer_at(id, now), :booking, now)
 }
@@ -243,7 +268,7 @@ pub proof fn new_state_has_due_limits() { claim State {}.has_due_limits() }
 
 pub State is saved_state.Stored {
   fn rules(before: State, after: State, edit tx: Tx) {
-    State { plans, add_ons, customers, last_uses: _, feed: _ } = after
+    State { plans, add_ons, customers, last_uses: _, feed } = after
 
     is_fixed = plans.all_old_rows(before.plans, _ => false)
       and add_ons.all_old_rows(before.add_ons, _ => false)
@@ -285,8 +310,91 @@ pub State is saved_state.Stored {
           moves_fairly(was.account, now.account)
         }
       }
+
+      proved require books_without_effect(before, after, tx.now)
+      proved require puts_due_bookings_first(before, after, tx.now)
+      proved require carries_out_as_booked(before, after, tx.now)
+      proved require feed.follows(before.feed, tx.now)
+      proved require records_every_change(before, after)
+      proved require records_only_changes(before, after)
     }
   }
+}
+
+// Making, replacing or cancelling a booking changes nothing else, unless it's cancelled by a move
+// to another plan or version.
+spec fn books_without_effect(before: State, after: State, time: Moment) -> Bool {
+  every id: Text {
+    if before.customers.row(id) is some(was)
+        and after.customers.row(id) is some(now)
+        and not is_due(was, time)
+        and not identical(now.booking, was.booking) {
+      if now.subscription.plan == was.subscription.plan
+          and now.subscription.version == was.subscription.version {
+        identical(now.subscription, was.subscription) and now.account == was.account
+      } else {
+        now.booking is none
+      }
+    }
+  }
+}
+
+spec fn is_due(customer: Customer, time: Moment) -> Bool {
+  customer.booking is some(booking) and booking.effective_at <= time
+}
+
+// Once a booking is due, nothing but that booking changes the customer, and nothing changes their
+// uses.
+spec fn puts_due_bookings_first(before: State, after: State, time: Moment) -> Bool {
+  event = after.feed.added_since(before.feed)
+  keeps_customers = every id: Text {
+    if before.customers.row(id) is some(was) and is_due(was, time) {
+      identical(after.customers.row(id), before.customers.row(id))
+        or (event is some(added) and added.customer == id and added.cause is :booking)
+    }
+  }
+
+  keeps_customers and every key: (Text, Text) {
+    if before.customers.row(key.0) is some(was) and is_due(was, time) {
+      after.last_uses.row(key) == before.last_uses.row(key)
+    }
+  }
+}
+
+// A booking takes effect only when it's due, and is then gone, so it can't do so again.
+spec fn carries_out_as_booked(before: State, after: State, time: Moment) -> Bool {
+  if after.feed.added_since(before.feed) is some(event) and event.cause is :booking {
+    before.customers.row(event.customer)?.booking is some(booking)
+      and booking.effective_at <= time
+      and after.customers.row(event.customer) is some(now)
+      and identical(now.subscription, booking.subscription)
+      and now.booking is none
+  } else {
+    true
+  }
+}
+
+// A change that pauses or restores anything of a customer's adds an event for them.
+spec fn records_every_change(before: State, after: State) -> Bool {
+  every id: Text {
+    if before.customers.row(id) is some(was)
+        and after.customers.row(id) is some(now)
+        and now.account != was.account {
+      after.feed.added_since(before.feed)?.customer == id or every resource: Text {
+        not is_pause(was.account, now.account, resource)
+          and not is_restore(was.account, now.account, resource)
+      }
+    }
+  }
+}
+
+// An event says just what its change did, and only a booking's may list nothing.
+spec fn records_only_changes(before: State, after: State) -> Bool {
+  event = after.feed.added_since(before.feed) else return true
+  before.customers.row(event.customer) is some(was)
+    and after.customers.row(event.customer) is some(now)
+    and event.describes(was.account, now.account)
+    and (event.cause is :booking or event.pauses.size + event.restores.size > 0)
 }
 
 // A downgrade saves the way back, and returning to the old limits follows it. Only an edit to the
