@@ -142,6 +142,12 @@ def book_the_chain_back():
     [event] = call("GET", f"/events?after={last_seq}")["events"]
     assert event["cause"] == "booking" and event["restores"] == IDS
 
+    # The slowest booking known takes the chain's root away again.
+    book("all", 2)
+    time.sleep(7)
+    [event] = call("GET", f"/events?after={last_seq + 1}")["events"]
+    assert event["cause"] == "booking" and event["pauses"] == IDS
+
 
 def fullest_page():
     call("PUT", "/plans/none/versions/1", {"limits": {}}, 201, STAFF)
