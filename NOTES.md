@@ -59,7 +59,7 @@
 - A booking replaces the whole subscription, so an add-on that's bought after it was made is dropped at
   its time.
 - A booking whose time and subscription are both wrong gets `not_in_future`.
-- An `after` that's above the latest `seq` gets an empty list.
+- An `after` that's above the latest `seq` gets an empty list, or 400 if it's 2^63 or more.
 - An id is 1 to 64 ASCII letters, digits, hyphens or underscores, and case matters. A customer's
   resources share one set of ids, whatever their kinds.
 - A customer may have 5,000 resources and 20,000 dependencies, even on an unlimited plan. A limit that

@@ -41,11 +41,13 @@ Only staff may publish a plan or an add-on. The other routes take either kind of
 | `PUT`, `GET`, `DELETE /customers/:c` | `joined_at`, `subscription` |
 | `POST /customers/:c/subscription/preview` | A subscription: `plan`, `version`, `add_ons?: {id: quantity}` |
 | `PUT /customers/:c/subscription` | The same, and `expected_pauses?: [id]`, for a 409 if the preview is out of date |
+| `PUT`, `GET`, `DELETE /customers/:c/subscription/booking` | A subscription, and `effective_at` |
 | `PUT /customers/:c/favorites` | `favorites: [id]`, with the most wanted first |
 | `POST /customers/:c/resources` | `resources: [{id, kind, depends_on?, last_used_at?}]`, to add or update |
 | `GET /customers/:c/resources` | None. Add `?status=active` or `?status=paused` to filter |
 | `GET`, `DELETE /customers/:c/resources/:r` | None |
 | `POST /customers/:c/resources/:r/uses` | `at?`, which defaults to now |
+| `GET /events` | None. Add `?after=N` for the events whose `seq` is above N |
 
 Limits are `{projects, automations, integrations}`, where null is unlimited and one that's left out
 is 0. A customer gets the best of the plan's limit and those that they may keep, plus their add-ons.
@@ -72,9 +74,42 @@ under a used key gets 409 `key_reused`. Only memory limits how many keys are kep
 a new key may get 507 until older keys expire, while writes without one go on. So an application that
 records very many uses can send them without keys.
 
+## Bookings
+
+A booking is a change of subscription that waits until its `effective_at`, which has to be in the future,
+or gets 422 `not_in_future`. A customer has one at most, and a new one replaces it. Making or reading it
+replies with its `subscription` and `effective_at`, and the `limits`, `pauses` and `restores` that a
+preview would give now. The customer's details show it as `booking`.
+
+`DELETE` cancels it. So does an immediate change to another plan or version, whose reply and preview then
+have `"cancels_booking":true`. A change to the add-ons alone leaves the booking as it was made.
+
+At its time, the booking does what an immediate change would do then, and is gone. It's in the feed
+within five seconds of that time, or of the service starting again, or within a minute if 10,000 are due
+together. Every request about the customer finds it done from its time on, so it's too late to cancel.
+While the disk or memory is too full to save it, a write about that customer may get 507, and a read may
+take five seconds.
+
+## The feed
+
+`GET /events?after=N` replies with up to 100 `events`, of all customers and oldest first. Pass the last
+`seq` that you've handled, and an empty list means that you've caught up. Without `after`, it starts at
+the oldest that's kept.
+
+    {"seq":1,"at":"2027-02-01T00:00:00.012Z","customer":"acme","cause":"booking",
+     "limits":{"projects":1,"automations":1,"integrations":0},"pauses":["blog","digest"],"restores":[]}
+
+Each change that pauses or restores anything makes one event, and so does every booking that takes
+effect. `cause` is `booking`, `subscription`, `favorites`, `registration` or `removal`. Events are kept
+for 30 days and an hour, even a removed customer's, and take memory for that long. If one above N has
+expired, the reply is 410 `events_expired`.
+
+Data from before bookings and the feed opens with neither. A release from before them refuses the data
+that this one writes, so take a backup if you may want to go back.
+
 ## What's proved
 
-The numbers are those of the rules in NOTES.md. These hold for every route, including any added later:
+The numbers are those of the rules in NOTES.md. These hold for every route and job, including any added later:
 
 - In every stored account, each count is within its limit, nothing active depends on something paused,
   and no paused resource could be restored alone (1 to 3).
@@ -88,8 +123,16 @@ The numbers are those of the rules in NOTES.md. These hold for every route, incl
   cycle.
 - Each stored limit is exactly the best of the plan's and those that the customer may keep, plus their
   add-ons. Published plan versions and add-ons never change, and nor does when a customer joined (7).
-- A write changes the account and uses of at most the one customer that it's made for, and publishing
-  changes no customer's (8). That this is the customer in the path is only tested.
+- A request's write changes the account and uses of at most the one customer that it's made for, and
+  publishing changes no customer's (8). That this is the customer in the path is only tested.
+- Making, replacing or cancelling a booking leaves the subscription, the limits, what's active and the way
+  back alone, unless a move to another plan or version cancels it. No booking's event comes before its
+  time (11).
+- Once a booking is due, nothing else can change that customer or their uses before it. It then becomes
+  the subscription and is gone, so it takes effect at most once (12).
+- A change that pauses or restores anything of an existing customer's adds one event in the same change.
+  An event names just what its change paused and restored, and the limits after it, and only a booking's
+  may name nothing. Each gets the next `seq`, none is edited, and none is removed within 30 days (13).
 - Only the health check is open to a caller who isn't signed in. Checking a token is only tested.
 
 These are proved of the function that decides. That a route passes it what was sent, and saves its
@@ -106,6 +149,9 @@ answer, is only tested:
   unless a `depends_on` is sent for it, and a new one without that has none (9).
 - A registration that lists only known resources, and sends no `depends_on`, leaves the account as it
   was, including what's active and the way back (10).
+- A booking changes nothing before its time (11). From then on, it gives the account that an immediate
+  change would, including the way back, whether it's being saved or only read (12). It changes no other
+  customer (8).
 - A use changes no account, and the latest one is kept.
 - Limits are refused as too large just when one would be over 1,000,000,000.
 
@@ -124,8 +170,12 @@ accepted. Every change is also checked as it runs, for the way back, the stored 
 - That the most recently used come first, and then by id, and all of the order in which a registration
   gives out room.
 - That a removed customer's or resource's uses go too, and that no reply shows another customer's.
+- That a due booking is carried out at all, and how soon, and which immediate changes cancel one.
+- The feed's pages and its 410, that old events do get dropped, which of the other four causes an event
+  has, and that its ids come once each and in a reply's order.
 - Tokens and roles, idempotency keys, races and crashes.
 
-src/main.tests judges generated requests, plans, kept limits and add-ons by a plain model, and searches
-for requests that get a 500. test/largest.py runs the largest customer through the built server, and
-test/busy_day.py sends it 128,000 writes under idempotency keys.
+src/main.tests judges generated requests, plans, kept limits, add-ons and bookings, and the events that
+they make, by a plain model, and searches for requests that get a 500. test/largest.py runs the largest
+customer through the built server, test/busy_day.py sends it 128,000 writes under idempotency keys, and
+test/month_end.py has 10,000 bookings fall due together.
