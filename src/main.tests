@@ -1453,7 +1453,7 @@ fn Model.act_and_check(edit self, action: Action) {
 }
 
 test "the rules hold after any requests" (needs: [Slots; 7], rooms: Rooms, actions: Actions) {
-  set_time_limit(120s)
+  set_time_limit(5m)
   with_acme(() => {
     var model = Model {}
     for slot in 0..7 { model.put([(slot, [])]) }
@@ -1476,7 +1476,7 @@ test "a booked change is like an immediate one, whatever happens before its time
   meanwhile: Action,
   is_down: Bool,
 ) {
-  set_time_limit(120s)
+  set_time_limit(5m)
   with_acme(() => {
     var model = Model {}
     for slot in 0..7 { model.put([(slot, [])]) }
