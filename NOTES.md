@@ -1,5 +1,12 @@
 # Notes
 
+## Open questions
+- **Should favorites that are sent while going straight back decide what runs?** The ticket has them
+  decide on any change, but it doesn't name rule 4, which asks for exactly the old set. Rule 4 wins: the
+  list is saved and the old set comes back, even if that leaves a ticked resource paused, or pauses it.
+  The preview shows this, and sending the same change again then picks by the list. The alternative is
+  to say that a change which brings a different list isn't going "straight" back.
+
 ## Rules that must always hold
 1. I never have more active projects, automations or integrations than my limits allow.
 2. Nothing of mine is active while something that it depends on is paused.
@@ -20,6 +27,8 @@
     then.
 13. The feed records every pause and restore exactly once, in order, and none that didn't happen, even
     across a crash.
+14. A preview with favorites shows just what that change would do, and saves nothing.
+15. My subscription and the favorites sent with it are saved together, or neither is.
 
 ## Other rules
 - A change that lowers any limit is a downgrade, even if it raises another. It takes effect at once,
@@ -28,11 +37,16 @@
 - Going "straight" back means that the next change of limits after a downgrade returns to the ones
   before, and that no resource was added, removed or given other dependencies, and no choice of
   favorites changed anything, in between. Time may pass, and uses may be recorded.
+- Favorites that are sent with the downgrade, or with the return, don't come "in between". Going back
+  restores what was active before the downgrade's request, but not the earlier favorites. A list that's
+  sent with unchanged limits is an ordinary choice of favorites, so it ends the way back if it changes
+  anything.
 - Going straight back may pause something. A downgrade can free a slot, which a paused resource then
   has to take. Going back pauses it again, since the set has to be exactly the old one.
 - Undoing an upgrade is an ordinary downgrade, so it may keep other resources than those that ran
   before the upgrade.
-- An upgrade pauses nothing to make room for a favorite. Sending the favorites again makes that swap.
+- An upgrade without `favorites` pauses nothing to make room for a favorite. Sending the favorites, with
+  it or afterward, makes that swap, even if the list is the same as before.
 - A longtime customer is one who joined before a date that staff put on a plan version. They have its
   kept limits whenever they're on that version, even after leaving it and coming back.
 - A published plan version or add-on never changes, and nor does a customer's `joined_at` or a
