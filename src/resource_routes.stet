@@ -6,8 +6,9 @@ import server/verbs { Verbs }
 import ./account { Account }
 import ./feed { Cause }
 import ./ids { Id }
-import ./inventory { Refusal, Resource, max_dependencies, max_resources }
+import ./inventory { Resource }
 import ./limits { Kind }
+import ./refusals { error_for }
 import ./state { read_customer, write_customer, Customer, State }
 import ./views { ResourceView, Status }
 
@@ -148,33 +149,4 @@ fn save_account(
   before = state.customer(customer)
   state.save_customer(customer, Customer { ..before, account }, cause, now)
   http.json_of(200, views.of_change(before.account, account, state.last_uses_of(customer)))
-}
-
-fn error_for(refusal: Refusal) -> error.Error {
-  match refusal {
-    :unknown_resource(id) => error.with_sentence(
-      error.new(422, code: "unknown_resource"),
-      `There's no resource {id}.`,
-      [("id", id)],
-    )
-    :repeated_resource(id) => error.with_sentence(
-      error.new(422, code: "repeated_resource"),
-      `{id} is listed twice.`,
-      [("id", id)],
-    )
-    :kind_changed(id) => error.with_sentence(
-      error.conflict(code: "kind_changed"),
-      `{id} is registered as another kind.`,
-      [("id", id)],
-    )
-    :still_needed(id) => error.with_sentence(
-      error.conflict(code: "still_needed"),
-      `{id} still depends on it.`,
-      [("id", id)],
-    )
-    :over_quota => error.conflict(
-      "A customer may have {max_resources} resources and {max_dependencies} dependencies.",
-      code: "over_quota",
-    )
-  }
 }
