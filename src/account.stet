@@ -31,52 +31,76 @@ pub fn Account.new(limits: Limits) -> Account {
   Account { owned: Inventory(), limits, active: [], way_back: none }
 }
 
-// Returns the account as it would be under other limits.
-pub fn Account.under(self, limits: Limits, last_uses: LastUses) -> Account {
-  claim result.limits == limits and result.owned == @owned
-  claim moves_fairly(self, result)
-  claim if limits == @limits { result == self }
+// Returns the account as it would be under other limits. Any `favorites` replace its own in the
+// same step, so a downgrade's way back leads to how things stood before both.
+pub fn Account.under(
+  self,
+  limits: Limits,
+  last_uses: LastUses,
+  favorites: List<Id>? = none,
+) -> Account {
+  claim if succeeds {
+    result.limits == limits and moves_fairly(self, result, has_choice: favorites is not none)
+  }
+
+  claim if favorites is none { succeeds and result.owned == @owned }
+  claim if succeeds and favorites is none and limits == @limits { result == self }
+  claim if succeeds and favorites is some(chosen) {
+    result.owned == @owned.with_favorites(chosen)
+      and if limits == @limits { result == @with_favorites(chosen, last_uses) }
+  }
 
   // A repeated request mustn't lose the way back.
-  if limits == @limits { return self }
+  if limits == @limits {
+    return @with_favorites(favorites else return self, last_uses)
+  }
 
+  owned = if favorites is some(chosen) { @owned.with_favorites(chosen) } else { copy @owned }
   is_shrinking = is_downgrade(@limits, limits)
   active = if @way_back is some(back) and back.limits == limits {
-    copy back.active
+    copy back.active  // Going straight back outranks the favorites, even new ones.
   } else {
-    protected = if is_shrinking { List<Size>() } else { positions_of(@active) }
-    pick(@owned, limits, protected, @active, last_uses)
+    may_pause = is_shrinking or favorites is not none
+    protected = if may_pause { List<Size>() } else { positions_of(@active) }
+    pick(owned, limits, protected, @active, last_uses)
   }
 
   way_back = if is_shrinking { some(Snapshot { limits: @limits, active: @active }) } else { none }
-  Account { owned: @owned, limits, active, way_back }
+  Account { owned, limits, active, way_back }
 }
 
 // Apart from going straight back, a downgrade honors the favorites and pauses no more than it then
-// has to. An upgrade pauses nothing, and gives its room to the favorites first. Neither leaves
-// anything paused that would fit.
-pub spec fn moves_fairly(was: Account, now: Account) -> Bool {
-  if now.limits == was.limits or was.way_back?.limits == now.limits { return true }
-  is_maximal(was.owned.nodes, now.limits, now.active)
-    and if is_downgrade(was.limits, now.limits) {
-      honors_favorites(was.owned, now.limits, now.active)
-        and yields_only_to_favorites(was.owned, now.limits, was.active, now.active)
+// has to, and so does an upgrade that comes with a choice of favorites. Any other upgrade pauses
+// nothing, and gives its room to the favorites first. None leaves anything paused that would fit.
+pub spec fn moves_fairly(was: Account, now: Account, has_choice: Bool) -> Bool {
+  if now.limits == was.limits { return true }
+  if not has_choice and now.owned != was.owned { return false }
+  if was.way_back?.limits == now.limits { return true }
+  is_maximal(now.owned.nodes, now.limits, now.active)
+    and if has_choice or is_downgrade(was.limits, now.limits) {
+      honors_favorites(now.owned, now.limits, now.active)
+        and yields_only_to_favorites(now.owned, now.limits, was.active, now.active)
     } else {
       is_subset(was.active, now.active)
-        and restores_favorites_first(was.owned, now.limits, was.active, now.active)
+        and restores_favorites_first(now.owned, now.limits, was.active, now.active)
     }
 }
 
-// Going straight back after a downgrade restores exactly the same set, whatever was used meanwhile.
+// Going straight back after a downgrade restores exactly the same set, whatever was used meanwhile,
+// and whatever favorites are sent with either change.
 pub proof fn going_back_restores(
   start: Account,
   smaller: Limits,
   earlier: LastUses,
   later: LastUses,
+  sent_down: List<Id>?,
+  sent_back: List<Id>?,
 ) {
   require is_downgrade(start.limits, smaller)
-  claim if start.under(smaller, earlier) returns downgraded {
-    if downgraded.under(start.limits, later) returns restored { restored.active == start.active }
+  claim if start.under(smaller, earlier, sent_down) returns downgraded {
+    if downgraded.under(start.limits, later, sent_back) returns restored {
+      restored.active == start.active
+    }
   }
 }
 

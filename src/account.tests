@@ -45,6 +45,28 @@ test "after another change, the old plan is an ordinary upgrade, which pauses no
   expect larger.with_favorites(["big"], Map()).running() == ["big", "p1", "p2"]
 }
 
+test "an upgrade swaps in a paused favorite only if favorites are sent, even the same ones" {
+  smaller = sample(one_project).with_favorites(["big"], Map())
+  expect smaller.under(two_projects, Map()).running() == ["p1", "p2", "small"]
+  expect smaller.under(two_projects, Map(), ["big"]).running() == ["big", "p1", "p2"]
+}
+
+test "favorites that come with a downgrade, its repeat or the return leave the way back alone" {
+  smaller = sample(two_projects).under(one_project, Map(), ["small"])
+  expect smaller.running() == ["p1", "small"]
+  expect smaller.under(one_project, Map(), ["small"]) == smaller
+  expect smaller.under(two_projects, Map()).running() == ["big", "p1", "p2"]
+
+  restored = smaller.under(two_projects, Map(), ["small", "p2"])
+  expect restored.running() == ["big", "p1", "p2"]
+  expect restored.owned.ids_at(restored.owned.favorites) == ["small", "p2"]
+}
+
+test "other favorites that come with unchanged limits end the way back" {
+  smaller = sample(two_projects).under(one_project, Map()).under(one_project, Map(), ["p1"])
+  expect smaller.under(two_projects, Map()).running() == ["p1", "p2", "small"]
+}
+
 test "a new resource waits for room, and gets it when another is removed" {
   full = sample(two_projects).with_resources([resource("a-new", :automation)], Map())
   expect full.running() == ["big", "p1", "p2"]

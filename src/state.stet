@@ -12,6 +12,7 @@ import ./feed { Cause, Feed }
 import ./ids { Id }
 import ./limits { Limits, is_downgrade, max_count }
 import ./ranking { LastUses }
+import ./refusals { error_for }
 
 pub data Subscription is Json { plan: Id, version: Version, add_ons: Map<Id, Quantity> = Map() }
 pub data Booking is Json { subscription: Subscription, effective_at: Moment }
@@ -146,15 +147,17 @@ inline fn State.change_catalog(
 
 pub fn State.customer(self, id: Str) -> Customer { error.found(@customers.get(id)) }
 
-// The customer as they would be with another subscription. Previews, immediate changes and bookings
-// all use this, so that they can't disagree.
+// The customer as they would be with another subscription, and any favorites that came with it.
+// Previews, immediate changes and bookings all use this, so that they can't disagree.
 pub fn State.resubscribed(
   self,
   before: Customer,
   subscription: Subscription,
   last_uses: LastUses,
+  favorites: List<Id>? = none,
 ) -> Customer {
-  account = before.account.under(@limits_for(subscription, before.joined_at), last_uses)
+  limits = @limits_for(subscription, before.joined_at)
+  account = before.account.under(limits, last_uses, favorites) catch e { fail error_for(e) }
   keeps_plan = subscription.plan == before.subscription.plan
     and subscription.version == before.subscription.version
   Customer {
@@ -305,9 +308,11 @@ pub State is saved_state.Stored {
     proved require kept_way_back
 
     if not tx.skips_proof {
+      // The rows don't show whether favorites were sent, since the same list may be sent again.
       proved require every id: Text {
         if before.customers.row(id) is some(was) and customers.row(id) is some(now) {
-          moves_fairly(was.account, now.account)
+          moves_fairly(was.account, now.account, has_choice: false)
+            or moves_fairly(was.account, now.account, has_choice: true)
         }
       }
 
@@ -361,14 +366,17 @@ spec fn puts_due_bookings_first(before: State, after: State, time: Moment) -> Bo
   }
 }
 
-// A booking takes effect only when it's due, and is then gone, so it can't do so again.
+// A booking takes effect only when it's due, and is then gone, so it can't do so again. It never
+// brings a choice of favorites.
 spec fn carries_out_as_booked(before: State, after: State, time: Moment) -> Bool {
   if after.feed.added_since(before.feed) is some(event) and event.cause is :booking {
-    before.customers.row(event.customer)?.booking is some(booking)
+    before.customers.row(event.customer) is some(was)
+      and was.booking is some(booking)
       and booking.effective_at <= time
       and after.customers.row(event.customer) is some(now)
       and identical(now.subscription, booking.subscription)
       and now.booking is none
+      and moves_fairly(was.account, now.account, has_choice: false)
   } else {
     true
   }
@@ -405,7 +413,8 @@ fn keeps_way_back(was: Account, now: Account) -> Bool {
     return if is_edited { now.way_back is none } else { now.way_back == was.way_back }
   }
 
-  if now.owned != was.owned { return false }
+  // New limits may come with new favorites, but not with other resources.
+  if now.owned.ids != was.owned.ids or now.owned.nodes != was.owned.nodes { return false }
   if was.way_back is some(back) and back.limits == now.limits and now.active != back.active {
     return false
   }

@@ -94,3 +94,25 @@ test "a downgrade has to save the way back, which then can't be lost or ignored"
   expect may_become(downgraded, downgraded.under(sample_limits, last_uses))
   expect not may_become(downgraded, forgetful.under(sample_limits, last_uses))
 }
+
+test "new limits may come with favorites, but that doesn't excuse them from the way back" {
+  smaller = Limits { projects: 1 }
+  start = fresh(sample_limits, ["a", "b", "c"])
+  downgraded = start.under(smaller, Map(), ["c"])
+  expect may_become(start, downgraded)
+  expect not may_become(start, start.with_favorites(["c"], Map()).under(smaller, Map()))
+  expect not may_become(start, start.under(smaller, Map()).with_favorites(["c"], Map()))
+
+  restored = downgraded.under(sample_limits, Map(), ["c", "b"])
+  expect may_become(downgraded, restored)
+  expect not may_become(downgraded, restored.with_favorites(["c", "b"], Map()))
+}
+
+test "new limits can't come with other resources or dependencies" {
+  start = fresh(Limits { projects: 1 }, ["a", "b"])
+  upgraded = start.under(sample_limits, Map())
+  dependent = Resource { id: "b", kind: :project, depends_on: ["a"] }
+  expect may_become(start, upgraded)
+  expect not may_become(start, fresh(sample_limits, ["a", "c"]))
+  expect not may_become(start, upgraded.with_resources([dependent], Map()))
+}
