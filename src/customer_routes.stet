@@ -49,16 +49,16 @@ fn remove(caller: SignedIn<Text>, request: Request, customer: Id) -> Response {
   })
 }
 
-fn preview(_: SignedIn<Text>, request: Request, customer: Id, wanted: Subscription) -> ChangeView {
+// `favorites` is none if it wasn't sent, which isn't the same as an empty list.
+data Proposal { subscription: format.Flat<Subscription>, favorites: List<Id>? = none }
+Proposal is Json { null_is_none = false }
+
+fn preview(_: SignedIn<Text>, request: Request, customer: Id, wanted: Proposal) -> ChangeView {
   read_customer(request, customer, (state, found) => resubscribed(state, customer, found, wanted).1)
 }
 
 // `expected_pauses` has the ids that the customer agreed to, from a preview.
-data SubscriptionChange {
-  subscription: format.Flat<Subscription>,
-  expected_pauses: List<Id>? = none,
-}
-
+data SubscriptionChange { proposal: format.Flat<Proposal>, expected_pauses: List<Id>? = none }
 SubscriptionChange is Json { null_is_none = false }
 
 fn resubscribe(
@@ -68,7 +68,7 @@ fn resubscribe(
   sent: SubscriptionChange,
 ) -> Response {
   write_customer(request, caller, customer, (state, owner, now) => {
-    (changed, outcome) = resubscribed(state, owner, state.customer(owner), sent.subscription.value)
+    (changed, outcome) = resubscribed(state, owner, state.customer(owner), sent.proposal.value)
     pauses = Set.of(outcome.pauses.map(resource => copy resource.id))
     if sent.expected_pauses is some(expected) and Set.of(expected.map(id => "{id}")) != pauses {
       fail error.conflict("That's no longer what would be paused.", code: "preview_outdated")
@@ -84,10 +84,10 @@ fn resubscribed(
   state: State,
   id: Str,
   before: Customer,
-  subscription: Subscription,
+  wanted: Proposal,
 ) -> (Customer, ChangeView) {
   last_uses = state.last_uses_of(id)
-  after = state.resubscribed(before, subscription, last_uses)
+  after = state.resubscribed(before, wanted.subscription.value, last_uses, wanted.favorites)
   var outcome = views.of_change(before.account, after.account, last_uses)
   if before.booking is not none and after.booking is none { outcome.cancels_booking = true }
   (after, outcome)

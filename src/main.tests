@@ -857,6 +857,178 @@ test "a booking isn't shown as done while a cancellation that came in time is be
   })
 }
 
+// As `with_three_plans`, but with a third project, "wiki", that's registered before "digest".
+fn with_three_projects(scene: fn()) {
+  with_three_plans(() => {
+    _ = app().delete("{acme_resources}/digest")
+    _ = register("wiki", :project)
+    _ = register("digest", :automation, ["blog"])
+    expect running() == ["blog", "shop", "wiki", "digest"] and events().is_empty()
+    scene()
+  })
+}
+
+// Adds the field `favorites` to a request's body.
+fn keeping(body: Str, favorites: List<Text>) -> Text {
+  `{"favorites":` + "{json.encode(favorites)},{body[1..]}"
+}
+
+fn saved_favorites() -> List<Text> {
+  json.decode<List<Text>>(app().get("/customers/acme").json_at("favorites"))
+}
+
+test "a preview with favorites shows their effect, and saves nothing" {
+  with_three_projects(() => {
+    before = shown_of("acme")
+    shown = preview(keeping(free, ["digest"]))
+    expect ids_in(shown, "pauses") == ["shop", "wiki"]
+    expect shown.json_at("pauses.0.is_favorite") == "false"
+    expect preview(keeping(free, ["digest", "wiki"])).json_at("pauses.1.is_favorite") == "true"
+    expect shown_of("acme") == before and events().is_empty()
+    expect ids_in(preview(free), "pauses") == ["blog", "wiki", "digest"]
+  })
+}
+
+test "a change with favorites does what its preview showed, and saves them" {
+  with_three_projects(() => {
+    shown = preview(keeping(free, ["digest"]))
+    agreed = `{"plan":"free","version":1,"expected_pauses":["shop","wiki"]}`
+    reply = subscribe(keeping(agreed, ["digest"]))
+    expect reply.status() == 200 and reply.body == shown.body
+    expect saved_favorites() == ["digest"]
+    power_loss()
+    start([])
+    expect present_plan() == "free" and saved_favorites() == ["digest"]
+    expect events() == ["1 acme subscription -[shop,wiki] +[]"]
+  })
+}
+
+test "a change with an empty list clears the favorites" {
+  with_three_projects(() => {
+    expect ids_in(subscribe(keeping(free, [])), "pauses") == ["shop", "wiki"]
+    expect saved_favorites().is_empty()
+  })
+}
+
+test "an upgrade with favorites may pause what was running" {
+  with_three_projects(() => {
+    _ = subscribe(free)
+    expect running() == ["shop"]
+    reply = subscribe(keeping(duo, ["wiki", "blog"]))
+    expect ids_in(reply, "pauses") == ["shop"]
+    expect ids_in(reply, "restores") == ["blog", "wiki", "digest"]
+    expect events() == [
+      "1 acme subscription -[blog,wiki,digest] +[]",
+      "2 acme subscription -[shop] +[blog,wiki,digest]",
+    ]
+  })
+}
+
+test "the same plan with other favorites makes a swap, and a repeat does nothing" {
+  with_three_projects(() => {
+    _ = subscribe(free)
+    reply = subscribe(keeping(free, ["wiki"]))
+    expect ids_in(reply, "pauses") == ["shop"] and ids_in(reply, "restores") == ["wiki"]
+    again = subscribe(keeping(free, ["wiki"]))
+    expect again.json_at("pauses") == "[]" and again.json_at("restores") == "[]"
+    expect events("?after=1") == ["2 acme subscription -[shop] +[wiki]"]
+  })
+}
+
+test "a refused change saves neither its subscription nor its favorites" {
+  with_three_projects(() => {
+    before = shown_of("acme")
+    for (body, status, code) in [
+      (keeping(free, ["nope"]), 422, "unknown_resource"),
+      (keeping(free, ["blog", "blog"]), 422, "repeated_resource"),
+      (keeping(`{"plan":"gold","version":1}`, ["nope"]), 422, "unknown_plan"),
+      (keeping(`{"plan":"duo","version":1,"add_ons":{"x":1}}`, ["nope"]), 422, "unknown_add_on"),
+    ] {
+      for reply in [subscribe(body), preview(body)] {
+        expect reply.status() == status and reply.text_at("error") == code
+      }
+    }
+
+    for body in [keeping(free, ["a b"]), `{"plan":"free","version":1,"favorites":null}`] {
+      expect subscribe(body).status() == 400 and preview(body).status() == 400
+    }
+
+    agreed = `{"plan":"free","version":1,"expected_pauses":["blog","wiki","digest"]}`
+    outdated = subscribe(keeping(agreed, ["digest"]))
+    expect outdated.status() == 409 and outdated.text_at("error") == "preview_outdated"
+    for body in [agreed, pro] {
+      expect subscribe(keeping(body, ["nope"])).body == prefer(["nope"]).body
+    }
+
+    expect preview(agreed).status() == 400
+    expect book(keeping(free, ["digest"]), server_time() + day).status() == 400
+    expect join("bo", 2026, keeping(free, [])).status() == 400
+    expect shown_of("acme") == before and events().is_empty()
+  })
+}
+
+test "favorites have no bearing on whether a change cancels a booking" {
+  with_three_projects(() => {
+    _ = book(free, server_time() + day * 31)
+    stayed = subscribe(keeping(pro, ["wiki"]))
+    expect stayed.json_at("pauses") == "[]" and stayed.json_at("restores") == "[]"
+    expect not stayed.contains("cancels_booking")
+    expect ids_in(app().get(acme_booking), "pauses") == ["blog", "shop", "digest"]
+
+    moved = subscribe(keeping(duo, ["wiki", "shop"]))
+    expect ids_in(moved, "pauses") == ["blog", "digest"]
+    expect moved.json_at("cancels_booking") == "true" and app().get(acme_booking).status() == 404
+  })
+}
+
+test "going straight back with favorites restores the old set, and sending them again swaps" {
+  with_three_projects(() => {
+    _ = subscribe(duo)
+    expect paused() == ["wiki"]
+    _ = subscribe(keeping(free, ["wiki"]))
+    expect running() == ["wiki"]
+
+    back = keeping(duo, ["wiki", "blog"])
+    shown = preview(back)
+    expect subscribe(back).body == shown.body
+    expect paused() == ["wiki"] and saved_favorites() == ["wiki", "blog"]
+    _ = subscribe(back)
+    expect paused() == ["shop"]
+  })
+}
+
+test "whatever fails, a subscription and its favorites are saved together" {
+  with_three_projects(() => {
+    before = shown_of("acme")
+    reply = simulate(() => subscribe(keeping(free, ["digest"])))
+    power_loss()
+    start([])
+    if present_plan() == "free" {
+      expect saved_favorites() == ["digest"] and running() == ["blog", "digest"]
+      expect events() == ["1 acme subscription -[shop,wiki] +[]"]
+    } else {
+      expect shown_of("acme") == before and events().is_empty() and reply.end is not :status(200)
+    }
+  })
+}
+
+test "when changes race, nobody sees one's plan with another's favorites" {
+  with_three_projects(() => {
+    replies = simulate(only: [], () => tasks.map_index(4, i => match i {
+      0 => subscribe(keeping(free, ["digest"]))
+      1 => subscribe(keeping(duo, ["wiki"]))
+      2 => preview(keeping(free, ["blog"]))
+      else => app().get("/customers/acme")
+    }))
+
+    expect replies.all(reply => reply.status() == 200) and present_plan() != "pro"
+    for seen in [replies[3], app().get("/customers/acme")] {
+      pair = seen.text_at("subscription.plan") + seen.json_at("favorites")
+      expect pair is `pro["shop"]` | `free["digest"]` | `duo["wiki"]`
+    }
+  })
+}
+
 // Every route but /healthz, as a request that works in `with_workspace`, in this order. Reading
 // the booking needs one to be made first.
 data Route { method: Text, path: Text, body: Text = "" }
@@ -873,6 +1045,11 @@ const reads: List<Route> = [
   Route { method: "GET", path: acme_resources },
   Route { method: "GET", path: "/customers/acme/resources/blog" },
   Route { method: "POST", path: "/customers/acme/subscription/preview", body: free },
+  Route {
+    method: "POST",
+    path: "/customers/acme/subscription/preview",
+    body: keeping(free, ["shop"]),
+  },
   Route { method: "GET", path: acme_booking },
   Route { method: "GET", path: "/events" },
 ]
@@ -893,6 +1070,7 @@ const customer_writes: List<Route> = [
   Route { method: "POST", path: "/customers/acme/resources/blog/uses", body: `{}` },
   Route { method: "DELETE", path: "/customers/acme/resources/alerts" },
   Route { method: "PUT", path: "/customers/acme/subscription", body: free },
+  Route { method: "PUT", path: "/customers/acme/subscription", body: keeping(pro, ["shop"]) },
   Route { method: "DELETE", path: "/customers/acme" },
   Route {
     method: "PUT",
@@ -981,7 +1159,7 @@ test "every route finds a due booking done, even before the job has got to it" {
     expect reply.status() == expected.status()
       and reply.body == expected.body.replace("twin", "acme")
     wait(5s)
-    as_booked = twin_events.map(line => line.replace("subscription", "booking"))
+    as_booked = twin_events.map(line => line.replace("1 twin subscription", "1 twin booking"))
     expect events("?after={twin_events.size}").map(line => copy line.cut_text("acme").1)
       == as_booked.map(line => copy line.cut_text("twin").1)
   })
