@@ -1282,6 +1282,7 @@ type Action =
   | use(Slot)
   | favor(Slots)
   | move(Rooms)
+  | move_keeping(Rooms, Slots)
   | buy(Offer)
   | visit(Rooms, Meanwhiles)
   | book(Offer)
@@ -1448,9 +1449,10 @@ fn Offer.room_for(self, kind: Int) -> Int {
 
 fn plain_offer(rooms: Rooms) -> Offer { Offer { plan: [rooms[0], rooms[1], rooms[2]] } }
 
-fn Model.buy(edit self, offer: Offer) {
+fn Model.buy(edit self, offer: Offer, favorites: List<Text>? = none) {
   subscription = @publish(offer)
-  @move_to(subscription, [offer.room_for(0), offer.room_for(1), offer.room_for(2)])
+  rooms = [offer.room_for(0), offer.room_for(1), offer.room_for(2)]
+  @move_to(subscription, rooms, :at_once(favorites))
 }
 
 fn Model.book(edit self, offer: Offer) {
@@ -1479,38 +1481,61 @@ fn pass_an_hour(is_down: Bool) {
   if is_down { start([]) }
 }
 
-type Timing = at_once | booked(is_down: Bool)
+type Timing = at_once(favorites: List<Text>?) | booked(is_down: Bool)
 
-fn Model.move_to(edit self, take subscription: Text, rooms: [Int; 3], timing: Timing = :at_once) {
+fn Model.move_to(
+  edit self,
+  take subscription: Text,
+  rooms: [Int; 3],
+  timing: Timing = :at_once(none),
+) {
   (before, was_paused) = (running(), paused())
-  shown = preview(subscription)
-  expect running() == before
+  chosen = if timing is :at_once(favorites) { copy favorites } else { none }
+  body = if chosen is some(favorites) {
+    keeping(subscription, favorites)
+  } else {
+    copy subscription
+  }
+
+  shown = preview(body)
+  expect running() == before and saved_favorites() == @favorites
 
   // Each offer is a new plan version, so moving to one cancels any booking.
   expect shown.contains("cancels_booking") == (@booking is not none)
   match timing {
-    :at_once => expect subscribe(subscription).body == shown.body
+    :at_once(_) => expect subscribe(body).body == shown.body
     :booked(is_down) => pass_an_hour(is_down)
   }
 
   @booking = none
-  @expect_change_recorded(if timing is :at_once { "subscription" } else { "booking" }, was_paused)
+  @expect_change_recorded(
+    if timing is :at_once(_) { "subscription" } else { "booking" },
+    was_paused,
+  )
   after = running()
   expect ids_in(shown, "pauses") == before.filter(id => not after.has(id))
   expect ids_in(shown, "restores") == after.filter(id => not before.has(id))
+
+  earlier_favorites = copy @favorites
+  if chosen is some(favorites) { @favorites = favorites }
+  for field in ["pauses", "restores"] {
+    for at, id in ids_in(shown, field) {
+      expect shown.json_at("{field}.{at}.is_favorite") == "{@favorites.has(id)}"
+    }
+  }
 
   earlier = @rooms
   @rooms = rooms
   @subscription = subscription
   is_downgrade = [0, 1, 2].any(kind => rooms[kind] < earlier[kind])
-  if rooms == earlier {
+  if rooms == earlier and chosen is none {
     expect after == before
     return
   }
 
   if @way_back is some((old_rooms, old_set)) and old_rooms == rooms {
     expect after == old_set
-  } else if is_downgrade {
+  } else if is_downgrade or chosen is not none {
     @expect_favorites_honored()
     @expect_running_spared(before)
   } else {
@@ -1518,6 +1543,7 @@ fn Model.move_to(edit self, take subscription: Text, rooms: [Int; 3], timing: Ti
     @expect_favorites_honored(before)
   }
 
+  if rooms == earlier and @favorites == earlier_favorites and after == before { return }
   @way_back = if is_downgrade { some((earlier, before)) } else { none }
 }
 
@@ -1538,6 +1564,10 @@ fn Model.linger(edit self, meanwhile: Meanwhile) {
       start([])
     }
   }
+}
+
+fn Model.registered(self, slots: Slots) -> List<Text> {
+  Set.of(slots).map(slot => "{slot}").filter(id => @needs.has(id))
 }
 
 fn Model.act(edit self, action: Action) {
@@ -1564,7 +1594,7 @@ fn Model.act(edit self, action: Action) {
       expect running() == before
     }
     :favor(slots) => {
-      favorites = Set.of(slots).map(slot => "{slot}").filter(id => @needs.has(id))
+      favorites = @registered(slots)
       reply = prefer(favorites)
       expect reply.status() == 200
       @expect_change_shown(reply, "favorites", was_paused)
@@ -1574,6 +1604,7 @@ fn Model.act(edit self, action: Action) {
       @expect_running_spared(before)
     }
     :move(rooms) => @buy(plain_offer(rooms))
+    :move_keeping(rooms, slots) => @buy(plain_offer(rooms), @registered(slots))
     :buy(offer) => @buy(offer)
     :book(offer) => @book(offer)
     :cancel => @cancel()
@@ -1667,6 +1698,25 @@ test "a booked change is like an immediate one, whatever happens before its time
     // If that was a downgrade, this goes straight back.
     model.act_and_check(:book(plain_offer(rooms)))
     model.act_and_check(:pass_an_hour(is_down))
+  })
+}
+
+test "the rules hold when favorites come with a change, with the same limits and with the return" (
+  needs: [Slots; 7],
+  home: Rooms,
+  away: Rooms,
+  sent: [Slots?; 4],
+) {
+  set_time_limit(5m)
+  with_acme(() => {
+    var model = Model {}
+    for slot in 0..7 { model.put([(slot, [])]) }
+    for slot in 0..7 { model.put([(slot, needs[slot])]) }
+    for step, rooms in [home, away, away, home] {
+      model.act_and_check(
+        if sent[step] is some(slots) { :move_keeping(rooms, slots) } else { :move(rooms) }
+      )
+    }
   })
 }
 
