@@ -149,6 +149,15 @@ def book_the_chain_back():
     assert event["cause"] == "booking" and event["pauses"] == IDS
 
 
+def choose_with_the_plan():
+    # The slowest plan change known: every resource is a favorite, and the chain loses its root.
+    for name, favorites, pauses in [("rooted", IDS, []), ("all", IDS[::-1], IDS)]:
+        wanted = {**plan(name), "favorites": favorites}
+        shown = call("POST", f"{CUSTOMER}/subscription/preview", wanted)
+        assert call("PUT", f"{CUSTOMER}/subscription", {**wanted, "expected_pauses": pauses}) == shown
+        assert call("GET", CUSTOMER)["favorites"] == favorites
+
+
 def fullest_page():
     call("PUT", "/plans/none/versions/1", {"limits": {}}, 201, STAFF)
     call("DELETE", CUSTOMER, status=204)
@@ -166,4 +175,5 @@ with_server(go_back)
 with_server(long_chain)
 with_server(chain_loses_its_root)
 with_server(book_the_chain_back)
+with_server(choose_with_the_plan)
 with_server(fullest_page)
