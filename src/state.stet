@@ -156,6 +156,15 @@ pub fn State.resubscribed(
   last_uses: LastUses,
   favorites: List<Id>? = none,
 ) -> Customer {
+  // One row holds the subscription and the favorites, so neither is saved without the other.
+  claim if succeeds { identical(result.subscription, subscription) }
+  claim if succeeds and favorites is some(chosen) {
+    result.account.owned == before.account.owned.with_favorites(chosen)
+  }
+
+  // Nobody loses their favorites to a change that sent none.
+  claim if succeeds and favorites is none { result.account.owned == before.account.owned }
+
   limits = @limits_for(subscription, before.joined_at)
   account = before.account.under(limits, last_uses, favorites) catch e { fail error_for(e) }
   keeps_plan = subscription.plan == before.subscription.plan
