@@ -39,7 +39,7 @@ Only staff may publish a plan or an add-on. The other routes take either kind of
 | `PUT`, `GET /plans/:plan/versions/:version` | `limits`, `kept_limits?: [{joined_before, limits}]` |
 | `PUT`, `GET /add-ons/:add_on` | `adds`, the limits that each one bought adds |
 | `PUT`, `GET`, `DELETE /customers/:c` | `joined_at`, `subscription` |
-| `POST /customers/:c/subscription/preview` | A subscription: `plan`, `version`, `add_ons?: {id: quantity}` |
+| `POST /customers/:c/subscription/preview` | A subscription: `plan`, `version`, `add_ons?: {id: quantity}`. Beside it, `favorites?: [id]` |
 | `PUT /customers/:c/subscription` | The same, and `expected_pauses?: [id]`, for a 409 if the preview is out of date |
 | `PUT`, `GET`, `DELETE /customers/:c/subscription/booking` | A subscription, and `effective_at` |
 | `PUT /customers/:c/favorites` | `favorites: [id]`, with the most wanted first |
@@ -73,6 +73,19 @@ under a used key gets 409 `key_reused`. Only memory limits how many keys are kep
 200 bytes, and another write's holds its reply too. Once 70% of `STET_MEMORY` is in use, a write under
 a new key may get 507 until older keys expire, while writes without one go on. So an application that
 records very many uses can send them without keys.
+
+## Choosing what to keep
+
+A preview or an immediate change may bring `favorites`, as in
+`{"plan":"free","version":1,"favorites":["digest"]}`. The change saves the list with the subscription, and
+picks what runs under the new limits as a choice of favorites does, even for an upgrade or unchanged
+limits. The preview saves nothing. `[]` clears the favorites, and null gets 400. The list is checked as on
+the favorites route, after the subscription and before `expected_pauses`, though a malformed body gets 400
+before any of those. A booking doesn't take the field.
+
+The reply, and the one event if there is one, compare how things stood before the request with how they
+stand after it. Going straight back after a downgrade still restores exactly the old set. The list is then
+only saved, and sending it again picks by it.
 
 ## Bookings
 
@@ -115,12 +128,14 @@ The numbers are those of the rules in NOTES.md. These hold for every route and j
   and no paused resource could be restored alone (1 to 3).
 - A downgrade saves what was active, and going straight back restores exactly that set. Only another
   change of limits, or a change to the resources, the favorites or what's active, ends the way back (4).
+  Favorites that come with the downgrade or the return don't.
 - Apart from going straight back, a downgrade pauses a favorite only if it can't be active beside the
   active favorites listed before it (5). It pauses anything else only if that can't be active beside
   the active favorites and the running resources that stay.
-- Apart from going straight back, an upgrade pauses nothing, and gives its room to the favorites first,
-  in their order. Neither it nor a downgrade leaves paused what could be restored together, such as a
-  cycle.
+- Apart from going straight back, a booked upgrade pauses nothing, and gives its room to the favorites
+  first, in their order. Any other upgrade either does the same, or honors the favorites and spares what's
+  running as a downgrade does. No upgrade or downgrade but the way back leaves paused what could be
+  restored together, such as a cycle.
 - Each stored limit is exactly the best of the plan's and those that the customer may keep, plus their
   add-ons. Published plan versions and add-ons never change, and nor does when a customer joined (7).
 - A request's write changes the account and uses of at most the one customer that it's made for, and
@@ -145,7 +160,11 @@ answer, is only tested:
   resource depends on the one removed.
 - A choice of favorites honors them, and spares what's running, as a downgrade does.
 - If one of those three changes the account, it leaves nothing paused that could be restored together.
-- Kinds, dependencies and favorites are stored as they were sent. A resource keeps its dependencies
+- A change of subscription without `favorites` keeps the old ones, and an upgrade then pauses nothing,
+  apart from going straight back.
+- A change with `favorites` gives one row that has both them and the subscription (15). Apart from going
+  straight back, it honors them and spares what's running, whether the limits fall, rise or stay.
+ as they were sent. A resource keeps its dependencies
   unless a `depends_on` is sent for it, and a new one without that has none (9).
 - A registration that lists only known resources, and sends no `depends_on`, leaves the account as it
   was, including what's active and the way back (10).
@@ -165,15 +184,16 @@ accepted. Every change is also checked as it runs, for the way back, the stored 
 - That valid requests are accepted, and which refusal the others get.
 - That a `depends_on` which is left out of a request's JSON is read as not sent, and that the
   dependencies which an update keeps count toward the limit.
-- The replies, including that a preview matches its change (6). The compiler checks that a preview
-  saves nothing.
+- The replies, including that a preview matches its change, with or without favorites (6, 14). The
+  compiler checks that a preview saves nothing.
 - That the most recently used come first, and then by id, and all of the order in which a registration
   gives out room.
 - That a removed customer's or resource's uses go too, and that no reply shows another customer's.
 - That a due booking is carried out at all, and how soon, and which immediate changes cancel one.
 - The feed's pages and its 410, that old events do get dropped, which of the other four causes an event
   has, and that its ids come once each and in a reply's order.
-- Tokens and roles, idempotency keys, races and crashes.
+- Tokens and roles, idempotency keys, races and crashes, including that no race or crash leaves a
+  subscription saved without its favorites (15).
 
 src/main.tests judges generated requests, plans, kept limits, add-ons and bookings, and the events that
 they make, by a plain model, and searches for requests that get a 500. test/largest.py runs the largest
