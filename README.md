@@ -122,61 +122,67 @@ that this one writes, so take a backup if you may want to go back.
 
 ## What's proved
 
-The numbers are those of the rules in NOTES.md. These hold for every route and job, including any added later:
+The numbers are those of the rules in NOTES.md. "Going straight back" means returning to the limits from
+before a downgrade, on any plan that gives them. The "way back" is the saved set that this restores.
 
-- In every stored account, each count is within its limit, nothing active depends on something paused,
-  and no paused resource could be restored alone (1 to 3).
-- A downgrade saves what was active, and going straight back restores exactly that set. Only another
-  change of limits, or a change to the resources, the favorites or what's active, ends the way back (4).
-  Favorites that come with the downgrade or the return don't.
-- Apart from going straight back, a downgrade pauses a favorite only if it can't be active beside the
-  active favorites listed before it (5). It pauses anything else only if that can't be active beside
-  the active favorites and the running resources that stay.
-- Apart from going straight back, a booked upgrade pauses nothing, and gives its room to the favorites
-  first, in their order. Any other upgrade either does the same, or honors the favorites and spares what's
-  running as a downgrade does. No upgrade or downgrade but the way back leaves paused what could be
-  restored together, such as a cycle.
-- Each stored limit is exactly the best of the plan's and those that the customer may keep, plus their
-  add-ons. Published plan versions and add-ons never change, and nor does when a customer joined (7).
-- A request's write changes the account and uses of at most the one customer that it's made for, and
-  publishing changes no customer's (8). That this is the customer in the path is only tested.
+These hold for every route and job, including any added later:
+
+- Every count is within its limit, nothing active depends on something paused, and no paused resource
+  could be restored alone (1 to 3).
+- Going straight back restores exactly what was active before the downgrade (4). The way back lasts until
+  the limits, the resources, the favorites or what's active next change. Favorites that are sent with the
+  downgrade or the return don't end it.
+- Every other change of limits follows these rules. They go by the favorites as they are after the change.
+  That those are the right ones is in the second list.
+  - A downgrade *honors the favorites*: one is left paused only if it can't be active beside the active
+    favorites listed before it (5).
+  - A downgrade *spares what's running*: a resource is paused only if it can't be active beside the active
+    favorites and the running resources that stay.
+  - A booked upgrade pauses nothing, and gives its room to the favorites first, in their order. An immediate
+    upgrade does that too, or else follows the two rules for a downgrade. The second list says which.
+  - Nothing stays paused that could be restored together with others, as a cycle has to be.
+- A customer's limits are exactly the best of the plan's and those that they may keep, plus their add-ons.
+  Published plan versions and add-ons never change, and nor does when a customer joined (7).
+- A request changes the account and uses of one customer at most, and publishing changes no customer's (8).
+  That it's the customer in the path is only tested.
 - Making, replacing or cancelling a booking leaves the subscription, the limits, what's active and the way
-  back alone, unless a move to another plan or version cancels it. No booking's event comes before its
-  time (11).
-- Once a booking is due, nothing else can change that customer or their uses before it. It then becomes
-  the subscription and is gone, so it takes effect at most once (12).
-- A change that pauses or restores anything of an existing customer's adds one event in the same change.
-  An event names just what its change paused and restored, and the limits after it, and only a booking's
-  may name nothing. Each gets the next `seq`, none is edited, and none is removed within 30 days (13).
+  back alone, unless a move to another plan or version is what cancels it. No booking's event comes before
+  its time (11).
+- Once a booking is due, nothing else can change that customer or their uses until it's carried out.
+  Carrying it out makes it the subscription and removes it, so it takes effect at most once (12).
+- A change that pauses or restores anything is saved together with one event, which names just what it
+  paused and restored, and the limits after it. Only a booking's event may name nothing. Each event gets the
+  next `seq`, none is edited, and none is removed within 30 days (13).
 - Only the health check is open to a caller who isn't signed in. Checking a token is only tested.
 
-These are proved of the function that decides. That a route passes it what was sent, and saves its
-answer, is only tested:
+The second list is proved of the functions that decide. That a route passes them what was sent, and saves
+their answer, is only tested:
 
-- A registration pauses a running resource only if what it needs doesn't fit, beside what the others
-  that stay need, while all that was running holds its place. Nor could it be active beside just those
-  that stay. One that depends only on what was running always stays.
-- A removal pauses nothing, and gives its room to the favorites first. It's refused just when another
-  resource depends on the one removed.
-- A choice of favorites honors them, and spares what's running, as a downgrade does.
-- If one of those three changes the account, it leaves nothing paused that could be restored together.
-- A change of subscription without `favorites` keeps the old ones, and an upgrade then pauses nothing,
-  apart from going straight back.
-- A change with `favorites` gives one row that has both them and the subscription (15). Apart from going
-  straight back, it honors them and spares what's running, whether the limits fall, rise or stay.
- as they were sent. A resource keeps its dependencies
-  unless a `depends_on` is sent for it, and a new one without that has none (9).
+- A change of subscription without `favorites` keeps the old ones. If it's an upgrade, it pauses nothing,
+  unless it's going straight back.
+- A change with `favorites` puts them and the subscription in one record (15). Unless it's going straight
+  back, it honors them and spares what's running, whether the limits fall, rise or stay.
+- A choice of favorites honors them and spares what's running.
+- A registration pauses a running resource only if the spare room is too small for what it needs, beside
+  what the others that stay need. It pauses none that could be active beside those that stay, and none that
+  depends, directly or not, only on what was running.
+- Removing a resource pauses nothing, and gives its room to the favorites first. It's refused exactly when
+  another resource depends on that one.
+- If a choice of favorites, a registration or a removal changes the account, nothing stays paused that could
+  be restored together with others.
+- Kinds, dependencies and favorites are stored as they were sent. A resource keeps its dependencies unless a
+  `depends_on` is sent for it, and a new one without that has none (9).
 - A registration that lists only known resources, and sends no `depends_on`, leaves the account as it
   was, including what's active and the way back (10).
-- A booking changes nothing before its time (11). From then on, it gives the account that an immediate
-  change would, including the way back, whether it's being saved or only read (12). It changes no other
+- A booking changes nothing before its time (11). From then on, reading the customer or carrying it out
+  gives what an immediate change without `favorites` would, including the way back (12). It changes no other
   customer (8).
-- A use changes no account, and the latest one is kept.
-- Limits are refused as too large just when one would be over 1,000,000,000.
+- Recording a use changes no account, and the latest use is kept.
+- Limits are refused as too large exactly when one would be over 1,000,000,000.
 
-The proofs take the store's tables on trust, and the one about stored limits starts from a store where
-they're right, such as an empty one. They cover calls that finish, and not whether a valid request is
-accepted. Every change is also checked as it runs, for the way back, the stored limits, the catalog and
+The proofs take the store's tables on trust. The one about a customer's limits assumes that they were right
+to begin with, as in an empty store. The proofs cover calls that finish, and don't say that a valid request
+is accepted. Every change is also checked as it runs, for the way back, the limits, the catalog and
 `joined_at`. No change may skip its proof.
 
 ## What's only tested
