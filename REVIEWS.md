@@ -35,9 +35,9 @@ and free allows 1. In the first two, acme starts on duo with blog and shop activ
 3. **A registration can pause a favorite and keep the others.** On duo, with blog and shop running and blog
    the favorite, make blog depend on a new project, cdn. That pauses blog, and leaves shop and cdn running,
    though blog and cdn would fit together.
-4. **`expected_pauses` doesn't protect a booking.** Preview duo, which shows no `cancels_booking`. Book
-   free, and then confirm duo with the preview's pauses. That gets 200 and cancels the booking, which only
-   the reply mentions.
+4. **`expected_pauses` doesn't protect a booking.** From a larger plan, preview duo, which shows no
+   `cancels_booking`. Book free, and then confirm duo with the preview's pauses. That gets 200 and cancels
+   the booking, which only the reply mentions.
 5. **One large customer's events can block the feed for everyone.** With `STET_MEMORY=256M`, move a customer
    with 5,000 ids of 64 characters between an unlimited plan and an empty one. After about 200 moves,
    `GET /events?after=0` is refused, and after 400 it gets 503 and the next move gets 507. Neither a restart
