@@ -584,6 +584,24 @@ test "the feed comes in pages of 100, after a whole number" {
   })
 }
 
+test "a page stops before the event that would take it over 5,000 ids" {
+  with_three_plans(() => {
+    projects = List.filled_by(2_499, i => Resource { id: Id("p{i}"), kind: :project })
+    _ = staff().put("/plans/all/versions/1", `{"limits":{"projects":null}}`)
+    _ = join("big", 2026, `{"plan":"all","version":1}`)
+    _ = app().post("/customers/big/resources", json.object().put("resources", projects).finish())
+
+    // Each of big's moves lists 2,498 ids, and each of acme's lists two.
+    for plan in [free, `{"plan":"all","version":1}`] {
+      expect app().put("/customers/big/subscription", plan).status() == 200
+    }
+
+    for plan in [free, pro, free] { _ = subscribe(plan) }
+    expect events("?after=0").size == 4 and events("?after=1").size == 4
+    expect events("?after=4") == ["5 acme subscription -[blog,digest] +[]"]
+  })
+}
+
 test "whatever fails, a change and its event are saved together" {
   with_three_plans(() => {
     _ = simulate(() => subscribe(free))
