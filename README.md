@@ -105,9 +105,9 @@ take five seconds.
 
 ## The feed
 
-`GET /events?after=N` replies with up to 100 `events`, of all customers and oldest first. Pass the last
-`seq` that you've handled, and an empty list means that you've caught up. Without `after`, it starts at
-the oldest that's kept.
+`GET /events?after=N` replies with up to 100 `events`, of all customers and oldest first. A page also stops
+before the event that would take it over 5,000 listed ids. Pass the last `seq` that you've handled, and only
+an empty list means that you've caught up. Without `after`, it starts at the oldest that's kept.
 
     {"seq":1,"at":"2027-02-01T00:00:00.012Z","customer":"acme","cause":"booking",
      "limits":{"projects":1,"automations":1,"integrations":0},"pauses":["blog","digest"],"restores":[]}

@@ -4,7 +4,9 @@ import server/store
 import ./account { Account, is_pause, is_restore }
 import ./limits { Limits }
 
-const page_size = 100
+// A page has to fit in what little memory a request gets once the store is full.
+const max_page_events = 100
+const max_page_ids = 5_000
 
 // That's 30 days, and an hour more so that a correction of the clock can't cut them short.
 const lifetime = 24h * 30 + 1h
@@ -27,6 +29,8 @@ pub spec fn Event.describes(self, was: Account, now: Account) -> Bool {
     @pauses.has(id) == is_pause(was, now, id) and @restores.has(id) == is_restore(was, now, id)
   }
 }
+
+fn Event.id_count(self) -> Int { @pauses.size + @restores.size }
 
 fn Event.expires_at(self) -> Moment { @at + lifetime }
 
@@ -98,7 +102,17 @@ pub fn Feed.page(self, after: Int?, now: Moment) -> List<(Int, Event)>? {
   last_expired = @last_expired(now)
   seen = after else last_expired
   if seen < last_expired { return none }
-  @events.all().after(seen).limit(page_size).to_list()
+
+  var page = List<(Int, Event)>(), id_count = 0
+  for row in @events.all().after(seen).limit(max_page_events) {
+    id_count += row.read(event => event.id_count())
+
+    // An empty page would tell the caller that they've caught up.
+    if id_count > max_page_ids and not page.is_empty() { break }
+    page.push((row.key(), row.value()))
+  }
+
+  page
 }
 
 // This counts the events that are still waiting to be dropped, as they may be after a long stop.

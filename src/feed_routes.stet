@@ -20,8 +20,6 @@ data EventList is Json { events: List<EventView> }
 
 fn list(_: SignedIn<Text>, request: Request, position: Position) -> Response {
   now = Clock.now()
-
-  // A page may be over 30 MB, so it's encoded inside the read, which lets other requests go on.
   database.read(request, state => {
     page = state.feed.page(position.after, now)
       else fail error.new(410, "Some of those events are no longer kept.", code: "events_expired")

@@ -566,18 +566,18 @@ test "an event has its time, and the limits after the change" {
 
 test "the feed comes in pages of 100, after a whole number" {
   with_three_plans(() => {
-    for turn in 0..102 {
+    for turn in 0..150 {
       _ = subscribe(if turn % 2 == 0 { free } else { pro })
     }
 
-    all = List.filled_by(102, turn => {
+    all = List.filled_by(150, turn => {
       lists = if turn % 2 == 0 { "-[blog,digest] +[]" } else { "-[] +[blog,digest]" }
       "{turn + 1} acme subscription {lists}"
     })
 
     expect events() == all[..100] and events("?after=0") == all[..100]
     expect events("?after=1") == all[1..101] and events("?after=100") == all[100..]
-    for after in [102, 103, Int.max_value()] { expect events("?after={after}").is_empty() }
+    for after in [150, 151, Int.max_value()] { expect events("?after={after}").is_empty() }
     for after in ["-1", "1.5", "1e2", "x", "", "%201"] {
       expect app().get("/events?after={after}").status() == 400
     }

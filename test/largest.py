@@ -52,6 +52,16 @@ def plan(name):
     return {"plan": name, "version": 1}
 
 
+def pages_after(seq):
+    while page := call("GET", f"/events?after={seq}")["events"]:
+        yield page
+        seq = page[-1]["seq"]
+
+
+def latest_seq():
+    return max(page[-1]["seq"] for page in pages_after(0))
+
+
 def downgrade():
     for name, projects in [("all", None), ("one-short", len(IDS) - 1)]:
         call("PUT", f"/plans/{name}/versions/1", {"limits": {"projects": projects}}, 201, STAFF)
@@ -136,7 +146,7 @@ def book_the_chain_back():
     assert len(booked["restores"]) == len(IDS) and call("GET", BOOKING) == booked
     call("DELETE", BOOKING, status=204)
 
-    last_seq = call("GET", "/events")["events"][-1]["seq"]
+    last_seq = latest_seq()
     book("rooted", 2)
     time.sleep(7)
     [event] = call("GET", f"/events?after={last_seq}")["events"]
@@ -158,16 +168,16 @@ def choose_with_the_plan():
         assert call("GET", CUSTOMER)["favorites"] == favorites
 
 
-def fullest_page():
+def fullest_pages():
     call("PUT", "/plans/none/versions/1", {"limits": {}}, 201, STAFF)
     call("DELETE", CUSTOMER, status=204)
     call("PUT", CUSTOMER, {"joined_at": "2020-01-01T00:00:00Z", "subscription": plan("all")}, 201)
     call("POST", f"{CUSTOMER}/resources", {"resources": [{"id": id, "kind": "project"} for id in IDS]})
-    last_seq = call("GET", "/events")["events"][-1]["seq"]
+    last_seq = latest_seq()
     for name in ["none", "all"] * 50:
         call("PUT", f"{CUSTOMER}/subscription", plan(name))
-    events = call("GET", f"/events?after={last_seq}")["events"]
-    assert [(event["pauses"], event["restores"]) for event in events] == [(IDS, []), ([], IDS)] * 50
+    pages = pages_after(last_seq)
+    assert [(event["pauses"], event["restores"]) for [event] in pages] == [(IDS, []), ([], IDS)] * 50
 
 
 with_server(downgrade)
@@ -176,4 +186,4 @@ with_server(long_chain)
 with_server(chain_loses_its_root)
 with_server(book_the_chain_back)
 with_server(choose_with_the_plan)
-with_server(fullest_page)
+with_server(fullest_pages)
