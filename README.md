@@ -114,8 +114,13 @@ an empty list means that you've caught up. Without `after`, it starts at the old
 
 Each change that pauses or restores anything makes one event, and so does every booking that takes
 effect. `cause` is `booking`, `subscription`, `favorites`, `registration` or `removal`. Events are kept
-for 30 days and an hour, even a removed customer's, and take memory for that long. If one above N has
-expired, the reply is 410 `events_expired`.
+for 30 days and an hour, even a removed customer's. If one above N has expired, the reply is 410
+`events_expired`.
+
+An event takes memory for as long as it's kept: about 300 bytes, plus 1.2 bytes for each character of the
+ids that it lists. That's some 43 KB for 1,000 ids of 36 characters, and 390 KB for 5,000 of 64. A customer
+with those 1,000 resources takes about 100 KB. Once three quarters of `STET_MEMORY` is in use, writes that
+add data get 507 and due bookings wait to be saved, but the feed can still be read.
 
 Data from before bookings and the feed opens with neither. A release from before them refuses the data
 that this one writes, so take a backup if you may want to go back.
@@ -203,5 +208,6 @@ is accepted. Every change is also checked as it runs, for the way back, the limi
 
 src/main.tests judges generated requests, plans, kept limits, add-ons and bookings, and the events that
 they make, by a plain model, and searches for requests that get a 500. test/largest.py runs the largest
-customer through the built server, test/busy_day.py sends it 128,000 writes under idempotency keys, and
-test/month_end.py has 10,000 bookings fall due together.
+customer through the built server, test/busy_day.py sends it 128,000 writes under idempotency keys,
+test/month_end.py has 10,000 bookings fall due together, and test/full_feed.py reads a feed of large events
+with 256 MB of memory.

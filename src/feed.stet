@@ -3,6 +3,7 @@ import json { Json }
 import server/store
 import ./account { Account, is_pause, is_restore }
 import ./limits { Limits }
+import ./packed_ids { PackedIds }
 
 // A page has to fit in what little memory a request gets once the store is full.
 const max_page_events = 100
@@ -19,8 +20,8 @@ pub data Event is Json {
   customer: Text,
   cause: Cause,
   limits: Limits,
-  pauses: List<Text>,
-  restores: List<Text>,
+  pauses: PackedIds,
+  restores: PackedIds,
 }
 
 // The event lists all that a change paused and restored, and nothing else.
@@ -78,12 +79,18 @@ pub fn Feed.record(
   after: Account,
   at: Moment,
 ) {
-  pauses = after.pauses_since(before)
-  restores = after.restores_since(before)
-  if pauses.is_empty() and restores.is_empty() and cause is not :booking { return }
+  event = Event {
+    at,
+    customer,
+    cause,
+    limits: after.limits,
+    pauses: PackedIds(after.pauses_since(before)),
+    restores: PackedIds(after.restores_since(before)),
+  }
 
+  if event.id_count() == 0 and cause is not :booking { return }
   @last_seq += 1
-  @events.insert(@last_seq, Event { at, customer, cause, limits: after.limits, pauses, restores })
+  @events.insert(@last_seq, event)
 }
 
 pub fn Feed.has_event_since(self, time: Moment) -> Bool {

@@ -6,7 +6,7 @@ type Repeats = Int where 1 <= it <= 110
 type Run = small(Repeats, pauses: Few) | large(pauses: Quarters, restores: Quarters)
 type Runs = List<Run> where it.size <= 8
 
-fn some_ids(count: Int) -> List<Text> { List.filled(count, "id") }
+fn some_ids(count: Int) -> PackedIds { PackedIds(List.filled(count, "id")) }
 
 // Adds an event that lists so many ids, and returns their total.
 fn Feed.add_sized(edit self, pauses: Int, restores: Int) -> Int {
