@@ -1047,6 +1047,104 @@ test "when changes race, nobody sees one's plan with another's favorites" {
   })
 }
 
+// The plan "pro" allows 10 projects, "duo" and "pair" 2, and "free" 1. The add-on "extra" adds one.
+// "acme" starts with the given subscription and projects.
+fn with_projects(subscription: Str, projects: [Id], scene: fn()) {
+  with_server(() => {
+    for (plan, room) in [("pro", 10), ("duo", 2), ("pair", 2), ("free", 1)] {
+      limits = json.object().object("limits", json.object().put("projects", room)).finish()
+      expect staff().put("/plans/{plan}/versions/1", limits).status() == 201
+    }
+
+    expect staff().put("/add-ons/extra", `{"adds":{"projects":1}}`).status() == 201
+    expect join("acme", 2026, subscription).status() == 201
+    for id in projects { expect register(id, :project).status() == 200 }
+    scene()
+  })
+}
+
+const pro_and_extra = `{"plan":"pro","version":1,"add_ons":{"extra":1}}`
+
+// Adds the field `expected_current` to a request's body.
+fn expecting(body: Str, current: Str) -> Text { `{"expected_current":` + "{current},{body[1..]}" }
+
+// The subscription and any booking, just as acme's details show them.
+fn current() -> Text {
+  details = app().get("/customers/acme")
+  booking = if details.contains("booking") {
+    `,"booking":` + details.json_at("booking")
+  } else {
+    ""
+  }
+
+  `{"subscription":` + details.json_at("subscription") + booking + "}"
+}
+
+fn is_outdated(reply: Reply) -> Bool {
+  reply.status() == 409 and reply.text_at("error") == "preview_outdated"
+}
+
+test "a confirmation before a booking's time leaves it standing, however that's spelled" {
+  is_respelled = each(false, true)
+  with_projects(pro, ["blog", "shop"], () => {
+    _ = app().put(acme_booking, `{"plan":"free","version":1,"effective_at":"2030-01-01T00:00:00Z"}`)
+    booked = app().get("/customers/acme").json_at("booking")
+    respelled = `{"booking":{"effective_at":"2030-01-01T02:00:00+02:00","subscription":`
+      + "{free}},\"subscription\":{pro}}"
+
+    reply = subscribe(expecting(pro_and_extra, if is_respelled { respelled } else { current() }))
+    expect reply.status() == 200 and reply.int_at("limits.projects") == 11
+    expect app().get("/customers/acme").json_at("booking") == booked
+  })
+}
+
+test "a confirmation after a booking's time doesn't undo it" {
+  with_projects(pro, ["blog", "shop"], () => {
+    _ = book(free, server_time() + 1h)
+    seen = current()
+    skip_unnoticed(1h)
+    expect is_outdated(subscribe(expecting(pro_and_extra, seen)))
+    expect present_plan() == "free" and paused() == ["shop"]
+    expect events() == ["1 acme booking -[shop] +[]"]
+  })
+}
+
+test "a confirmation doesn't cancel a booking that was made since its preview" {
+  with_projects(pro, ["blog", "shop"], () => {
+    unbooked = `{"subscription":` + pro + "}"
+    booked = book(free, server_time() + 1h)
+    expect is_outdated(subscribe(expecting(duo, unbooked)))
+    expect present_plan() == "pro" and app().get(acme_booking).body == booked.body
+
+    gold = subscribe(expecting(`{"plan":"gold","version":1}`, unbooked))
+    expect gold.status() == 422 and gold.text_at("error") == "unknown_plan"
+    expect subscribe(expecting(keeping(duo, ["x"]), unbooked)).text_at("error")
+      == "unknown_resource"
+
+    expect app().delete(acme_booking).status() == 204
+    expect subscribe(expecting(duo, unbooked)).status() == 200 and present_plan() == "duo"
+  })
+}
+
+test "only an immediate change takes `expected_current`, and no part of it may be null" {
+  with_projects(pro, ["blog", "shop"], () => {
+    before = shown_of("acme")
+    for malformed in [
+      "null",
+      `{}`,
+      `{"subscription":null}`,
+      `{"booking":null,"subscription":` + pro + "}",
+      `{"bookng":{},"subscription":` + pro + "}",
+    ] {
+      expect subscribe(expecting(free, malformed)).status() == 400
+    }
+
+    body = expecting(free, current())
+    expect preview(body).status() == 400 and book(body, server_time() + 1h).status() == 400
+    expect shown_of("acme") == before
+  })
+}
+
 // Every route but /healthz, as a request that works in `with_workspace`, in this order. Reading
 // the booking needs one to be made first.
 data Route { method: Text, path: Text, body: Text = "" }
