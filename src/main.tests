@@ -1145,6 +1145,73 @@ test "only an immediate change takes `expected_current`, and no part of it may b
   })
 }
 
+// Each of these differs from the first in one part.
+const near_subscriptions: List<Text> = [
+  pro_and_extra,
+  pro,
+  `{"plan":"pro","version":1,"add_ons":{"extra":2}}`,
+  `{"plan":"pro","version":2,"add_ons":{"extra":1}}`,
+  `{"plan":"free","version":1,"add_ons":{"extra":1}}`,
+]
+
+type Choice = Int where 0 <= it <= 4
+type Turn = move(Choice) | book(Choice, is_a_bit_later: Bool) | cancel | pass_an_hour
+type Turns = List<Turn> where it.size <= 3
+
+fn take_turns(turns: Turns, edit next_hour: Moment) {
+  for turn in turns {
+    match turn {
+      :move(choice) => expect subscribe(near_subscriptions[choice]).status() == 200
+      :book(choice, is_a_bit_later) => {
+        time = if is_a_bit_later { next_hour + 1us } else { next_hour }
+        expect book(near_subscriptions[choice], time).status() == 200
+      }
+      :cancel => _ = app().delete(acme_booking)
+      :pass_an_hour => {
+        skip_unnoticed(1h)
+        next_hour += 1h
+      }
+    }
+  }
+}
+
+test "a confirmation goes through just if what it names still stands, whatever came between" (
+  earlier: Turns,
+  between: Turns,
+  wanted: Choice,
+) {
+  set_time_limit(5m)
+  with_projects(pro_and_extra, ["blog", "shop", "wiki"], () => {
+    _ = staff().put("/plans/pro/versions/2", `{"limits":{"projects":10}}`)
+    var next_hour = server_time() + 1h
+    take_turns(earlier, edit next_hour)
+    seen = current()
+    take_turns(between, edit next_hour)
+
+    body = keeping(near_subscriptions[wanted], ["wiki"])
+    (is_as_seen, shown) = (current() == seen, preview(body))
+    before = shown_of("acme") + events()
+    reply = subscribe(expecting(body, seen))
+    if is_as_seen {
+      expect reply.status() == 200 and reply.body == shown.body and saved_favorites() == ["wiki"]
+    } else {
+      expect is_outdated(reply) and shown_of("acme") + events() == before
+    }
+  })
+}
+
+test "of confirmations that race from the same details, only one goes through" {
+  with_projects(pro, ["blog", "shop"], () => {
+    seen = current()
+    wanted = [duo, free, pro_and_extra]
+    replies =
+      simulate(only: [], () => tasks.map_index(3, i => subscribe(expecting(wanted[i], seen))))
+    expect replies.count(reply => is_outdated(reply)) == 2
+    limits = app().get("/customers/acme").json_at("limits")
+    expect replies.any(reply => reply.status() == 200 and reply.json_at("limits") == limits)
+  })
+}
+
 // Every route but /healthz, as a request that works in `with_workspace`, in this order. Reading
 // the booking needs one to be made first.
 data Route { method: Text, path: Text, body: Text = "" }
