@@ -29,6 +29,8 @@
     across a crash.
 14. A preview with favorites shows just what that change would do, and saves nothing.
 15. My subscription and the favorites sent with it are saved together, or neither is.
+16. A change with `expected_current` never replaces a subscription or booking other than the one that it
+    names.
 
 ## Other rules
 - A change that lowers any limit is a downgrade, even if it raises another. It takes effect at once,

@@ -40,7 +40,7 @@ Only staff may publish a plan or an add-on. The other routes take either kind of
 | `PUT`, `GET /add-ons/:add_on` | `adds`, the limits that each one bought adds |
 | `PUT`, `GET`, `DELETE /customers/:c` | `joined_at`, `subscription` |
 | `POST /customers/:c/subscription/preview` | A subscription: `plan`, `version`, `add_ons?: {id: quantity}`. Beside it, `favorites?: [id]` |
-| `PUT /customers/:c/subscription` | The same, and `expected_pauses?: [id]`, for a 409 if the preview is out of date |
+| `PUT /customers/:c/subscription` | The same, and `expected_pauses?: [id]` and `expected_current?: {subscription, booking?}`, for a 409 if the preview is out of date |
 | `PUT`, `GET`, `DELETE /customers/:c/subscription/booking` | A subscription, and `effective_at` |
 | `PUT /customers/:c/favorites` | `favorites: [id]`, with the most wanted first |
 | `POST /customers/:c/resources` | `resources: [{id, kind, depends_on?, last_used_at?}]`, to add or update |
@@ -86,6 +86,18 @@ before any of those. A booking doesn't take the field.
 The reply, and the one event if there is one, compare how things stood before the request with how they
 stand after it. Going straight back after a downgrade still restores exactly the old set. The list is then
 only saved, and sending it again picks by it.
+
+## Confirming a change
+
+An immediate change may say what the customer saw. `expected_pauses` has the ids that the preview would
+pause. `expected_current` has the `subscription` and any `booking`, as the customer's details show them, and
+leaving `booking` out means that none is expected. If either field no longer fits, the change gets 409
+`preview_outdated` and does nothing. So a late confirmation can't undo a booking that has taken effect, or
+cancel one that was made since.
+
+Values are compared, so a time's offset and the order of add-ons don't matter. Both fields are checked after
+the subscription and the favorites. Null gets 400, also for `booking`, and so does either field on a preview
+or a booking.
 
 ## Bookings
 

@@ -6,7 +6,7 @@ import server/http { Request, Response, SignedIn }
 import server/verbs { Verbs }
 import ./account { Account }
 import ./ids { Id }
-import ./state { State, read_customer, write_customer, Customer, Subscription }
+import ./state { State, read_customer, write_customer, Booking, Customer, Subscription }
 import ./views { ChangeView, CustomerView }
 
 pub fn add_routes(edit router: http.Router<Text>) {
@@ -57,8 +57,17 @@ fn preview(_: SignedIn<Text>, request: Request, customer: Id, wanted: Proposal) 
   read_customer(request, customer, (state, found) => resubscribed(state, customer, found, wanted).1)
 }
 
-// `expected_pauses` has the ids that the customer agreed to, from a preview.
-data SubscriptionChange { proposal: format.Flat<Proposal>, expected_pauses: List<Id>? = none }
+// A customer's subscription and any booking, as their details show them.
+data Current { subscription: Subscription, booking: Booking? = none }
+Current is Json { null_is_none = false }
+
+// The two `expected_` fields say what the customer saw when they agreed to the change.
+data SubscriptionChange {
+  proposal: format.Flat<Proposal>,
+  expected_pauses: List<Id>? = none,
+  expected_current: Current? = none,
+}
+
 SubscriptionChange is Json { null_is_none = false }
 
 fn resubscribe(
@@ -68,15 +77,35 @@ fn resubscribe(
   sent: SubscriptionChange,
 ) -> Response {
   write_customer(request, caller, customer, (state, owner, now) => {
-    (changed, outcome) = resubscribed(state, owner, state.customer(owner), sent.proposal.value)
-    pauses = Set.of(outcome.pauses.map(resource => copy resource.id))
-    if sent.expected_pauses is some(expected) and Set.of(expected.map(id => "{id}")) != pauses {
-      fail error.conflict("That's no longer what would be paused.", code: "preview_outdated")
-    }
-
+    (changed, outcome) = confirmed(state, owner, sent)
     state.save_customer(owner, changed, :subscription, now)
     http.json_of(200, outcome)
   })
+}
+
+// As `resubscribed`, but refuses a change whose preview is out of date.
+fn confirmed(state: State, id: Str, sent: SubscriptionChange) -> (Customer, ChangeView) {
+  // It never replaces a subscription or a booking other than the one that it names.
+  claim if succeeds and sent.expected_current is some(named) {
+    state.customers.row(id) is some(replaced)
+      and replaced.subscription == named.subscription
+      and replaced.booking == named.booking
+  }
+
+  before = state.customer(id)
+  (changed, outcome) = resubscribed(state, id, before, sent.proposal.value)
+  current = Current { subscription: before.subscription, booking: before.booking }
+  if sent.expected_current is some(expected) and expected != current {
+    fail error.conflict("The subscription or its booking has changed.", code: "preview_outdated")
+  }
+
+  pauses = Set.of(outcome.pauses.map(resource => copy resource.id))
+  if sent.expected_pauses is some(expected)
+      and Set.of(expected.map(agreed => "{agreed}")) != pauses {
+    fail error.conflict("That's no longer what would be paused.", code: "preview_outdated")
+  }
+
+  (changed, outcome)
 }
 
 // The customer after an immediate change, and the reply to it or to its preview.

@@ -1098,6 +1098,15 @@ test "a confirmation before a booking's time leaves it standing, however that's 
   })
 }
 
+test "a confirmation may list the add-ons in any order" {
+  with_projects(pro, [], () => {
+    _ = staff().put("/add-ons/more", `{"adds":{}}`)
+    expect subscribe(`{"plan":"pro","version":1,"add_ons":{"extra":1,"more":2}}`).status() == 200
+    reordered = `{"subscription":{"add_ons":{"more":2,"extra":1},"version":1,"plan":"pro"}}`
+    expect subscribe(expecting(duo, reordered)).status() == 200
+  })
+}
+
 test "a confirmation after a booking's time doesn't undo it" {
   with_projects(pro, ["blog", "shop"], () => {
     _ = book(free, server_time() + 1h)
