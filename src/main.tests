@@ -1041,8 +1041,8 @@ test "when changes race, nobody sees one's plan with another's favorites" {
 
     expect replies.all(reply => reply.status() == 200) and present_plan() != "pro"
     for seen in [replies[3], app().get("/customers/acme")] {
-      pair = seen.text_at("subscription.plan") + seen.json_at("favorites")
-      expect pair is `pro["shop"]` | `free["digest"]` | `duo["wiki"]`
+      both = seen.text_at("subscription.plan") + seen.json_at("favorites")
+      expect both is `pro["shop"]` | `free["digest"]` | `duo["wiki"]`
     }
   })
 }
@@ -1218,6 +1218,42 @@ test "of confirmations that race from the same details, only one goes through" {
     expect replies.count(reply => is_outdated(reply)) == 2
     limits = app().get("/customers/acme").json_at("limits")
     expect replies.any(reply => reply.status() == 200 and reply.json_at("limits") == limits)
+  })
+}
+
+const pair = `{"plan":"pair","version":1}`
+const free_and_extra = `{"plan":"free","version":1,"add_ons":{"extra":1}}`
+
+// "acme" had "blog" and "shop" running on "duo", and has moved to "free" to keep only "wiki".
+fn with_ticked_wiki(scene: fn()) {
+  with_projects(duo, ["blog", "shop", "wiki"], () => {
+    expect paused() == ["wiki"]
+    expect subscribe(keeping(free, ["wiki"])).status() == 200 and running() == ["wiki"]
+    scene()
+  })
+}
+
+test "buying room with the same list leaves the ticked resource running" {
+  body = keeping(each(free_and_extra, pair), ["wiki"])
+  with_ticked_wiki(() => {
+    shown = preview(body)
+    expect shown.json_at("pauses") == "[]" and ids_in(shown, "restores") == ["blog"]
+    expect subscribe(body).body == shown.body
+    again = subscribe(body)
+    expect again.json_at("pauses") == "[]" and again.json_at("restores") == "[]"
+  })
+}
+
+test "the old set comes back on the old limits without a list, and on the old plan even with one" {
+  (body, restarts) = (each(Text(pair), keeping(duo, ["wiki"])), each(false, true))
+  with_ticked_wiki(() => {
+    if restarts {
+      kill()
+      start([])
+    }
+
+    reply = subscribe(body)
+    expect ids_in(reply, "pauses") == ["wiki"] and ids_in(reply, "restores") == ["blog", "shop"]
   })
 }
 
