@@ -1521,12 +1521,15 @@ type Actions = List<Action> where it.size <= 10
 
 const unlimited = 1_000
 
+// How things stood before a downgrade.
+data WayBack { subscription: Text, rooms: [Int; 3], active: List<Text> }
+
 data Model {
   needs: Map<Text, List<Text>> = Map(),
   favorites: List<Text> = [],
   rooms: [Int; 3] = [3, 3, unlimited],  // as on the plan "pro"
   subscription: Text = pro,
-  way_back: ([Int; 3], List<Text>)? = none,  // the limits and the active set before a downgrade
+  way_back: WayBack? = none,
   published: Int = 0,
   booking: (Text, [Int; 3])? = none,  // a subscription that's due within an hour, and its limits
   last_seq: Int = 0,
@@ -1753,6 +1756,7 @@ fn Model.move_to(
   }
 
   earlier = @rooms
+  left = WayBack { subscription: @subscription, rooms: earlier, active: before }
   @rooms = rooms
   @subscription = subscription
   is_downgrade = [0, 1, 2].any(kind => rooms[kind] < earlier[kind])
@@ -1761,8 +1765,9 @@ fn Model.move_to(
     return
   }
 
-  if @way_back is some((old_rooms, old_set)) and old_rooms == rooms {
-    expect after == old_set
+  if @way_back is some(back)
+      and (if chosen is none { back.rooms == rooms } else { back.subscription == @subscription }) {
+    expect after == back.active
   } else if is_downgrade or chosen is not none {
     @expect_favorites_honored()
     @expect_running_spared(before)
@@ -1772,7 +1777,7 @@ fn Model.move_to(
   }
 
   if rooms == earlier and @favorites == earlier_favorites and after == before { return }
-  @way_back = if is_downgrade { some((earlier, before)) } else { none }
+  @way_back = if is_downgrade { some(left) } else { none }
 }
 
 fn Model.linger(edit self, meanwhile: Meanwhile) {
@@ -1872,6 +1877,10 @@ fn Model.expect_resource_shown(self, id: Str, active: [Text]) {
 
 fn Model.act_and_check(edit self, action: Action) {
   @act(action)
+  @check()
+}
+
+fn Model.check(self) {
   active = running()
   customer = app().get("/customers/acme")
   expect customer.json_at("favorites") == json.encode(@favorites)
@@ -1929,22 +1938,65 @@ test "a booked change is like an immediate one, whatever happens before its time
   })
 }
 
+// Ways to get the limits of an earlier subscription again.
+type Return = very_same | other_plan | other_version | other_add_ons
+
+// Returns a subscription with the limits of `home`, which is to a plain offer of those `rooms`.
+fn Model.publish_return(edit self, way: Return, home: Str, rooms: Rooms) -> Text {
+  match way {
+    :very_same => home
+    :other_plan => {
+      version = json.parse(home).at("version").int()
+      plan = `{"limits":` + limits_json(plain_offer(rooms).plan) + "}"
+      expect staff().put("/plans/twin/versions/{version}", plan).status() == 201
+      home.replace("drawn", "twin")
+    }
+    :other_version => @publish(plain_offer(rooms))
+    :other_add_ons => {
+      expect staff().put("/add-ons/nothing", `{"adds":{}}`).status() == 201
+      home.replace(`"add_ons":{}`, `"add_ons":{"nothing":1}`)
+    }
+  }
+}
+
 test "the rules hold when favorites come with a change, with the same limits and with the return" (
   needs: [Slots; 7],
   home: Rooms,
   away: Rooms,
   sent: [Slots?; 4],
+  way: Return,
 ) {
   set_time_limit(5m)
   with_acme(() => {
-    var model = Model {}
+    var model = Model {}, first = ""
     for slot in 0..7 { model.put([(slot, [])]) }
     for slot in 0..7 { model.put([(slot, needs[slot])]) }
-    for step, rooms in [home, away, away, home] {
+    for step, rooms in [home, away, away] {
       model.act_and_check(
         if sent[step] is some(slots) { :move_keeping(rooms, slots) } else { :move(rooms) }
       )
+
+      if step == 0 { first = model.subscription }
     }
+
+    last = model.publish_return(way, first, home)
+    chosen = sent[3].map(slots => model.registered(slots))
+    model.move_to(last, [home[0], home[1], home[2]], :at_once(chosen))
+    model.check()
+  })
+}
+
+test "a list that wants a paused resource decides on every return but the very same" {
+  (way, sends_list) = (each(Return.all), each(true, false))
+  with_acme(() => {
+    var model = Model {}
+    model.act(:move([2, 0, 0]))
+    model.act(:put([(0, []), (3, []), (6, [])]))
+    home = copy model.subscription
+    model.act(:move_keeping([1, 0, 0], [6]))
+    last = model.publish_return(way, home, [2, 0, 0])
+    model.move_to(last, [2, 0, 0], :at_once(if sends_list { some(["6"]) } else { none }))
+    expect running().has("6") == (sends_list and way is not :very_same)
   })
 }
 

@@ -11,7 +11,7 @@ import ./catalog { AddOn, PlanVersion, Purchase, Quantity, Version }
 import ./feed { Cause, Feed }
 import ./ids { Id }
 import ./limits { Limits, is_downgrade, max_count }
-import ./ranking { LastUses }
+import ./ranking { LastUses, honors_favorites }
 import ./refusals { error_for }
 
 pub data Subscription is Json { plan: Id, version: Version, add_ons: Map<Id, Quantity> = Map() }
@@ -174,6 +174,27 @@ pub fn State.resubscribed(
     subscription,
     account,
     booking: if keeps_plan { before.booking } else { none },
+  }
+}
+
+// After a downgrade, a list that's sent with any subscription but the old one is honored.
+pub proof fn list_decides_unless_returning(
+  state: State,
+  start: Customer,
+  smaller: Subscription,
+  next: Subscription,
+  earlier: LastUses,
+  later: LastUses,
+  sent_down: List<Id>?,
+  chosen: List<Id>,
+) {
+  require next != start.subscription
+  claim if state.resubscribed(start, smaller, earlier, sent_down) returns downgraded {
+    if is_downgrade(start.account.limits, downgraded.account.limits) {
+      if state.resubscribed(downgraded, next, later, chosen) returns moved {
+        honors_favorites(moved.account.owned, moved.account.limits, moved.account.active)
+      }
+    }
   }
 }
 
