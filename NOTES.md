@@ -1,18 +1,12 @@
 # Notes
 
-## Open questions
-- **Should favorites that are sent while going straight back decide what runs?** The ticket has them
-  decide on any change, but it doesn't name rule 4, which asks for exactly the old set. Rule 4 wins: the
-  list is saved and the old set comes back, even if that leaves a ticked resource paused, or pauses it.
-  The preview shows this, and sending the same change again then picks by the list. The alternative is
-  to say that a change which brings a different list isn't going "straight" back.
-
 ## Rules that must always hold
 1. I never have more active projects, automations or integrations than my limits allow.
 2. Nothing of mine is active while something that it depends on is paused.
 3. Nothing of mine stays paused if it could be restored alone.
-4. If I go straight back to my old plan after a downgrade, exactly what was active before is active
-   again.
+4. If I go straight back to my old plan, version and add-ons after a downgrade, exactly what was active
+   before is active again. So it is on any subscription with the old limits, unless I send favorites
+   with it.
 5. A downgrade pauses a favorite of mine only if it can't fit beside those that I listed before it,
    unless rule 4 says otherwise.
 6. The preview shows what the change will do, and changes nothing itself.

@@ -84,8 +84,12 @@ the favorites route, after the subscription and before `expected_pauses`, though
 before any of those. A booking doesn't take the field.
 
 The reply, and the one event if there is one, compare how things stood before the request with how they
-stand after it. Going straight back after a downgrade still restores exactly the old set. The list is then
-only saved, and sending it again picks by it.
+stand after it.
+
+Going straight back to the very plan, version and add-ons from before a downgrade still restores exactly the
+old set. The list is then only saved, and sending it again picks by it. On any other subscription the list
+decides, even if that has the old limits. Without a list, the old limits are enough to restore the old set.
+After a downgrade that a release saved without its subscription, they're enough even with one.
 
 ## Confirming a change
 

@@ -1,5 +1,6 @@
 // A customer's resources, their limits, and which resources are active under those limits.
 import server/store
+import ./catalog { Subscription }
 import ./ids { Id }
 import ./inventory { Inventory, Resource, lacks_only }
 import ./limits { Kind, Limits, is_downgrade }
@@ -25,30 +26,43 @@ pub type Account {
 
 pub Account is store.Row
 
-pub data Snapshot { limits: Limits, active: List<Bool> }
+// `subscription` is none if the downgrade was saved by a release that didn't record it.
+pub data Snapshot { limits: Limits, active: List<Bool>, subscription: Subscription? = none }
+
+// A change from one subscription to another, which gives these limits.
+pub data Move { from: Subscription, to: Subscription, limits: Limits }
+
+// The old limits are enough to go straight back, but only the old subscription outranks a choice
+// of favorites.
+fn Snapshot.is_return(self, move: Move, has_choice: Bool) -> Bool {
+  @limits == move.limits and (not has_choice or @subscription is none or @subscription == move.to)
+}
 
 pub fn Account.new(limits: Limits) -> Account {
   Account { owned: Inventory(), limits, active: [], way_back: none }
 }
 
-// Returns the account as it would be under other limits. Any `favorites` replace its own in the
-// same step, so a downgrade's way back leads to how things stood before both.
+// Returns the account as it would be under another subscription. Any `favorites` replace its own in
+// the same step, so a downgrade's way back leads to how things stood before both.
 pub fn Account.under(
   self,
-  limits: Limits,
+  move: Move,
   last_uses: LastUses,
   favorites: List<Id>? = none,
 ) -> Account {
   claim if succeeds {
-    result.limits == limits and moves_fairly(self, result, has_choice: favorites is not none)
+    result.limits == move.limits
+      and moves_fairly(self, result, move.to, has_choice: favorites is not none)
   }
 
   claim if favorites is none { succeeds and result.owned == @owned }
-  claim if succeeds and favorites is none and limits == @limits { result == self }
+  claim if succeeds and favorites is none and move.limits == @limits { result == self }
   claim if succeeds and favorites is some(chosen) {
     result.owned == @owned.with_favorites(chosen)
-      and if limits == @limits { result == @with_favorites(chosen, last_uses) }
+      and if move.limits == @limits { result == @with_favorites(chosen, last_uses) }
   }
+
+  limits = move.limits
 
   // A repeated request mustn't lose the way back.
   if limits == @limits {
@@ -57,25 +71,30 @@ pub fn Account.under(
 
   owned = if favorites is some(chosen) { @owned.with_favorites(chosen) } else { copy @owned }
   is_shrinking = is_downgrade(@limits, limits)
-  active = if @way_back is some(back) and back.limits == limits {
-    copy back.active  // Going straight back outranks the favorites, even new ones.
+  active = if @way_back is some(back) and back.is_return(move, has_choice: favorites is not none) {
+    copy back.active
   } else {
     may_pause = is_shrinking or favorites is not none
     protected = if may_pause { List<Size>() } else { positions_of(@active) }
     pick(owned, limits, protected, @active, last_uses)
   }
 
-  way_back = if is_shrinking { some(Snapshot { limits: @limits, active: @active }) } else { none }
-  Account { owned, limits, active, way_back }
+  left = Snapshot { limits: @limits, active: @active, subscription: move.from }
+  Account { owned, limits, active, way_back: if is_shrinking { some(left) } else { none } }
 }
 
-// Apart from going straight back, a downgrade honors the favorites and pauses no more than it then
-// has to, and so does an upgrade that comes with a choice of favorites. Any other upgrade pauses
-// nothing, and gives its room to the favorites first. None leaves anything paused that would fit.
-pub spec fn moves_fairly(was: Account, now: Account, has_choice: Bool) -> Bool {
+// Going straight back restores the old set. Otherwise, a downgrade honors the favorites and pauses
+// no more than it then has to, and so does an upgrade that comes with a choice of favorites. Any
+// other upgrade pauses nothing, and gives its room to the favorites first. None of those leaves
+// anything paused that would fit.
+pub spec fn moves_fairly(was: Account, now: Account, to: Subscription, has_choice: Bool) -> Bool {
   if now.limits == was.limits { return true }
   if not has_choice and now.owned != was.owned { return false }
-  if was.way_back?.limits == now.limits { return true }
+  if was.way_back is some(back) and back.limits == now.limits {
+    is_elsewhere = back.subscription is some(left) and left != to
+    if not (has_choice and is_elsewhere) { return now.active == back.active }
+  }
+
   is_maximal(now.owned.nodes, now.limits, now.active)
     and if has_choice or is_downgrade(was.limits, now.limits) {
       honors_favorites(now.owned, now.limits, now.active)
@@ -86,21 +105,21 @@ pub spec fn moves_fairly(was: Account, now: Account, has_choice: Bool) -> Bool {
     }
 }
 
-// Going straight back after a downgrade restores exactly the same set, whatever was used meanwhile,
-// and whatever favorites are sent with either change.
+// Going straight back after a downgrade restores exactly the same set, whatever was used meanwhile.
+// On the old subscription, that's so whatever favorites are sent with either change.
 pub proof fn going_back_restores(
   start: Account,
-  smaller: Limits,
+  down: Move,
+  back: Move,
   earlier: LastUses,
   later: LastUses,
   sent_down: List<Id>?,
   sent_back: List<Id>?,
 ) {
-  require is_downgrade(start.limits, smaller)
-  claim if start.under(smaller, earlier, sent_down) returns downgraded {
-    if downgraded.under(start.limits, later, sent_back) returns restored {
-      restored.active == start.active
-    }
+  require is_downgrade(start.limits, down.limits), back.limits == start.limits
+  require back.to == down.from or sent_back is none
+  claim if start.under(down, earlier, sent_down) returns downgraded {
+    if downgraded.under(back, later, sent_back) returns restored { restored.active == start.active }
   }
 }
 

@@ -6,6 +6,20 @@ fn resource(id: Id, kind: Kind, take depends_on: List<Id> = []) -> Resource {
 
 fn Account.running(self) -> List<Text> { @owned.ids_at(positions_of(@active)).sorted() }
 
+// In these tests, each number of projects is a version of the plan "pro".
+fn plan_with(limits: Limits) -> Subscription {
+  Subscription { plan: "pro", version: limits.projects else 1 }
+}
+
+fn Account.moved_to(
+  self,
+  limits: Limits,
+  last_uses: LastUses,
+  favorites: List<Id>? = none,
+) -> Account {
+  @under(Move { from: plan_with(@limits), to: plan_with(limits), limits }, last_uses, favorites)
+}
+
 const two_projects = Limits { projects: 2, automations: 1 }
 const one_project = Limits { projects: 1, automations: 1 }
 
@@ -23,48 +37,61 @@ fn sample(limits: Limits) -> Account {
 
 test "a downgrade fills a slot that it frees, and going straight back undoes that" {
   expect sample(two_projects).running() == ["big", "p1", "p2"]
-  smaller = sample(two_projects).under(one_project, Map())
+  smaller = sample(two_projects).moved_to(one_project, Map())
   expect smaller.running() == ["p1", "small"]
-  expect smaller.under(two_projects, Map()).running() == ["big", "p1", "p2"]
+  expect smaller.moved_to(two_projects, Map()).running() == ["big", "p1", "p2"]
 }
 
 test "requests that change nothing keep the way back" {
   smaller = sample(two_projects)
-    .under(one_project, Map())
-    .under(one_project, Map())
+    .moved_to(one_project, Map())
+    .moved_to(one_project, Map())
     .with_resources([resource("big", :automation, ["p2", "p1"])], Map())
     .with_favorites([], Map())
 
-  expect smaller.under(two_projects, Map()).running() == ["big", "p1", "p2"]
+  expect smaller.moved_to(two_projects, Map()).running() == ["big", "p1", "p2"]
 }
 
 test "after another change, the old plan is an ordinary upgrade, which pauses nothing" {
-  smaller = sample(two_projects).under(one_project, Map()).with_favorites(["big"], Map())
-  larger = smaller.under(two_projects, Map())
+  smaller = sample(two_projects).moved_to(one_project, Map()).with_favorites(["big"], Map())
+  larger = smaller.moved_to(two_projects, Map())
   expect larger.running() == ["p1", "p2", "small"]
   expect larger.with_favorites(["big"], Map()).running() == ["big", "p1", "p2"]
 }
 
 test "an upgrade swaps in a paused favorite only if favorites are sent, even the same ones" {
   smaller = sample(one_project).with_favorites(["big"], Map())
-  expect smaller.under(two_projects, Map()).running() == ["p1", "p2", "small"]
-  expect smaller.under(two_projects, Map(), ["big"]).running() == ["big", "p1", "p2"]
+  expect smaller.moved_to(two_projects, Map()).running() == ["p1", "p2", "small"]
+  expect smaller.moved_to(two_projects, Map(), ["big"]).running() == ["big", "p1", "p2"]
 }
 
 test "favorites that come with a downgrade, its repeat or the return leave the way back alone" {
-  smaller = sample(two_projects).under(one_project, Map(), ["small"])
+  smaller = sample(two_projects).moved_to(one_project, Map(), ["small"])
   expect smaller.running() == ["p1", "small"]
-  expect smaller.under(one_project, Map(), ["small"]) == smaller
-  expect smaller.under(two_projects, Map()).running() == ["big", "p1", "p2"]
+  expect smaller.moved_to(one_project, Map(), ["small"]) == smaller
+  expect smaller.moved_to(two_projects, Map()).running() == ["big", "p1", "p2"]
 
-  restored = smaller.under(two_projects, Map(), ["small", "p2"])
+  restored = smaller.moved_to(two_projects, Map(), ["small", "p2"])
   expect restored.running() == ["big", "p1", "p2"]
   expect restored.owned.ids_at(restored.owned.favorites) == ["small", "p2"]
 }
 
+test "a downgrade that an earlier release saved goes back by its limits, even with a list" {
+  var smaller = sample(two_projects).moved_to(one_project, Map(), ["small"])
+  elsewhere = Move {
+    from: plan_with(one_project),
+    to: Subscription { plan: "other", version: 1 },
+    limits: two_projects,
+  }
+
+  expect smaller.under(elsewhere, Map(), ["small"]).running() == ["p1", "p2", "small"]
+  if edit smaller.way_back is some(back) { back.subscription = none }
+  expect smaller.under(elsewhere, Map(), ["small"]).running() == ["big", "p1", "p2"]
+}
+
 test "other favorites that come with unchanged limits end the way back" {
-  smaller = sample(two_projects).under(one_project, Map()).under(one_project, Map(), ["p1"])
-  expect smaller.under(two_projects, Map()).running() == ["p1", "p2", "small"]
+  smaller = sample(two_projects).moved_to(one_project, Map()).moved_to(one_project, Map(), ["p1"])
+  expect smaller.moved_to(two_projects, Map()).running() == ["p1", "p2", "small"]
 }
 
 test "a new resource waits for room, and gets it when another is removed" {

@@ -4,8 +4,9 @@ import format
 import json { Json }
 import server/http { Request, Response, SignedIn }
 import server/verbs { Verbs }
+import ./catalog { Subscription }
 import ./ids { Id }
-import ./state { Booking, Customer, State, Subscription, read_customer, write_customer }
+import ./state { Booking, Customer, State, read_customer, write_customer }
 import ./views { ChangeView }
 
 pub fn add_routes(edit router: http.Router<Text>) {

@@ -1,5 +1,6 @@
 // What product staff offer, and the limits that it gives a customer.
 import json { Json }
+import ./ids { Id }
 import ./limits { Count, Kind, Limits, max_count }
 
 pub type Version = Int where it >= 1
@@ -12,6 +13,8 @@ pub data PlanVersion is Json { limits: Limits, kept_limits: List<KeptLimits> = [
 
 pub data AddOn is Json { adds: Limits }
 pub data Purchase { add_on: AddOn, quantity: Quantity }
+
+pub data Subscription is Json { plan: Id, version: Version, add_ons: Map<Id, Quantity> = Map() }
 
 pub data LimitTooLarge {}
 

@@ -5,8 +5,9 @@ import json { Json }
 import server/http { Request, Response, SignedIn }
 import server/verbs { Verbs }
 import ./account { Account }
+import ./catalog { Subscription }
 import ./ids { Id }
-import ./state { State, read_customer, write_customer, Booking, Customer, Subscription }
+import ./state { State, read_customer, write_customer, Booking, Customer }
 import ./views { ChangeView, CustomerView }
 
 pub fn add_routes(edit router: http.Router<Text>) {

@@ -6,15 +6,14 @@ import server/jobs
 import server/rules
 import server/saved_state { Tx }
 import server/store
-import ./account { Account, is_pause, is_restore, moves_fairly }
-import ./catalog { AddOn, PlanVersion, Purchase, Quantity, Version }
+import ./account { Account, Move, is_pause, is_restore, moves_fairly }
+import ./catalog { AddOn, PlanVersion, Purchase, Subscription }
 import ./feed { Cause, Feed }
 import ./ids { Id }
 import ./limits { Limits, is_downgrade, max_count }
 import ./ranking { LastUses, honors_favorites }
 import ./refusals { error_for }
 
-pub data Subscription is Json { plan: Id, version: Version, add_ons: Map<Id, Quantity> = Map() }
 pub data Booking is Json { subscription: Subscription, effective_at: Moment }
 
 pub data Customer {
@@ -166,7 +165,8 @@ pub fn State.resubscribed(
   claim if succeeds and favorites is none { result.account.owned == before.account.owned }
 
   limits = @limits_for(subscription, before.joined_at)
-  account = before.account.under(limits, last_uses, favorites) catch e { fail error_for(e) }
+  move = Move { from: before.subscription, to: subscription, limits }
+  account = before.account.under(move, last_uses, favorites) catch e { fail error_for(e) }
   keeps_plan = subscription.plan == before.subscription.plan
     and subscription.version == before.subscription.version
   Customer {
@@ -331,7 +331,7 @@ pub State is saved_state.Stored {
     proved require kept_joined_once
 
     has_way_back = customers.all_changes(before.customers, (_, was, now) => {
-      keeps_way_back((was else return true).account, (now else return true).account)
+      keeps_way_back(was else return true, now else return true)
     })
 
     kept_way_back = tx.keeps_rule("the way back is kept until it's used", has_way_back)
@@ -341,8 +341,8 @@ pub State is saved_state.Stored {
       // The rows don't show whether favorites were sent, since the same list may be sent again.
       proved require every id: Text {
         if before.customers.row(id) is some(was) and customers.row(id) is some(now) {
-          moves_fairly(was.account, now.account, has_choice: false)
-            or moves_fairly(was.account, now.account, has_choice: true)
+          moves_fairly(was.account, now.account, now.subscription, has_choice: false)
+            or moves_fairly(was.account, now.account, now.subscription, has_choice: true)
         }
       }
 
@@ -406,7 +406,7 @@ spec fn carries_out_as_booked(before: State, after: State, time: Moment) -> Bool
       and after.customers.row(event.customer) is some(now)
       and identical(now.subscription, booking.subscription)
       and now.booking is none
-      and moves_fairly(was.account, now.account, has_choice: false)
+      and moves_fairly(was.account, now.account, now.subscription, has_choice: false)
   } else {
     true
   }
@@ -435,9 +435,11 @@ spec fn records_only_changes(before: State, after: State) -> Bool {
     and (event.cause is :booking or event.pauses.size + event.restores.size > 0)
 }
 
-// A downgrade saves the way back, and returning to the old limits follows it. Only an edit to the
-// resources, the favorites or what's active, or another change of limits, ends it before that.
-fn keeps_way_back(was: Account, now: Account) -> Bool {
+// A downgrade saves the way back, and returning to the old subscription follows it. Only an edit to
+// the resources, the favorites or what's active, or another change of limits, ends it before that.
+fn keeps_way_back(before: Customer, after: Customer) -> Bool {
+  was = before.account
+  now = after.account
   if now.limits == was.limits {
     is_edited = now.owned != was.owned or now.active != was.active
     return if is_edited { now.way_back is none } else { now.way_back == was.way_back }
@@ -446,26 +448,31 @@ fn keeps_way_back(was: Account, now: Account) -> Bool {
   // New limits may come with new favorites, but not with other resources.
   if now.owned.ids != was.owned.ids or now.owned.nodes != was.owned.nodes { return false }
   if was.way_back is some(back) and back.limits == now.limits and now.active != back.active {
-    return false
+    // On another subscription, a list may have decided. `moves_fairly` judges that.
+    if back.subscription is none or back.subscription == after.subscription { return false }
   }
 
   if not is_downgrade(was.limits, now.limits) { return now.way_back is none }
-  now.way_back is some(saved) and saved.limits == was.limits and saved.active == was.active
+  now.way_back is some(saved)
+    and saved.limits == was.limits
+    and saved.active == was.active
+    and saved.subscription == before.subscription
 }
 
 // That rule is enough: going straight back restores the same set, however many changes come
 // between.
-pub proof fn way_back_leads_back(start: Account, between: [Account], end: Account) {
+pub proof fn way_back_leads_back(start: Customer, between: [Customer], end: Customer) {
   require between.size > 0,
-    is_downgrade(start.limits, between[0].limits),
-    end.limits == start.limits
+    is_downgrade(start.account.limits, between[0].account.limits),
+    end.subscription == start.subscription,
+    end.account.limits == start.account.limits
   require keeps_way_back(start, between[0]), keeps_way_back(between[between.size - 1], end)
   require every i in 1..between.size {
     keeps_way_back(between[i - 1], between[i])
-      and between[i].limits == between[0].limits
-      and between[i].owned == between[0].owned
-      and between[i].active == between[0].active
+      and between[i].account.limits == between[0].account.limits
+      and between[i].account.owned == between[0].account.owned
+      and between[i].account.active == between[0].account.active
   }
 
-  claim end.active == start.active
+  claim end.account.active == start.account.active
 }

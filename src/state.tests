@@ -66,6 +66,20 @@ fn fresh(limits: Limits, projects: [Id]) -> Account {
   Account(limits).with_resources(projects.map(id => Resource { id, kind: :project }), Map())
 }
 
+// In these tests, each number of projects is a version of the plan "pro".
+fn plan_with(limits: Limits) -> Subscription {
+  Subscription { plan: "pro", version: limits.projects else 1 }
+}
+
+fn Account.moved_to(
+  self,
+  limits: Limits,
+  last_uses: LastUses,
+  favorites: List<Id>? = none,
+) -> Account {
+  @under(Move { from: plan_with(@limits), to: plan_with(limits), limits }, last_uses, favorites)
+}
+
 fn may_become(was: Account, now: Account) -> Bool {
   var before = State {}
   for projects in 1..=2 {
@@ -77,40 +91,46 @@ fn may_become(was: Account, now: Account) -> Bool {
 }
 
 fn holder_of(account: Account) -> Customer {
-  subscription = Subscription { plan: "pro", version: account.limits.projects else 1 }
-  Customer { joined_at: Moment.epoch(), subscription, account }
+  Customer { joined_at: Moment.epoch(), subscription: plan_with(account.limits), account }
 }
 
 test "a downgrade has to save the way back, which then can't be lost or ignored" {
   smaller = Limits { projects: 1 }
   start = fresh(sample_limits, ["a", "b", "c"])
-  downgraded = start.under(smaller, Map())
+  downgraded = start.moved_to(smaller, Map())
   forgetful = fresh(smaller, ["a", "b", "c"])
   expect may_become(start, downgraded) and not may_become(start, forgetful)
   expect not may_become(downgraded, forgetful)
   expect may_become(downgraded, fresh(smaller, ["a", "b", "c", "d"]))
 
   last_uses: LastUses = Map.of_pairs([("c", Moment.epoch())])
-  expect may_become(downgraded, downgraded.under(sample_limits, last_uses))
-  expect not may_become(downgraded, forgetful.under(sample_limits, last_uses))
+  expect may_become(downgraded, downgraded.moved_to(sample_limits, last_uses))
+  expect not may_become(downgraded, forgetful.moved_to(sample_limits, last_uses))
 }
 
 test "new limits may come with favorites, but that doesn't excuse them from the way back" {
   smaller = Limits { projects: 1 }
   start = fresh(sample_limits, ["a", "b", "c"])
-  downgraded = start.under(smaller, Map(), ["c"])
+  downgraded = start.moved_to(smaller, Map(), ["c"])
   expect may_become(start, downgraded)
-  expect not may_become(start, start.with_favorites(["c"], Map()).under(smaller, Map()))
-  expect not may_become(start, start.under(smaller, Map()).with_favorites(["c"], Map()))
+  expect not may_become(start, start.with_favorites(["c"], Map()).moved_to(smaller, Map()))
+  expect not may_become(start, start.moved_to(smaller, Map()).with_favorites(["c"], Map()))
 
-  restored = downgraded.under(sample_limits, Map(), ["c", "b"])
+  restored = downgraded.moved_to(sample_limits, Map(), ["c", "b"])
   expect may_become(downgraded, restored)
   expect not may_become(downgraded, restored.with_favorites(["c", "b"], Map()))
 }
 
+test "the way back has to name the subscription that was left" {
+  smaller = Limits { projects: 1 }
+  start = fresh(sample_limits, ["a", "b", "c"])
+  misnamed = Move { from: plan_with(smaller), to: plan_with(smaller), limits: smaller }
+  expect not may_become(start, start.under(misnamed, Map()))
+}
+
 test "new limits can't come with other resources or dependencies" {
   start = fresh(Limits { projects: 1 }, ["a", "b"])
-  upgraded = start.under(sample_limits, Map())
+  upgraded = start.moved_to(sample_limits, Map())
   dependent = Resource { id: "b", kind: :project, depends_on: ["a"] }
   expect may_become(start, upgraded)
   expect not may_become(start, fresh(sample_limits, ["a", "c"]))

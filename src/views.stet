@@ -1,10 +1,11 @@
 // What callers are shown of a customer.
 import json { Json }
 import ./account { Account }
+import ./catalog { Subscription }
 import ./limits { Kind, Limits }
 import ./ranking { LastUses }
 import ./selection { count_active }
-import ./state { Booking, Customer, Subscription }
+import ./state { Booking, Customer }
 
 pub data Usage { projects: Int, automations: Int, integrations: Int }
 
