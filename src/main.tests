@@ -1257,6 +1257,35 @@ test "the old set comes back on the old limits without a list, and on the old pl
   })
 }
 
+test "removing a paused resource tells the feed, so that its id can be used again" {
+  with_projects(duo, ["blog", "shop", "wiki"], () => {
+    expect events() == ["1 acme registration -[wiki] +[]"]
+    expect app().delete("{acme_resources}/wiki").body
+      == `{"limits":{"projects":2,"automations":0,"integrations":0},"pauses":[],"restores":[]}`
+    expect app().delete("{acme_resources}/shop").status() == 200
+    expect register("wiki", :project).status() == 200 and running() == ["blog", "wiki"]
+    expect events("?after=1") == ["2 acme removal -[] +[] x[wiki]"]
+    expect app().get("/events").json_at("events.0.removed") == "[]"
+  })
+}
+
+test "removing a customer tells the feed what was paused, with their last limits" {
+  with_projects(duo, ["blog", "shop", "wiki"], () => {
+    _ = book(free, server_time() + 1h)
+    skip_unnoticed(1h)
+    expect app().delete("/customers/acme").status() == 204
+    expect join("acme", 2026, duo).status() == 201 and register("wiki", :project).status() == 200
+    expect app().delete("/customers/acme").status() == 204
+    expect events() == [
+      "1 acme registration -[wiki] +[]",
+      "2 acme booking -[shop] +[]",
+      "3 acme removal -[] +[] x[shop,wiki]",
+    ]
+
+    expect app().get("/events").int_at("events.2.limits.projects") == 1
+  })
+}
+
 // Every route but /healthz, as a request that works in `with_workspace`, in this order. Reading
 // the booking needs one to be made first.
 data Route { method: Text, path: Text, body: Text = "" }
