@@ -284,7 +284,7 @@ pub spec fn is_restore(was: Account, now: Account, id: Text) -> Bool {
   now.has_resource(id, active: true) and was.has_resource(id, active: false)
 }
 
-spec fn Account.has_resource(self, id: Text, active: Bool) -> Bool {
+pub spec fn Account.has_resource(self, id: Text, active: Bool) -> Bool {
   any at in 0..@owned.ids.size { @owned.ids[at] == id and has(@active, at) == active }
 }
 

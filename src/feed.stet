@@ -31,6 +31,11 @@ pub spec fn Event.describes(self, was: Account, now: Account) -> Bool {
   }
 }
 
+// What a follower makes of the event, for one of its customer's resources.
+pub spec fn Event.leaves_paused(self, id: Text, was_paused: Bool) -> Bool {
+  (was_paused or @pauses.has(id)) and not @restores.has(id)
+}
+
 fn Event.id_count(self) -> Int { @pauses.size + @restores.size }
 
 fn Event.expires_at(self) -> Moment { @at + lifetime }

@@ -1545,6 +1545,7 @@ type Action =
   | book(Offer)
   | cancel
   | pass_an_hour(is_down: Bool)
+  | leave_and_rejoin
 
 type Actions = List<Action> where it.size <= 10
 
@@ -1870,6 +1871,15 @@ fn Model.act(edit self, action: Action) {
     :buy(offer) => @buy(offer)
     :book(offer) => @book(offer)
     :cancel => @cancel()
+    :leave_and_rejoin => {
+      expect app().delete("/customers/acme").status() == 204
+      expect join("acme", 2026, @subscription).status() == 201
+      @expect_change_recorded("removal", was_paused)
+      @needs = Map()
+      @favorites = []
+      @way_back = none
+      @booking = none
+    }
     :pass_an_hour(is_down) => if @booking is some((subscription, rooms)) {
       @move_to(subscription, rooms, :booked(is_down))
     } else {
@@ -1909,7 +1919,20 @@ fn Model.act_and_check(edit self, action: Action) {
   @check()
 }
 
+// What's paused, according to a follower who replays the whole feed.
+fn replayed_feed() -> Set<Text> {
+  feed = app().get("/events?after=0")
+  var followed = Set<Text>()
+  for at in 0..feed.int_at("events.size") {
+    followed.add_all(texts_in(feed, "events.{at}.pauses"))
+    followed = followed.difference(texts_in(feed, "events.{at}.restores"))
+  }
+
+  followed
+}
+
 fn Model.check(self) {
+  expect replayed_feed() == Set.of(paused())
   active = running()
   customer = app().get("/customers/acme")
   expect customer.json_at("favorites") == json.encode(@favorites)

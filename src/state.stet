@@ -352,6 +352,7 @@ pub State is saved_state.Stored {
       proved require feed.follows(before.feed, tx.now)
       proved require records_every_change(before, after)
       proved require records_only_changes(before, after)
+      proved require replays_exactly(before, after)
     }
   }
 }
@@ -433,6 +434,29 @@ spec fn records_only_changes(before: State, after: State) -> Bool {
     and after.customers.row(event.customer) is some(now)
     and event.describes(was.account, now.account)
     and (event.cause is :booking or event.pauses.size + event.restores.size > 0)
+}
+
+// A follower who knew what was paused before a change, and applies its event if it has one, knows
+// what's paused after it. The exception is for an id that's registered twice, which no claim rules
+// out.
+spec fn replays_exactly(before: State, after: State) -> Bool {
+  added = after.feed.added_since(before.feed)
+  every customer: Text {
+    every id: Text {
+      was_paused = before.has_resource(customer, id, active: false)
+      is_paused = after.has_resource(customer, id, active: false)
+      if added is some(event) and event.customer == customer {
+        is_paused == event.leaves_paused(id, was_paused)
+          or (is_paused and after.has_resource(customer, id, active: true))
+      } else {
+        is_paused == was_paused
+      }
+    }
+  }
+}
+
+spec fn State.has_resource(self, customer: Text, id: Text, active: Bool) -> Bool {
+  @customers.row(customer) is some(found) and found.account.has_resource(id, active)
 }
 
 // A downgrade saves the way back, and returning to the old subscription follows it. Only an edit to
