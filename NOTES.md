@@ -25,6 +25,8 @@
 15. My subscription and the favorites sent with it are saved together, or neither is.
 16. A change with `expected_current` never replaces a subscription or booking other than the one that it
     names.
+17. Replaying the feed from its start, adding `pauses` and taking away `restores` and `removed`, gives
+    exactly what's paused now, unless the data predates the feed.
 
 ## Other rules
 - A change that lowers any limit is a downgrade, even if it raises another. It takes effect at once,

@@ -126,12 +126,16 @@ before the event that would take it over 5,000 listed ids. Pass the last `seq` t
 an empty list means that you've caught up. Without `after`, it starts at the oldest that's kept.
 
     {"seq":1,"at":"2027-02-01T00:00:00.012Z","customer":"acme","cause":"booking",
-     "limits":{"projects":1,"automations":1,"integrations":0},"pauses":["blog","digest"],"restores":[]}
+     "limits":{"projects":1,"automations":1,"integrations":0},"pauses":["blog","digest"],"restores":[],
+     "removed":[]}
 
 Each change that pauses or restores anything makes one event, and so does every booking that takes
-effect. `cause` is `booking`, `subscription`, `favorites`, `registration` or `removal`. Events are kept
-for 30 days and an hour, even a removed customer's. If one above N has expired, the reply is 410
-`events_expired`.
+effect. So does removing a paused resource, or a customer who has any. `removed` lists the paused resources
+that went, in order of registration, and a removed customer's event has their last limits. To know what's
+paused, add each event's `pauses`, and take away its `restores` and `removed`.
+
+`cause` is `booking`, `subscription`, `favorites`, `registration` or `removal`. Events are kept for 30 days
+and an hour, even a removed customer's. If one above N has expired, the reply is 410 `events_expired`.
 
 An event takes memory for as long as it's kept: about 300 bytes, plus 1.2 bytes for each character of the
 ids that it lists. That's some 43 KB for 1,000 ids of 36 characters, and 390 KB for 5,000 of 64. A customer

@@ -276,12 +276,24 @@ pub fn Account.restores_since(self, before: Account) -> List<Text> {
   @ids_that_are(active: true).filter(id => was_paused.has(id))
 }
 
+// The paused ids that a change removed, in the same order.
+pub fn Account.removals_since(self, before: Account) -> List<Text> {
+  claim every id: Text { result.has(id) == is_removal(before, self, id) }
+
+  kept = Set.of(@owned.ids)
+  before.ids_that_are(active: false).filter(id => not kept.has(id))
+}
+
 pub spec fn is_pause(was: Account, now: Account, id: Text) -> Bool {
   now.has_resource(id, active: false) and not was.has_resource(id, active: false)
 }
 
 pub spec fn is_restore(was: Account, now: Account, id: Text) -> Bool {
   now.has_resource(id, active: true) and was.has_resource(id, active: false)
+}
+
+pub spec fn is_removal(was: Account, now: Account, id: Text) -> Bool {
+  was.has_resource(id, active: false) and not now.owned.ids.has(id)
 }
 
 pub spec fn Account.has_resource(self, id: Text, active: Bool) -> Bool {

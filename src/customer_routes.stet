@@ -42,10 +42,8 @@ fn show(_: SignedIn<Text>, request: Request, customer: Id) -> CustomerView {
 }
 
 fn remove(caller: SignedIn<Text>, request: Request, customer: Id) -> Response {
-  write_customer(request, caller, customer, (state, owner, _) => {
-    if not state.customers.has(owner) { fail error.not_found() }
-    state.customers.remove(owner)
-    for key in state.last_uses.all().under(owner).keys() { state.last_uses.remove(key) }
+  write_customer(request, caller, customer, (state, owner, now) => {
+    state.remove_customer(owner, now)
     http.empty(204)
   })
 }

@@ -1,7 +1,7 @@
 // The record of what was paused and restored, for all customers, in the order that it happened.
 import json { Json }
 import server/store
-import ./account { Account, is_pause, is_restore }
+import ./account { Account, is_pause, is_removal, is_restore }
 import ./limits { Limits }
 import ./packed_ids { PackedIds }
 
@@ -22,21 +22,33 @@ pub data Event is Json {
   limits: Limits,
   pauses: PackedIds,
   restores: PackedIds,
+  removed: PackedIds = PackedIds([]),  // only those that were paused
 }
 
-// The event lists all that a change paused and restored, and nothing else.
+// The event lists all that a change paused, restored and removed while paused, and nothing else.
 pub spec fn Event.describes(self, was: Account, now: Account) -> Bool {
   @limits == now.limits and every id: Text {
-    @pauses.has(id) == is_pause(was, now, id) and @restores.has(id) == is_restore(was, now, id)
+    @pauses.has(id) == is_pause(was, now, id)
+      and @restores.has(id) == is_restore(was, now, id)
+      and @removed.has(id) == is_removal(was, now, id)
+  }
+}
+
+// The same, for the removal of a whole customer.
+pub spec fn Event.describes_end_of(self, was: Account) -> Bool {
+  @cause is :removal and @limits == was.limits and every id: Text {
+    not @pauses.has(id)
+      and not @restores.has(id)
+      and @removed.has(id) == was.has_resource(id, active: false)
   }
 }
 
 // What a follower makes of the event, for one of its customer's resources.
 pub spec fn Event.leaves_paused(self, id: Text, was_paused: Bool) -> Bool {
-  (was_paused or @pauses.has(id)) and not @restores.has(id)
+  (was_paused or @pauses.has(id)) and not @restores.has(id) and not @removed.has(id)
 }
 
-fn Event.id_count(self) -> Int { @pauses.size + @restores.size }
+fn Event.id_count(self) -> Int { @pauses.size + @restores.size + @removed.size }
 
 fn Event.expires_at(self) -> Moment { @at + lifetime }
 
@@ -91,6 +103,7 @@ pub fn Feed.record(
     limits: after.limits,
     pauses: PackedIds(after.pauses_since(before)),
     restores: PackedIds(after.restores_since(before)),
+    removed: PackedIds(after.removals_since(before)),
   }
 
   if event.id_count() == 0 and cause is not :booking { return }

@@ -3,13 +3,17 @@ type Quarters = Int where 0 <= it <= 2
 type Few = Int where 0 <= it <= 1
 type Repeats = Int where 1 <= it <= 110
 
-type Run = small(Repeats, pauses: Few) | large(pauses: Quarters, restores: Quarters)
+type Run =
+  | small(Repeats, pauses: Few)
+  | large(pauses: Quarters, restores: Quarters)
+  | removal(removed: Quarters)
+
 type Runs = List<Run> where it.size <= 8
 
 fn some_ids(count: Int) -> PackedIds { PackedIds(List.filled(count, "id")) }
 
 // Adds an event that lists so many ids, and returns their total.
-fn Feed.add_sized(edit self, pauses: Int, restores: Int) -> Int {
+fn Feed.add_sized(edit self, pauses: Int, restores: Int, removed: Int = 0) -> Int {
   @last_seq += 1
   @events.insert(@last_seq, Event {
     at: Moment.epoch(),
@@ -18,9 +22,10 @@ fn Feed.add_sized(edit self, pauses: Int, restores: Int) -> Int {
     limits: Limits {},
     pauses: some_ids(pauses),
     restores: some_ids(restores),
+    removed: some_ids(removed),
   })
 
-  pauses + restores
+  pauses + restores + removed
 }
 
 test "any feed is read to its end, in pages as full as 100 events and 5,000 ids allow" (
@@ -31,6 +36,7 @@ test "any feed is read to its end, in pages as full as 100 events and 5,000 ids 
     match run {
       :small(repeats, pauses) => for _ in 0..repeats { sizes.push(feed.add_sized(pauses, 0)) }
       :large(pauses, restores) => sizes.push(feed.add_sized(pauses * 1_250, restores * 1_250))
+      :removal(removed) => sizes.push(feed.add_sized(0, 0, removed * 2_500))
     }
   }
 

@@ -511,13 +511,14 @@ fn with_three_plans(scene: fn()) {
 fn server_time() -> Moment { Moment.from_ms(checkpoint().at) }
 
 // A page of the feed, with a line for each event. Its pauses follow a -, and its restores a +.
+// If it lists any as removed, those follow an x.
 fn events(query: Str = "") -> List<Text> {
   reply = app().get("/events{query}")
   List.filled_by(reply.int_at("events.size"), i => {
-    [seq, customer, cause, pauses, restores] = [
-      "seq", "customer", "cause", "pauses", "restores",
-    ].map(field => reply.json_at("events.{i}.{field}").replace(`"`, "")) else panic("five fields")
-    "{seq} {customer} {cause} -{pauses} +{restores}"
+    [seq, customer, cause, pauses, restores, removed] = [
+      "seq", "customer", "cause", "pauses", "restores", "removed",
+    ].map(field => reply.json_at("events.{i}.{field}").replace(`"`, "")) else panic("six fields")
+    "{seq} {customer} {cause} -{pauses} +{restores} x{removed}".trim_suffix(" x[]")
   })
 }
 
@@ -544,7 +545,7 @@ test "each change that pauses or restores makes one event, and nothing else does
     expect events("?after=3").is_empty() and events().is_empty()
     _ = register("wiki", :project)
     expect app().delete("/customers/acme").status() == 204
-    expect events() == ["4 acme registration -[wiki] +[]"]
+    expect events() == ["4 acme registration -[wiki] +[]", "5 acme removal -[] +[] x[wiki]"]
   })
 }
 
@@ -560,7 +561,7 @@ test "an event has its time, and the limits after the change" {
         + at
         + `,"customer":"acme","cause":"subscription",`
         + `"limits":{"projects":1,"automations":1,"integrations":0},`
-        + `"pauses":["blog","digest"],"restores":[]}]}`
+        + `"pauses":["blog","digest"],"restores":[],"removed":[]}]}`
   })
 }
 
@@ -1613,14 +1614,17 @@ fn Model.expect_change_shown(edit self, reply: Reply, cause: Str, was_paused: [T
 fn Model.expect_change_recorded(edit self, cause: Str, was_paused: [Text]) {
   pauses = paused().filter(id => not was_paused.has(id)).join(",")
   restores = running().filter(id => was_paused.has(id)).join(",")
+  owned = running() + paused()
+  removed = was_paused.filter(id => not owned.has(id)).join(",")
   recorded = events("?after={@last_seq}")
-  if cause != "booking" and pauses.is_empty() and restores.is_empty() {
+  if cause != "booking" and pauses.is_empty() and restores.is_empty() and removed.is_empty() {
     expect recorded.is_empty()
     return
   }
 
   @last_seq += 1
-  expect recorded == ["{@last_seq} acme {cause} -[{pauses}] +[{restores}]"]
+  line = "{@last_seq} acme {cause} -[{pauses}] +[{restores}] x[{removed}]"
+  expect recorded == [line.trim_suffix(" x[]")]
 }
 
 fn Model.put(edit self, batch: Batch) {
@@ -1925,7 +1929,9 @@ fn replayed_feed() -> Set<Text> {
   var followed = Set<Text>()
   for at in 0..feed.int_at("events.size") {
     followed.add_all(texts_in(feed, "events.{at}.pauses"))
-    followed = followed.difference(texts_in(feed, "events.{at}.restores"))
+    for field in ["restores", "removed"] {
+      followed = followed.difference(texts_in(feed, "events.{at}.{field}"))
+    }
   }
 
   followed

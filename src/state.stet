@@ -61,6 +61,8 @@ pub inline fn write_customer(
         fail error.conflict(code: booking_is_due)
       }
 
+      // Removing things is how room is made, so a removal isn't refused for the event that it adds.
+      if request.method == "DELETE" { tx.allow_when_full() }
       state.change_customer(customer, edited => change(edit edited, customer, tx.now))
     }) catch e {
       if e.code != booking_is_due { fail e }
@@ -247,11 +249,19 @@ fn State.carry_out_booking(edit self, id: Str, now: Moment) {
   @save_customer(id, @customer_at(id, now), :booking, now)
 }
 
-// Replaces a customer, and tells the feed what that pauses and restores.
+// Replaces a customer, and tells the feed what that pauses, restores and removes.
 pub fn State.save_customer(edit self, id: Str, take changed: Customer, cause: Cause, now: Moment) {
   before = @customer(id)
   @feed.record(id, cause, before.account, changed.account, now)
   @customers.put(id, changed)
+}
+
+// Removes a customer and their uses, and tells the feed which of their resources were paused.
+pub fn State.remove_customer(edit self, id: Str, now: Moment) {
+  before = @customer(id).account
+  @feed.record(id, :removal, before, Account(before.limits), now)
+  @customers.remove(id)
+  for key in @last_uses.all().under(id).keys() { @last_uses.remove(key) }
 }
 
 pub fn State.last_uses_of(self, customer: Str) -> LastUses {
@@ -431,9 +441,13 @@ spec fn records_every_change(before: State, after: State) -> Bool {
 spec fn records_only_changes(before: State, after: State) -> Bool {
   event = after.feed.added_since(before.feed) else return true
   before.customers.row(event.customer) is some(was)
-    and after.customers.row(event.customer) is some(now)
-    and event.describes(was.account, now.account)
-    and (event.cause is :booking or event.pauses.size + event.restores.size > 0)
+    and (event.cause is :booking
+      or event.pauses.size + event.restores.size + event.removed.size > 0)
+    and if after.customers.row(event.customer) is some(now) {
+      event.describes(was.account, now.account)
+    } else {
+      event.describes_end_of(was.account)
+    }
 }
 
 // A follower who knew what was paused before a change, and applies its event if it has one, knows

@@ -56,9 +56,17 @@ def publish_plans():
         call("PUT", f"/plans/{name}/versions/1", {"limits": {"projects": projects}}, 201, STAFF)
 
 
+def new_customer(name):
+    return {"joined_at": "2020-01-01T00:00:00Z", "subscription": plan(name)}
+
+
+def projects(ids):
+    return {"resources": [{"id": id, "kind": "project"} for id in ids]}
+
+
 def join(customer, name, ids):
-    call("PUT", customer, {"joined_at": "2020-01-01T00:00:00Z", "subscription": plan(name)}, 201)
-    call("POST", f"{customer}/resources", {"resources": [{"id": id, "kind": "project"} for id in ids]})
+    call("PUT", customer, new_customer(name), 201)
+    call("POST", f"{customer}/resources", projects(ids))
 
 
 def page_sizes():
@@ -93,19 +101,20 @@ def many_customers():
         assert page_sizes() == [5] * 220
 
 
-def one_large_customer():
-    def move(turn):
-        return send("PUT", "/customers/big/subscription", plan("all" if turn % 2 else "none"))[0]
+def move_big(turn):
+    return send("PUT", "/customers/big/subscription", plan("all" if turn % 2 else "none"))[0]
 
+
+def one_large_customer():
     with server("large"):
         publish_plans()
         join("/customers/big", "all", LONG_IDS)
-        assert all(move(turn) == 200 for turn in range(350))
+        assert all(move_big(turn) == 200 for turn in range(350))
         assert page_sizes() == [1] * 350
 
         # It can still be read once its events have filled the memory.
         moves = 350
-        while (status := move(moves)) == 200 and moves < 1000:
+        while (status := move_big(moves)) == 200 and moves < 1000:
             moves += 1
         assert status == 507 and page_sizes() == [1] * moves
 
@@ -113,5 +122,24 @@ def one_large_customer():
         assert page_sizes() == [1] * moves
 
 
+def removals_from_full_memory():
+    with server("removals"):
+        publish_plans()
+        join("/customers/small", "none", ["blog", "shop"])
+        join("/customers/large", "none", LONG_IDS)
+        join("/customers/big", "all", LONG_IDS)
+        assert any(move_big(turn) == 507 for turn in range(1000))
+
+        # The large events leave a little room, which small customers take.
+        assert any(send("PUT", f"/customers/c{i}", new_customer("none"))[0] == 507 for i in range(50_000))
+        seen = sum(page_sizes())
+        call("DELETE", "/customers/small/resources/shop")
+        for customer in ["small", "large"]:
+            call("DELETE", f"/customers/{customer}", status=204)
+        for after, lists in [(seen, [["shop"], ["blog"]]), (seen + 2, [LONG_IDS])]:
+            assert [event["removed"] for event in call("GET", f"/events?after={after}")["events"]] == lists
+
+
 many_customers()
 one_large_customer()
+removals_from_full_memory()
