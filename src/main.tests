@@ -1287,6 +1287,39 @@ test "removing a customer tells the feed what was paused, with their last limits
   })
 }
 
+fn is_unavailable(reply: Reply) -> Bool {
+  reply.status() == 503 and reply.text_at("error") == "unavailable"
+}
+
+// Each way to read acme.
+const acme_reads: List<Route> = [
+  Route { method: "GET", path: "/customers/acme" },
+  Route { method: "GET", path: "/customers/acme/resources/shop" },
+  Route { method: "GET", path: "/customers/acme/resources?status=paused" },
+  Route { method: "GET", path: acme_booking },
+  Route { method: "POST", path: "/customers/acme/subscription/preview", body: pro },
+]
+
+test "reads get 503 while a cancellation that came in time takes long to save" {
+  with_projects(pro, ["blog", "shop"], () => {
+    _ = join("bo", 2026, pro)
+    _ = book(free, server_time() + 1s)
+    set_disk_fault(:slow(8s))
+    (cancelled, replies) = tasks.all(
+      () => app().delete(acme_booking),
+      () => {
+        wait(1100ms)
+        began = server_time()
+        expect app().get("/customers/bo").status() == 200 and server_time() < began + 1s
+        tasks.map_index(acme_reads.size, i => acme_reads[i].send(app()))
+      },
+    )
+
+    expect replies.all(reply => is_unavailable(reply))
+    expect cancelled.status() == 204 and present_plan() == "pro" and events().is_empty()
+  })
+}
+
 // Every route but /healthz, as a request that works in `with_workspace`, in this order. Reading
 // the booking needs one to be made first.
 data Route { method: Text, path: Text, body: Text = "" }
