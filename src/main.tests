@@ -1320,6 +1320,57 @@ test "reads get 503 while a cancellation that came in time takes long to save" {
   })
 }
 
+// Each of these keeps a booking of "free" from taking effect, and pauses nothing.
+type Escape = cancel | postpone | book_another | move
+type Seconds = Int where 0 <= it <= 12
+
+fn Escape.send(self, time: Moment) -> Reply {
+  match self {
+    :cancel => app().delete(acme_booking)
+    :postpone => book(free, time + day)
+    :book_another => book(duo, time)
+    :move => subscribe(duo)
+  }
+}
+
+test "no read shows a booking that was escaped in time as done, however slow the disk is" (
+  escape: Escape,
+  sync: Seconds,
+  lateness: Seconds,
+  has_other_event: Bool,
+) {
+  set_time_limit(5m)
+  with_projects(pro, ["blog", "shop"], () => {
+    _ = join("bo", 2026, free)
+    time = server_time() + 1s
+    _ = book(free, time)
+    before = acme_reads.map(route => route.send(app()))
+    set_disk_fault(:slow(1s * sync))
+    (escaped, replies) = tasks.all(
+      () => escape.send(time),
+      () => {
+        wait(1s + 1s * lateness)
+        tasks.map_index(acme_reads.size + 1, i => {
+          if i < acme_reads.size { return acme_reads[i].send(app()) }
+          kind = if has_other_event { Kind.automation } else { :project }
+          resources: List<Resource> = [Resource { id: "x", kind }]
+          app().post("/customers/bo/resources", json.object().put("resources", resources).finish())
+        })
+      },
+    )
+
+    set_disk_fault(:ok)
+    wait(30s)
+    expect escaped.status() is 200 | 204 and paused().is_empty()
+
+    // A read shows how things stood before the escape or after it, or says that it can't tell.
+    for i, route in acme_reads {
+      is_true = replies[i].body == before[i].body or replies[i].body == route.send(app()).body
+      expect is_true or (is_unavailable(replies[i]) and sync >= 2)
+    }
+  })
+}
+
 // Every route but /healthz, as a request that works in `with_workspace`, in this order. Reading
 // the booking needs one to be made first.
 data Route { method: Text, path: Text, body: Text = "" }
