@@ -27,6 +27,7 @@
     names.
 17. Replaying the feed from its start, adding `pauses` and taking away `restores` and `removed`, gives
     exactly what's paused now, unless the data predates the feed.
+18. No reply shows a booking as done if it was cancelled or replaced in time.
 
 ## Other rules
 - A change that lowers any limit is a downgrade, even if it raises another. It takes effect at once,

@@ -116,8 +116,15 @@ have `"cancels_booking":true`. A change to the add-ons alone leaves the booking 
 At its time, the booking does what an immediate change would do then, and is gone. It's in the feed
 within five seconds of that time, or of the service starting again, or within a minute if 10,000 are due
 together. Every request about the customer finds it done from its time on, so it's too late to cancel.
-While the disk or memory is too full to save it, a write about that customer may get 507, and a read may
-take five seconds.
+
+A read or a preview waits until it's sure that no cancellation is still being saved. If it can't tell within
+five seconds, as on a stalled disk, it gets 503 `unavailable`. While the disk or memory is too full to save
+a due booking, a read of that customer may get that too, and a write may get 507. Reads of customers with no
+booking due go on.
+
+Bookings and the expiry of events trust the machine's clock. One that's ahead, even briefly, carries out
+bookings early and drops events early, and putting it right undoes neither. One that's over 30 days behind
+makes events that expire as soon as it's right, which hides those before them too.
 
 ## The feed
 

@@ -1320,6 +1320,24 @@ test "reads get 503 while a cancellation that came in time takes long to save" {
   })
 }
 
+test "reads get 503 while there's no room to save a due booking, and then find it done" {
+  with_projects(pro, ["blog", "shop"], () => {
+    _ = join("bo", 2026, pro)
+    _ = book(free, server_time() + 1s)
+    set_disk_fault(:full)
+    wait(2s)
+    for route in acme_reads {
+      began = server_time()
+      expect is_unavailable(route.send(app())) and server_time() < began + 6s
+    }
+
+    expect app().get("/customers/bo").status() == 200
+    set_disk_fault(:ok)
+    wait(2m)
+    expect paused() == ["shop"] and events() == ["1 acme booking -[shop] +[]"]
+  })
+}
+
 // Each of these keeps a booking of "free" from taking effect, and pauses nothing.
 type Escape = cancel | postpone | book_another | move
 type Seconds = Int where 0 <= it <= 12
@@ -1490,19 +1508,24 @@ test "every route finds a due booking done, even before the job has got to it" {
     _ = app().put("/customers/twin/subscription", free)
     expected = Route { ..route, path: route.path.replace("acme", "twin") }.send(app())
     twin_events = events()
+    _ = join("bo", 2026, free)
     _ = book(free, server_time() + 1h)
     skip_unnoticed(1h)
 
-    // A read may wait for the job, so for those it's kept from saving anything.
+    // Another customer's event shows a read that no cancellation is still being saved. The job is
+    // then kept from saving anything.
+    _ = app().post("/customers/bo/resources", `{"resources":[{"id":"x","kind":"integration"}]}`)
+    earlier_events = twin_events + ["{twin_events.size + 1} bo registration -[x] +[]"]
     if reads.has(route) { set_disk_fault(:full) }
+    expect events() == earlier_events
     reply = route.send(app())
-    if reads.has(route) { expect events() == twin_events }
+    if reads.has(route) { expect events() == earlier_events }
     set_disk_fault(:ok)
     expect reply.status() == expected.status()
       and reply.body == expected.body.replace("twin", "acme")
     wait(5s)
     as_booked = twin_events.map(line => line.replace("1 twin subscription", "1 twin booking"))
-    expect events("?after={twin_events.size}").map(line => copy line.cut_text("acme").1)
+    expect events("?after={earlier_events.size}").map(line => copy line.cut_text("acme").1)
       == as_booked.map(line => copy line.cut_text("twin").1)
   })
 }

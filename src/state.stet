@@ -86,7 +86,8 @@ pub inline fn write_catalog(
   database.write(request, caller, (state, _) => state.change_catalog(change))
 }
 
-// A route that reads a customer does so through this, so that it finds a due booking done.
+// A route that reads a customer does so through this, so that it finds a due booking done, or
+// gets 503 if it can't tell whether the booking still stood.
 pub inline fn read_customer<T: Copy + Owned>(
   request: Request,
   customer: Str,
@@ -95,9 +96,15 @@ pub inline fn read_customer<T: Copy + Owned>(
   now = Clock.now()
 
   // A read sees only what's on disk, so it could miss a cancellation that came just in time. The
-  // wait has a limit so that reads go on when nothing can be saved.
+  // State may change again after the wait, so the test that counts is on the one that's read.
   _ = store.on_sync.wait_until(5s, () => database.state().is_certain_of(customer, now))
-  database.read(request, state => show(state, state.customer_at(customer, now)))
+  database.read(request, state => {
+    if not state.is_certain_of(customer, now) {
+      fail error.unavailable("a booking is due, and what became of it isn't saved yet")
+    }
+
+    show(state, state.customer_at(customer, now))
+  })
 }
 
 // This job and the next run until the server stops.
