@@ -498,10 +498,14 @@ fn keeps_way_back(before: Customer, after: Customer) -> Bool {
   }
 
   if not is_downgrade(was.limits, now.limits) { return now.way_back is none }
-  now.way_back is some(saved)
-    and saved.limits == was.limits
-    and saved.active == was.active
-    and saved.subscription == before.subscription
+  leads_to(now, before)
+}
+
+fn leads_to(account: Account, earlier: Customer) -> Bool {
+  account.way_back is some(saved)
+    and saved.limits == earlier.account.limits
+    and saved.active == earlier.account.active
+    and saved.subscription == earlier.subscription
 }
 
 // That rule is enough: going straight back restores the same set, however many changes come
@@ -520,4 +524,17 @@ pub proof fn way_back_leads_back(start: Customer, between: [Customer], end: Cust
   }
 
   claim end.account.active == start.account.active
+
+  way_back_lasts(start, between, between.size - 1)
+}
+
+proof fn way_back_lasts(start: Customer, between: [Customer], last: Size) {
+  require last < between.size, leads_to(between[0].account, start)
+  require every i in 1..between.size {
+    between[i].account.way_back == between[i - 1].account.way_back
+  }
+
+  claim leads_to(between[last].account, start)
+
+  if last > 0 { way_back_lasts(start, between, last - 1) }
 }
