@@ -280,6 +280,7 @@ pub fn Account.restores_since(self, before: Account) -> List<Text> {
 pub fn Account.removals_since(self, before: Account) -> List<Text> {
   claim every id: Text { result.has(id) == is_removal(before, self, id) }
 
+  if @owned.ids == before.owned.ids { return [] }  // as after most changes, and far quicker
   kept = Set.of(@owned.ids)
   before.ids_that_are(active: false).filter(id => not kept.has(id))
 }

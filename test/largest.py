@@ -164,7 +164,9 @@ def choose_with_the_plan():
     for name, favorites, pauses in [("rooted", IDS, []), ("all", IDS[::-1], IDS)]:
         wanted = {**plan(name), "favorites": favorites}
         shown = call("POST", f"{CUSTOMER}/subscription/preview", wanted)
-        assert call("PUT", f"{CUSTOMER}/subscription", {**wanted, "expected_pauses": pauses}) == shown
+        current = {"subscription": call("GET", CUSTOMER)["subscription"]}
+        agreed = {**wanted, "expected_pauses": pauses, "expected_current": current}
+        assert call("PUT", f"{CUSTOMER}/subscription", agreed) == shown
         assert call("GET", CUSTOMER)["favorites"] == favorites
 
 
@@ -180,6 +182,15 @@ def fullest_pages():
     assert [(event["pauses"], event["restores"]) for [event] in pages] == [(IDS, []), ([], IDS)] * 50
 
 
+def remove_what_is_paused():
+    call("PUT", f"{CUSTOMER}/subscription", plan("none"))
+    last_seq = latest_seq()
+    call("DELETE", f"{CUSTOMER}/resources/{IDS[0]}")
+    call("DELETE", CUSTOMER, status=204)
+    [page] = pages_after(last_seq)
+    assert [event["removed"] for event in page] == [IDS[:1], IDS[1:]]
+
+
 with_server(downgrade)
 with_server(go_back)
 with_server(long_chain)
@@ -187,3 +198,4 @@ with_server(chain_loses_its_root)
 with_server(book_the_chain_back)
 with_server(choose_with_the_plan)
 with_server(fullest_pages)
+with_server(remove_what_is_paused)
