@@ -1,12 +1,18 @@
 # Notes
 
+## Open questions
+- **Should the feed be mended for removals that an earlier release made?** Rule 17 excepts only data from
+  before the feed. But a release that had the feed and no `removed` recorded nothing when a paused resource
+  went, so a replay of its events still leaves that id paused. No event is made up for those now. A follower
+  can put itself right once, by reading each customer's paused resources.
+
 ## Rules that must always hold
 1. I never have more active projects, automations or integrations than my limits allow.
 2. Nothing of mine is active while something that it depends on is paused.
 3. Nothing of mine stays paused if it could be restored alone.
 4. If I go straight back to my old plan, version and add-ons after a downgrade, exactly what was active
-   before is active again. So it is on any subscription with the old limits, unless I send favorites
-   with it.
+   before is active again. The same goes for any other subscription with the old limits, unless I send
+   favorites with it.
 5. A downgrade pauses a favorite of mine only if it can't fit beside those that I listed before it,
    unless rule 4 says otherwise.
 6. The preview shows what the change will do, and changes nothing itself.
@@ -40,6 +46,8 @@
   restores what was active before the downgrade's request, but not the earlier favorites. A list that's
   sent with unchanged limits is an ordinary choice of favorites, so it ends the way back if it changes
   anything.
+- A move to another subscription with the old limits uses up the way back, even if its list decides. Going
+  on from there to the old subscription doesn't change the limits, so it restores nothing.
 - Going straight back may pause something. A downgrade can free a slot, which a paused resource then
   has to take. Going back pauses it again, since the set has to be exactly the old one.
 - Undoing an upgrade is an ordinary downgrade, so it may keep other resources than those that ran

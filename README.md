@@ -147,22 +147,26 @@ and an hour, even a removed customer's. If one above N has expired, the reply is
 An event takes memory for as long as it's kept: about 300 bytes, plus 1.2 bytes for each character of the
 ids that it lists. That's some 43 KB for 1,000 ids of 36 characters, and 390 KB for 5,000 of 64. A customer
 with those 1,000 resources takes about 100 KB. Once three quarters of `STET_MEMORY` is in use, writes that
-add data get 507 and due bookings wait to be saved, but the feed can still be read.
+add data get 507 and due bookings wait to be saved. The feed can still be read, and a removal isn't refused
+for the event that it adds.
 
-Data from before bookings and the feed opens with neither. A release from before them refuses the data
-that this one writes, so take a backup if you may want to go back.
+Data from before bookings and the feed opens with neither, and events from before `removed` show it as `[]`.
+An earlier release refuses the data that this one writes, so take a backup if you may want to go back.
 
 ## What's proved
 
-The numbers are those of the rules in NOTES.md. "Going straight back" means returning to the limits from
-before a downgrade, on any plan that gives them. The "way back" is the saved set that this restores.
+The numbers are those of the rules in NOTES.md. "Going straight back" means returning to the very
+subscription from before a downgrade, or without `favorites` to any that has its limits. The "way back" is
+the saved set that this restores.
 
 These hold for every route and job, including any added later:
 
 - Every count is within its limit, nothing active depends on something paused, and no paused resource
   could be restored alone (1 to 3).
-- Going straight back restores exactly what was active before the downgrade (4). The way back lasts until
-  the limits, the resources, the favorites or what's active next change. Favorites that are sent with the
+- Returning to the very subscription restores exactly what was active before the downgrade (4), and so does
+  a booking of any with its limits. An immediate change to another with those limits does that too, or else
+  follows the two rules for a downgrade below. The second list says which. The way back lasts until the
+  limits, the resources, the favorites or what's active next change. Favorites that are sent with the
   downgrade or the return don't end it.
 - Every other change of limits follows these rules. They go by the favorites as they are after the change.
   That those are the right ones is in the second list.
@@ -182,18 +186,24 @@ These hold for every route and job, including any added later:
   its time (11).
 - Once a booking is due, nothing else can change that customer or their uses until it's carried out.
   Carrying it out makes it the subscription and removes it, so it takes effect at most once (12).
-- A change that pauses or restores anything is saved together with one event, which names just what it
-  paused and restored, and the limits after it. Only a booking's event may name nothing. Each event gets the
-  next `seq`, none is edited, and none is removed within 30 days (13).
+- A change that pauses or restores anything, or removes something paused, is saved together with one event.
+  That names just those resources, and the limits after it, or a removed customer's last. Only a booking's
+  event may name nothing. Each event gets the next `seq`, none is edited, and none is removed within 30 days
+  (13).
+- Someone who knows what's paused before a change, and applies its event if it has one, knows what's paused
+  after it (17). That a customer never has two resources with one id, which this needs, is only tested.
 - Only the health check is open to a caller who isn't signed in. Checking a token is only tested.
 
 The second list is proved of the functions that decide. That a route passes them what was sent, and saves
 their answer, is only tested:
 
-- A change of subscription without `favorites` keeps the old ones. If it's an upgrade, it pauses nothing,
-  unless it's going straight back.
-- A change with `favorites` puts them and the subscription in one record (15). Unless it's going straight
-  back, it honors them and spares what's running, whether the limits fall, rise or stay.
+- A change of subscription without `favorites` keeps the old ones. If it has the limits from before a
+  downgrade, it restores the old set (4). Any other upgrade pauses nothing.
+- A change with `favorites` puts them and the subscription in one record (15). It honors them and spares
+  what's running, whether the limits fall, rise or stay. The exceptions are a return to the very subscription
+  from before a downgrade, and to the limits from before one that was saved without its subscription.
+- A change with `expected_current` is refused unless the subscription and the booking are those that it names
+  (16).
 - A choice of favorites honors them and spares what's running.
 - A registration pauses a running resource only if the spare room is too small for what it needs, beside
   what the others that stay need. It pauses none that could be active beside those that stay, and none that
@@ -228,6 +238,8 @@ is accepted. Every change is also checked as it runs, for the way back, the limi
   gives out room.
 - That a removed customer's or resource's uses go too, and that no reply shows another customer's.
 - That a due booking is carried out at all, and how soon, and which immediate changes cancel one.
+- That no reply shows a booking as done if it was cancelled or replaced in time (18), and when a read gets 503.
+- That an event's ids are saved as the same plain lists as in earlier releases.
 - The feed's pages and its 410, that old events do get dropped, which of the other four causes an event
   has, and that its ids come once each and in a reply's order.
 - Tokens and roles, idempotency keys, races and crashes, including that no race or crash leaves a
