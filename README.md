@@ -147,8 +147,9 @@ and an hour, even a removed customer's. If one above N has expired, the reply is
 An event takes memory for as long as it's kept: about 300 bytes, plus 1.2 bytes for each character of the
 ids that it lists. That's some 43 KB for 1,000 ids of 36 characters, and 390 KB for 5,000 of 64. A customer
 with those 1,000 resources takes about 100 KB. Once three quarters of `STET_MEMORY` is in use, writes that
-add data get 507 and due bookings wait to be saved. The feed can still be read, and a removal isn't refused
-for the event that it adds.
+add data get 507 and due bookings wait to be saved. The feed can still be read, and removals may use a
+reserve for their events. With a limit under 128M, that's too small to remove a customer who has 5,000 long
+ids paused.
 
 Data from before bookings and the feed opens with neither, and events from before `removed` show it as `[]`.
 An earlier release refuses the data that this one writes, so take a backup if you may want to go back.

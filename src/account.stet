@@ -301,7 +301,7 @@ pub spec fn Account.has_resource(self, id: Text, active: Bool) -> Bool {
   any at in 0..@owned.ids.size { @owned.ids[at] == id and has(@active, at) == active }
 }
 
-fn Account.ids_that_are(self, active: Bool) -> List<Text> {
+pub fn Account.ids_that_are(self, active: Bool) -> List<Text> {
   claim every id: Text { result.has(id) == @has_resource(id, active) }
 
   var found = List<Text>()

@@ -96,7 +96,7 @@ pub fn Feed.record(
   after: Account,
   at: Moment,
 ) {
-  event = Event {
+  @add(Event {
     at,
     customer,
     cause,
@@ -104,9 +104,24 @@ pub fn Feed.record(
     pauses: PackedIds(after.pauses_since(before)),
     restores: PackedIds(after.restores_since(before)),
     removed: PackedIds(after.removals_since(before)),
-  }
+  })
+}
 
-  if event.id_count() == 0 and cause is not :booking { return }
+// The same, for the removal of a whole customer.
+pub fn Feed.record_end_of(edit self, customer: Str, account: Account, at: Moment) {
+  @add(Event {
+    at,
+    customer,
+    cause: :removal,
+    limits: account.limits,
+    pauses: PackedIds([]),
+    restores: PackedIds([]),
+    removed: PackedIds(account.ids_that_are(active: false)),
+  })
+}
+
+fn Feed.add(edit self, take event: Event) {
+  if event.id_count() == 0 and event.cause is not :booking { return }
   @last_seq += 1
   @events.insert(@last_seq, event)
 }

@@ -8,8 +8,11 @@ pub type PackedIds { encoded: List<u8>, ids: ProofOnly<List<Text>>, pub readonly
 pub fn PackedIds.new(ids: List<Text>) -> PackedIds {
   claim result.size == ids.size and every id: Text { result.has(id) == ids.has(id) }
 
-  var encoded = bytes.encode(ids)
-  encoded.shrink_to_fit()
+  // An id's size takes two bytes at most, and the list's takes nine. A list that had to grow would
+  // keep spare room, and need more still while it grew.
+  var encoded = List<u8>()
+  encoded.reserve_exact(ids.sum(id => id.size + 2) + 9)
+  bytes.encode_to(ids, edit encoded)
   PackedIds { encoded, ids: proof_only(ids), size: ids.size }
 }
 

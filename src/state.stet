@@ -265,8 +265,8 @@ pub fn State.save_customer(edit self, id: Str, take changed: Customer, cause: Ca
 
 // Removes a customer and their uses, and tells the feed which of their resources were paused.
 pub fn State.remove_customer(edit self, id: Str, now: Moment) {
-  before = @customer(id).account
-  @feed.record(id, :removal, before, Account(before.limits), now)
+  // The row isn't copied, since this has to work when there's almost no memory left.
+  error.found(@customers.read(id, customer => @feed.record_end_of(id, customer.account, now)))
   @customers.remove(id)
   for key in @last_uses.all().under(id).keys() { @last_uses.remove(key) }
 }

@@ -29,9 +29,9 @@ def call(method, path, body=None, status=200, token=APP):
 
 
 @contextlib.contextmanager
-def server(data):
+def server(data, memory="256M"):
     tokens = {"STAFF_TOKENS": f"pat:{STAFF}", "APP_TOKENS": f"app:{APP}"}
-    env = dict(os.environ, **tokens, DATA=data, STET_MEMORY="256M")
+    env = dict(os.environ, **tokens, DATA=data, STET_MEMORY=memory)
     with open("server.log", "a") as log:
         process = subprocess.Popen([os.environ["PROGRAM"]], env=env, stderr=log)
     try:
@@ -123,7 +123,7 @@ def one_large_customer():
 
 
 def removals_from_full_memory():
-    with server("removals"):
+    with server("removals", memory="160M"):
         publish_plans()
         join("/customers/small", "none", ["blog", "shop"])
         join("/customers/large", "none", LONG_IDS)
@@ -131,7 +131,13 @@ def removals_from_full_memory():
         assert any(move_big(turn) == 507 for turn in range(1000))
 
         # The large events leave a little room, which small customers take.
-        assert any(send("PUT", f"/customers/c{i}", new_customer("none"))[0] == 507 for i in range(50_000))
+        for i in range(50_000):
+            if send("PUT", f"/customers/c{i}", new_customer("all"))[0] == 507:
+                break
+            send("POST", f"/customers/c{i}/resources", projects(LONG_IDS[:50]))
+        else:
+            assert False, "the memory never filled"
+
         seen = sum(page_sizes())
         call("DELETE", "/customers/small/resources/shop")
         for customer in ["small", "large"]:
