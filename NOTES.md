@@ -1,11 +1,5 @@
 # Notes
 
-## Open questions
-- **Should the feed be mended for removals that an earlier release made?** Rule 17 excepts only data from
-  before the feed. But a release that had the feed and no `removed` recorded nothing when a paused resource
-  went, so a replay of its events still leaves that id paused. No event is made up for those now. A follower
-  can put itself right once, by reading each customer's paused resources.
-
 ## Rules that must always hold
 1. I never have more active projects, automations or integrations than my limits allow.
 2. Nothing of mine is active while something that it depends on is paused.
@@ -32,7 +26,7 @@
 16. A change with `expected_current` never replaces a subscription or booking other than the one that it
     names.
 17. Replaying the feed from its start, adding `pauses` and taking away `restores` and `removed`, gives
-    exactly what's paused now, unless the data predates the feed.
+    exactly what's paused now, unless the data predates the feed or its `removed`.
 18. No reply shows a booking as done if it was cancelled or replaced in time.
 
 ## Other rules

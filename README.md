@@ -152,6 +152,9 @@ reserve for their events. With a limit under 128M, that's too small to remove a 
 ids paused.
 
 Data from before bookings and the feed opens with neither, and events from before `removed` show it as `[]`.
+Those releases recorded nothing when a paused resource was removed, and no events are made up for that. So a
+replay of their events can leave a removed id paused. A follower puts that right by reading each customer's
+paused resources once.
 An earlier release refuses the data that this one writes, so take a backup if you may want to go back.
 
 ## What's proved
