@@ -87,7 +87,7 @@ The reply, and the one event if there is one, compare how things stood before th
 stand after it.
 
 Going straight back to the very plan, version and add-ons from before a downgrade still restores exactly the
-old set. The list is then only saved, and sending it again picks by it. On any other subscription the list
+old set, which is called the *way back*. The list is then only saved, and sending it again picks by it. On any other subscription the list
 decides, even if that has the old limits. Without a list, the old limits are enough to restore the old set.
 After a downgrade that a release saved without its subscription, they're enough even with one.
 
@@ -157,98 +157,127 @@ replay of their events can leave a removed id paused. A follower puts that right
 paused resources once.
 An earlier release refuses the data that this one writes, so take a backup if you may want to go back.
 
-## What's proved
+## What's proved and what's only tested
 
-The numbers are those of the rules in NOTES.md. "Going straight back" means returning to the very
-subscription from before a downgrade, or without `favorites` to any that has its limits. The "way back" is
-the saved set that this restores.
+The numbers are those of the rules in NOTES.md. A statement is checked in one of three ways:
 
-These hold for every route and job, including any added later:
+- **Proved everywhere** means that it holds for every route and job, including any that's added later.
+- **Proved of the decision** means that it holds for the function that decides. That a route passes that
+  function what was sent, and saves its answer, is only tested.
+- **Only tested** means that tests try it, and no proof covers it.
 
-- Every count is within its limit, nothing active depends on something paused, and no paused resource
-  could be restored alone (1 to 3).
-- Returning to the very subscription restores exactly what was active before the downgrade (4), and so does
-  a booking of any with its limits. An immediate change to another with those limits does that too, or else
-  follows the two rules for a downgrade below. The second list says which. The way back lasts until the
-  limits, the resources, the favorites or what's active next change. Favorites that are sent with the
-  downgrade or the return don't end it.
-- Every other change of limits follows these rules. They go by the favorites as they are after the change.
-  That those are the right ones is in the second list.
-  - A downgrade *honors the favorites*: one is left paused only if it can't be active beside the active
-    favorites listed before it (5).
-  - A downgrade *spares what's running*: a resource is paused only if it can't be active beside the active
-    favorites and the running resources that stay.
-  - A booked upgrade pauses nothing, and gives its room to the favorites first, in their order. An immediate
-    upgrade does that too, or else follows the two rules for a downgrade. The second list says which.
-  - Nothing stays paused that could be restored together with others, as a cycle has to be.
-- A customer's limits are exactly the best of the plan's and those that they may keep, plus their add-ons.
-  Published plan versions and add-ons never change, and nor does when a customer joined (7).
-- A request changes the account and uses of one customer at most, and publishing changes no customer's (8).
-  That it's the customer in the path is only tested.
-- Making, replacing or cancelling a booking leaves the subscription, the limits, what's active and the way
-  back alone, unless a move to another plan or version is what cancels it. No booking's event comes before
-  its time (11).
-- Once a booking is due, nothing else can change that customer or their uses until it's carried out.
-  Carrying it out makes it the subscription and removes it, so it takes effect at most once (12).
-- A change that pauses or restores anything, or removes something paused, is saved together with one event.
-  That names just those resources, and the limits after it, or a removed customer's last. Only a booking's
-  event may name nothing. Each event gets the next `seq`, none is edited, and none is removed within 30 days
-  (13).
-- Someone who knows what's paused before a change, and applies its event if it has one, knows what's paused
-  after it (17). That a customer never has two resources with one id, which this needs, is only tested.
-- Only the health check is open to a caller who isn't signed in. Checking a token is only tested.
+The proofs cover calls that finish, and don't say that a valid request is accepted. They take the store's
+tables on trust. No change may skip its proof.
 
-The second list is proved of the functions that decide. That a route passes them what was sent, and saves
-their answer, is only tested:
+### Rules 1 and 2: counts stay within the limits, and nothing active depends on something paused
+- **Proved everywhere.** Both rules hold in full.
 
-- A change of subscription without `favorites` keeps the old ones. If it has the limits from before a
-  downgrade, it restores the old set (4). Any other upgrade pauses nothing.
-- A change with `favorites` puts them and the subscription in one record (15). It honors them and spares
-  what's running, whether the limits fall, rise or stay. The exceptions are a return to the very subscription
-  from before a downgrade, and to the limits from before one that was saved without its subscription.
-- A change with `expected_current` is refused unless the subscription and the booking are those that it names
-  (16).
-- A choice of favorites honors them and spares what's running.
-- A registration pauses a running resource only if the spare room is too small for what it needs, beside
-  what the others that stay need. It pauses none that could be active beside those that stay, and none that
-  depends, directly or not, only on what was running.
-- Removing a resource pauses nothing, and gives its room to the favorites first. It's refused exactly when
-  another resource depends on that one.
-- If a choice of favorites, a registration or a removal changes the account, nothing stays paused that could
-  be restored together with others.
-- Kinds, dependencies and favorites are stored as they were sent. A resource keeps its dependencies unless a
-  `depends_on` is sent for it, and a new one without that has none (9).
-- A registration that lists only known resources, and sends no `depends_on`, leaves the account as it
-  was, including what's active and the way back (10).
-- A booking changes nothing before its time (11). From then on, reading the customer or carrying it out
-  gives what an immediate change without `favorites` would, including the way back (12). It changes no other
-  customer (8).
-- Recording a use changes no account, and the latest use is kept.
-- Limits are refused as too large exactly when one would be over 1,000,000,000.
+### Rule 3: nothing stays paused that could be restored
+- **Proved everywhere.** No paused resource could be restored alone. After a change of limits, other than
+  going straight back, none could be restored even together with others, as a cycle has to be.
+- **Proved of the decision.** Nor could they after a choice of favorites, a registration or a removal that
+  changes the account.
 
-The proofs take the store's tables on trust. The one about a customer's limits assumes that they were right
-to begin with, as in an empty store. The proofs cover calls that finish, and don't say that a valid request
-is accepted. Every change is also checked as it runs, for the way back, the limits, the catalog and
-`joined_at`. No change may skip its proof.
+### Rule 4: going straight back restores the same set
+- **Proved everywhere.** Returning to the very subscription from before a downgrade restores exactly what was
+  active then, and so does a booking of any subscription with its limits. The way back lasts until the limits,
+  the resources, the favorites or what's active next change. Favorites that are sent with the downgrade or the
+  return don't end it. Every change is also checked as it runs, for keeping the way back and for following it
+  to the very subscription.
+- **Proved of the decision.** An immediate change to another subscription with the old limits restores the old
+  set if it has no `favorites`. If it has some, they decide, unless an earlier release saved the downgrade
+  without its subscription.
 
-## What's only tested
+### Rule 5: favorites are honored
+A change *honors the favorites* if it leaves one paused only when that can't be active beside the active
+favorites listed before it. It *spares what's running* if it pauses a resource only when that can't be active
+beside the active favorites and the running resources that stay.
 
-- That valid requests are accepted, and which refusal the others get.
-- That a `depends_on` which is left out of a request's JSON is read as not sent, and that the
-  dependencies which an update keeps count toward the limit.
-- The replies, including that a preview matches its change, with or without favorites (6, 14). The
-  compiler checks that a preview saves nothing.
-- That the most recently used come first, and then by id, and all of the order in which a registration
-  gives out room.
-- That a removed customer's or resource's uses go too, and that no reply shows another customer's.
-- That a due booking is carried out at all, and how soon, and which immediate changes cancel one.
-- That no reply shows a booking as done if it was cancelled or replaced in time (18), and when a read gets 503.
-- That an event's ids are saved as the same plain lists as in earlier releases.
-- The feed's pages and its 410, that old events do get dropped, which of the other four causes an event
-  has, and that its ids come once each and in a reply's order.
-- Tokens and roles, idempotency keys, races and crashes, including that no race or crash leaves a
-  subscription saved without its favorites (15).
+- **Proved everywhere.** Apart from going straight back, a downgrade does both, by the favorites as they are
+  after it. A booked upgrade pauses nothing, and gives its room to the favorites first, in their order. An
+  immediate upgrade does the same as one of those two.
+- **Proved of the decision.** A choice of favorites honors them and spares what's running. So does a change
+  with `favorites` that isn't going straight back, whether the limits fall, rise or stay. A change without them
+  keeps the old favorites, and if it's an upgrade that isn't going straight back, it pauses nothing.
+- **Only tested.** Among the other resources, the most recently used come first, and then they go by id.
 
+### Rule 6: a preview shows what the change would do
+- **Only tested.** A preview matches its change, with or without favorites. The compiler checks that a preview
+  saves nothing.
+
+### Rule 7: limits come from the subscription
+- **Proved everywhere.** A customer's limits are exactly the best of the plan's and those that they may keep,
+  plus their add-ons. That proof assumes that they were right to begin with, as in an empty store. Published
+  plan versions and add-ons never change, and nor does when a customer joined. Every change is also checked
+  for all of this as it runs.
+- **Proved of the decision.** Limits are refused as too large exactly when one would be over 1,000,000,000.
+
+### Rule 8: customers are kept apart
+- **Proved everywhere.** A request changes the account and uses of one customer at most, and publishing
+  changes no customer's.
+- **Proved of the decision.** Carrying out a booking changes no other customer.
+- **Only tested.** The customer who changes is the one in the path, and no reply shows another customer's uses.
+
+### Rule 9: dependencies change only when they're sent
+- **Proved of the decision.** A resource keeps its dependencies unless a `depends_on` is sent for it, and a new
+  one without that has none. A registration that lists only known resources, and sends no `depends_on`, leaves
+  the account as it was, including what's active and the way back.
+- **Only tested.** A `depends_on` that's left out of a request's JSON is read as not sent, and the dependencies
+  that an update keeps count toward the limit.
+
+### Rule 10: a booking does nothing before its time
+- **Proved everywhere.** Making, replacing or cancelling a booking leaves the subscription, the limits, what's
+  active and the way back alone, unless a move to another plan or version is what cancels it. No booking's
+  event comes before its time.
+- **Proved of the decision.** Before a booking's time, a read shows the customer just as they're stored.
+- **Only tested.** An immediate change cancels a booking just if it's to another plan or version.
+
+### Rule 11: a booking that stands takes effect exactly once
+- **Proved everywhere.** Once a booking is due, nothing else can change that customer or their uses until it's
+  carried out. Carrying it out makes it the subscription and removes it, so it takes effect at most once.
+- **Proved of the decision.** From its time on, reading the customer or carrying it out gives what an immediate
+  change without `favorites` would, including the way back.
+- **Only tested.** A due booking is carried out at all, and within the times given above. No reply shows one as
+  done if it was cancelled or replaced in time, and a read that can't tell gets 503.
+
+### Rule 12: the feed records just what happened
+- **Proved everywhere.** A change that pauses or restores anything, or removes something paused, is saved
+  together with one event. That names just those resources, and the limits after it, or a removed customer's
+  last. Only a booking's event may name nothing. Each event gets the next `seq`, none is edited, and none is
+  removed within 30 days. Someone who knows what's paused before a change, and applies its event if it has one,
+  knows what's paused after it, so long as no customer has two resources with one id.
+- **Only tested.** No customer has two resources with one id. An event that isn't a booking's has the right
+  cause, and any event's ids come once each and in a reply's order. Pages stop where they should, old events
+  do get dropped, and a follower who missed one gets 410. An event's ids are saved as the same plain lists as
+  in earlier releases.
+
+### Rule 13: a subscription and its favorites are saved together
+- **Proved of the decision.** A change with `favorites` puts them and the subscription in one record.
+- **Only tested.** No race or crash leaves a subscription saved without its favorites.
+
+### Rule 14: a confirmation replaces only what it names
+- **Proved of the decision.** A change with `expected_current` is refused unless the subscription and the
+  booking are those that it names.
+- **Only tested.** It goes through if they are.
+
+### Registrations, removals and uses
+- **Proved of the decision.**
+  - Kinds, dependencies and favorites are stored as they were sent.
+  - A registration pauses a running resource only if the spare room is too small for what it needs, beside
+    what the others that stay need. It pauses none that could be active beside those that stay, and none that
+    depends, directly or not, only on what was running.
+  - Removing a resource pauses nothing, and gives its room to the favorites first. It's refused exactly when
+    another resource depends on that one.
+  - Recording a use changes no account, and the latest use is kept.
+- **Only tested.** A registration gives out room in the right order, and a removed customer's or resource's
+  uses go too.
+
+### Callers and replies
+- **Proved everywhere.** Only the health check is open to a caller who isn't signed in.
+- **Only tested.** Tokens and roles are checked, valid requests are accepted, and the others get the right
+  refusal. Replies say what they should, also under idempotency keys, races and crashes.
+
+### The tests
 src/main.tests judges generated requests, plans, kept limits, add-ons and bookings, and the events that
 they make, by a plain model, and searches for requests that get a 500. test/largest.py runs the largest
 customer through the built server, test/busy_day.py sends it 128,000 writes under idempotency keys,
