@@ -67,8 +67,31 @@ test "only staff publish an add-on, and it can't be changed" {
 }
 
 const pro = `{"plan":"pro","version":1}`
+const trio = `{"plan":"trio","version":1}`
 const duo = `{"plan":"duo","version":1}`
+const pair = `{"plan":"pair","version":1}`
 const free = `{"plan":"free","version":1}`
+const pro_and_extra = `{"plan":"pro","version":1,"add_ons":{"extra":1}}`
+const free_and_extra = `{"plan":"free","version":1,"add_ons":{"extra":1}}`
+
+const pro_plan = `{"limits":{"projects":10,"automations":10}}`
+
+// Customers who joined before 2020 keep a second project.
+const free_plan = `{"limits":{"projects":1,"automations":1},`
+  + `"kept_limits":[{"joined_before":"2020-01-01T00:00:00Z","limits":{"projects":2}}]}`
+
+fn publish_catalog() {
+  for (path, body) in [
+    ("/plans/pro/versions/1", pro_plan),
+    ("/plans/trio/versions/1", `{"limits":{"projects":3,"automations":3,"integrations":null}}`),
+    ("/plans/duo/versions/1", `{"limits":{"projects":2,"automations":1}}`),
+    ("/plans/pair/versions/1", `{"limits":{"projects":2,"automations":1}}`),
+    ("/plans/free/versions/1", free_plan),
+    ("/add-ons/extra", `{"adds":{"projects":1}}`),
+  ] {
+    expect staff().put(path, body).status() == 201
+  }
+}
 
 fn join(customer: Str, year: Int, subscription: Str) -> Reply {
   app().put(
@@ -77,49 +100,46 @@ fn join(customer: Str, year: Int, subscription: Str) -> Reply {
   )
 }
 
-// Runs a scene with a small catalog, and the customer "acme" on the plan "pro".
-fn with_acme(scene: fn()) {
+// Runs a scene with the catalog, and the customer "acme", who has that subscription and projects.
+fn with_acme(subscription: Str, projects: [Id], scene: fn()) {
   with_server(() => {
-    pro_plan = `{"limits":{"projects":3,"automations":3,"integrations":null}}`
-    free_plan = `{"limits":{"projects":1,"automations":1},`
-      + `"kept_limits":[{"joined_before":"2020-01-01T00:00:00Z","limits":{"projects":2}}]}`
-    expect staff().put("/plans/pro/versions/1", pro_plan).status() == 201
-    expect staff().put("/plans/free/versions/1", free_plan).status() == 201
-    expect staff().put("/add-ons/pack", `{"adds":{"projects":5}}`).status() == 201
-    expect join("acme", 2026, pro).status() == 201
+    publish_catalog()
+    expect join("acme", 2026, subscription).status() == 201
+    for id in projects { expect register(id, :project).status() == 200 }
     scene()
   })
 }
 
 test "a customer's limits come from their plan, when they joined and their add-ons" {
-  with_acme(() => {
+  with_acme(trio, [], () => {
     expect join("new", 2020, free).int_at("limits.projects") == 1
     expect join("old", 2019, free).int_at("limits.projects") == 2
+    expect staff().put("/add-ons/pack", `{"adds":{"projects":5}}`).status() == 201
     _ = join("big", 2019, `{"plan":"free","version":1,"add_ons":{"pack":2}}`)
     expect app().get("/customers/big").int_at("limits.projects") == 12
   })
 }
 
 test "a subscription has to be one that the catalog can give" {
-  with_acme(() => {
+  with_acme(trio, [], () => {
     for (subscription, code) in [
-      (`{"plan":"pro","version":2}`, "unknown_plan"),
-      (`{"plan":"pro","version":1,"add_ons":{"x":1}}`, "unknown_add_on"),
-      (`{"plan":"pro","version":1,"add_ons":{"pack":1000000000}}`, "limit_too_large"),
+      (`{"plan":"trio","version":2}`, "unknown_plan"),
+      (`{"plan":"trio","version":1,"add_ons":{"x":1}}`, "unknown_add_on"),
+      (`{"plan":"trio","version":1,"add_ons":{"extra":1000000000}}`, "limit_too_large"),
     ] {
       reply = join("bad", 2026, subscription)
       expect reply.status() == 422 and reply.text_at("error") == code
     }
 
-    expect join("bad", 2026, `{"plan":"pro","version":1,"add_ons":{"pack":0}}`).status() == 400
+    expect join("bad", 2026, `{"plan":"trio","version":1,"add_ons":{"extra":0}}`).status() == 400
     expect app().get("/customers/bad").status() == 404
   })
 }
 
 test "a customer can't be replaced, but can be removed" {
-  with_acme(() => {
-    expect join("acme", 2026, pro).status() == 200
-    expect join("acme", 2019, pro).status() == 409
+  with_acme(trio, [], () => {
+    expect join("acme", 2026, trio).status() == 200
+    expect join("acme", 2019, trio).status() == 409
     expect join("acme", 2026, free).status() == 409
     expect anonymous().get("/customers/acme").status() == 401
     expect app().delete("/customers/acme").status() == 204
@@ -151,7 +171,7 @@ fn use_at(id: Str, time: Str) -> Reply {
 }
 
 test "a resource over the limit starts paused, and the latest used gets the next free slot" {
-  with_acme(() => {
+  with_acme(trio, [], () => {
     for id in ["a", "b", "c"] { expect register(id, :project).int_at("pauses.size") == 0 }
     for id in ["d", "e"] { expect ids_in(register(id, :project), "pauses") == [id] }
     _ = register("job", :automation, ["e"])
@@ -169,8 +189,7 @@ test "a resource over the limit starts paused, and the latest used gets the next
 }
 
 test "a refusal names the resource, and changes nothing" {
-  with_acme(() => {
-    _ = register("site", :project)
+  with_acme(trio, ["site"], () => {
     _ = register("job", :automation, ["site"])
     expect register("x", :project, ["y"]).text_at("message") == "There's no resource y."
     expect register("site", :automation).text_at("error") == "kind_changed"
@@ -182,9 +201,8 @@ test "a refusal names the resource, and changes nothing" {
 }
 
 test "customers don't share resources" {
-  with_acme(() => {
-    _ = register("site", :project)
-    _ = join("acme2", 2026, pro)
+  with_acme(trio, ["site"], () => {
+    _ = join("acme2", 2026, trio)
     expect app().get("/customers/acme2/resources/site").status() == 404
     job = `{"resources":[{"id":"job","kind":"automation","depends_on":["site"]}]}`
     expect app().post("/customers/acme2/resources", job).status() == 422
@@ -192,8 +210,7 @@ test "customers don't share resources" {
 }
 
 test "when several registrations want the last slot, only one gets it" {
-  with_acme(() => {
-    for id in ["a", "b"] { _ = register(id, :project) }
+  with_acme(trio, ["a", "b"], () => {
     replies = simulate(only: [], () => tasks.map_index(3, i => register("p{i}", :project)))
     expect replies.count(reply => reply.int_at("pauses.size") == 0) == 1
     expect app().get("/customers/acme").int_at("usage.projects") == 3
@@ -209,11 +226,9 @@ fn subscribe(subscription: Str) -> Reply { app().put("/customers/acme/subscripti
 
 const whole_workspace: List<Text> = ["blog", "shop", "slack", "alerts", "digest"]
 
-// Gives "acme" five resources, which all fit in "pro". Only "shop" has been used.
+// Gives "acme" five resources, which all fit in "trio". Only "shop" has been used.
 fn with_workspace(scene: fn()) {
-  with_acme(() => {
-    _ = register("blog", :project)
-    _ = register("shop", :project)
+  with_acme(trio, ["blog", "shop"], () => {
     _ = register("slack", :integration)
     _ = register("alerts", :automation, ["shop", "slack"])
     _ = register("digest", :automation, ["blog"])
@@ -230,7 +245,7 @@ test "a downgrade does what its preview showed, and an upgrade brings everything
     expect subscribe(free).body == shown.body
     expect running() == ["shop"]
     expect app().get("/customers/acme").text_at("subscription.plan") == "free"
-    expect ids_in(subscribe(pro), "restores") == ids_in(shown, "pauses")
+    expect ids_in(subscribe(trio), "restores") == ids_in(shown, "pauses")
     expect running() == whole_workspace
   })
 }
@@ -259,7 +274,7 @@ test "whatever fails, a downgrade is whole, and going back restores the same set
     _ = use_at("spare", "2026-07-01T00:00:00Z")
     power_loss()
     start([])
-    expect subscribe(pro).status() == 200
+    expect subscribe(trio).status() == 200
     expect running() == before and not before.has("spare")
   })
 }
@@ -279,7 +294,7 @@ test "a resource that's registered during a downgrade is held to the new limits"
 test "a customer's uses are removed with them" {
   with_workspace(() => {
     _ = app().delete("/customers/acme")
-    _ = join("acme", 2026, pro)
+    _ = join("acme", 2026, trio)
     for id in ["blog", "shop"] { _ = register(id, :project) }
     expect ids_in(preview(free), "pauses") == ["shop"]
   })
@@ -310,20 +325,19 @@ test "after a downgrade, a new favorite takes another resource's place" {
 }
 
 test "a paused resource doesn't take a running one's place just by being used later" {
-  with_acme(() => {
-    for id in ["a", "b", "c", "late"] { _ = register(id, :project) }
+  with_acme(trio, ["a", "b", "c", "late"], () => {
     _ = use_at("late", "2026-07-01T00:00:00Z")
     _ = subscribe(free)
     expect running() == ["a"]
     expect prefer([]).status() == 200
     expect running() == ["a"]
-    _ = subscribe(pro)
+    _ = subscribe(trio)
     expect running() == ["a", "b", "c"]
   })
 }
 
 test "a registration gives room to the latest used, counting the uses that it brings" {
-  with_acme(() => {
+  with_acme(trio, [], () => {
     _ = subscribe(free)
     resources = `{"resources":[{"id":"a","kind":"project","last_used_at":"2026-01-01T00:00:00Z"},`
       + `{"id":"b","kind":"project","last_used_at":"2026-02-01T00:00:00Z"}]}`
@@ -332,8 +346,7 @@ test "a registration gives room to the latest used, counting the uses that it br
 }
 
 test "a new favorite takes the place of the resource that was used longest ago" {
-  with_acme(() => {
-    for id in ["a", "b", "c", "best"] { _ = register(id, :project) }
+  with_acme(trio, ["a", "b", "c", "best"], () => {
     _ = use_at("a", "2026-01-01T00:00:00Z")
     for id in ["b", "c"] { _ = use_at(id, "2026-02-01T00:00:00Z") }
     expect ids_in(prefer(["best"]), "pauses") == ["a"]
@@ -357,10 +370,7 @@ fn register_json(resources: [Str]) -> Reply {
 
 // "digest" depends on "blog", and a downgrade has paused both to keep "shop".
 fn with_paused_digest(scene: fn()) {
-  with_acme(() => {
-    for id in ["blog", "shop"] { _ = register(id, :project) }
-    _ = register("digest", :automation, ["blog"])
-    _ = prefer(["shop"])
+  with_digest(["blog", "shop"], () => {
     expect ids_in(subscribe(free), "pauses") == ["blog", "digest"]
     scene()
   })
@@ -431,8 +441,7 @@ test "an update's dependencies can't be null, though its last use can" {
 }
 
 test "an update that sends no dependencies keeps the way back" {
-  with_acme(() => {
-    _ = staff().put("/plans/duo/versions/1", `{"limits":{"projects":2,"automations":1}}`)
+  with_acme(trio, [], () => {
     expect subscribe(duo).status() == 200
     first = register_json([
       `{"id":"a","kind":"project"}`,
@@ -457,7 +466,7 @@ test "an update that sends no dependencies keeps the way back" {
 }
 
 test "the dependencies that an update keeps count toward the quota" {
-  with_acme(() => {
+  with_acme(trio, [], () => {
     // That's 200 times 100 dependencies, of which the first resource gives one up to "x".
     ids = List.filled_by(200, i => Id("r{i}"))
     resources = List.filled_by(200, i => Resource {
@@ -479,7 +488,7 @@ test "the dependencies that an update keeps count toward the quota" {
 }
 
 test "a resource shows its last use, which doesn't outlive it" {
-  with_acme(() => {
+  with_acme(trio, [], () => {
     site =
       `{"resources":[{"id":"site","kind":"project","last_used_at":"2026-06-01T02:00:00+02:00"}]}`
     expect app().post(acme_resources, site).status() == 200
@@ -490,20 +499,13 @@ test "a resource shows its last use, which doesn't outlive it" {
   })
 }
 
-// "acme" is on "pro", with the projects "blog" and "shop", and "digest", which depends on "blog".
-// Its favorite is "shop". All of that fits in "duo" too, and the feed is empty.
-fn with_three_plans(scene: fn()) {
-  with_server(() => {
-    for (plan, projects, automations) in [("pro", 10, 10), ("duo", 2, 1), ("free", 1, 1)] {
-      room = json.object().put("projects", projects).put("automations", automations)
-      _ = staff().put("/plans/{plan}/versions/1", json.object().object("limits", room).finish())
-    }
-
-    _ = staff().put("/add-ons/one", `{"adds":{"projects":1}}`)
-    _ = join("acme", 2026, pro)
-    for id in ["blog", "shop"] { _ = register(id, :project) }
+// "acme" is on "pro", with the projects and then the automation "digest", which depends on "blog".
+// All of that is running, its favorite is "shop", and the feed is empty.
+fn with_digest(projects: [Id], scene: fn()) {
+  with_acme(pro, projects, () => {
     _ = register("digest", :automation, ["blog"])
-    expect prefer(["shop"]).status() == 200 and events().is_empty()
+    expect prefer(["shop"]).status() == 200
+    expect running() == projects.map(id => "{id}") + ["digest"] and events().is_empty()
     scene()
   })
 }
@@ -523,7 +525,7 @@ fn events(query: Str = "") -> List<Text> {
 }
 
 test "each change that pauses or restores makes one event, and nothing else does" {
-  with_three_plans(() => {
+  with_digest(["blog", "shop"], () => {
     _ = preview(free)
     expect subscribe(`{"plan":"free","version":1,"expected_pauses":[]}`).status() == 409
     expect subscribe(duo).status() == 200 and events().is_empty()
@@ -550,7 +552,7 @@ test "each change that pauses or restores makes one event, and nothing else does
 }
 
 test "an event has its time, and the limits after the change" {
-  with_three_plans(() => {
+  with_digest(["blog", "shop"], () => {
     began = server_time()
     _ = subscribe(free)
     reply = staff().get("/events")
@@ -566,7 +568,7 @@ test "an event has its time, and the limits after the change" {
 }
 
 test "the feed comes in pages of 100, after a whole number" {
-  with_three_plans(() => {
+  with_digest(["blog", "shop"], () => {
     for turn in 0..150 {
       _ = subscribe(if turn % 2 == 0 { free } else { pro })
     }
@@ -586,7 +588,7 @@ test "the feed comes in pages of 100, after a whole number" {
 }
 
 test "a page stops before the event that would take it over 5,000 ids" {
-  with_three_plans(() => {
+  with_digest(["blog", "shop"], () => {
     projects = List.filled_by(2_499, i => Resource { id: Id("p{i}"), kind: :project })
     _ = staff().put("/plans/all/versions/1", `{"limits":{"projects":null}}`)
     _ = join("big", 2026, `{"plan":"all","version":1}`)
@@ -604,7 +606,7 @@ test "a page stops before the event that would take it over 5,000 ids" {
 }
 
 test "whatever fails, a change and its event are saved together" {
-  with_three_plans(() => {
+  with_digest(["blog", "shop"], () => {
     _ = simulate(() => subscribe(free))
     expect events().is_empty() == paused().is_empty()
     expect subscribe(free).status() == 200
@@ -617,7 +619,7 @@ test "whatever fails, a change and its event are saved together" {
 }
 
 test "an event is kept for 30 days, is gone a day later, and its seq is never used again" {
-  with_three_plans(() => {
+  with_digest(["blog", "shop"], () => {
     _ = subscribe(free)
     wait(day * 2)
     _ = subscribe(pro)
@@ -643,7 +645,6 @@ test "an event is kept for 30 days, is gone a day later, and its seq is never us
 }
 
 const acme_booking = "/customers/acme/subscription/booking"
-const pro_and_one = `{"plan":"pro","version":1,"add_ons":{"one":1}}`
 
 fn book(subscription: Str, time: Moment, customer: Str = "acme") -> Reply {
   body = `{"effective_at":` + "{json.encode(time)},{subscription[1..]}"
@@ -653,7 +654,7 @@ fn book(subscription: Str, time: Moment, customer: Str = "acme") -> Reply {
 fn present_plan() -> Text { app().get("/customers/acme").text_at("subscription.plan") }
 
 test "a booking shows what a preview would, and changes nothing else" {
-  with_three_plans(() => {
+  with_digest(["blog", "shop"], () => {
     before = shown_of("acme")
     expect app().get(acme_booking).status() == 404 and not before[0].contains("booking")
     expect book(duo, server_time() + 1m).status() == 200
@@ -676,7 +677,7 @@ test "a booking shows what a preview would, and changes nothing else" {
 }
 
 test "a refused request leaves the booking" {
-  with_three_plans(() => {
+  with_digest(["blog", "shop"], () => {
     time = server_time() + 1m
     booked = book(free, time)
     for (reply, status, code) in [
@@ -685,7 +686,7 @@ test "a refused request leaves the booking" {
       (book(`{"plan":"gold","version":1}`, time), 422, "unknown_plan"),
       (book(`{"plan":"duo","version":1,"add_ons":{"x":1}}`, time), 422, "unknown_add_on"),
       (
-        book(`{"plan":"duo","version":1,"add_ons":{"one":999999999}}`, time),
+        book(`{"plan":"duo","version":1,"add_ons":{"extra":999999999}}`, time),
         422,
         "limit_too_large",
       ),
@@ -702,10 +703,10 @@ test "a refused request leaves the booking" {
 
 test "an immediate change cancels a booking only if it's to another plan or version" {
   other = each(duo, `{"plan":"pro","version":2}`)
-  with_three_plans(() => {
+  with_digest(["blog", "shop"], () => {
     _ = staff().put("/plans/pro/versions/2", `{"limits":{"projects":11,"automations":10}}`)
     booked = book(free, server_time() + 10s)
-    for reply in [preview(pro_and_one), subscribe(pro_and_one)] {
+    for reply in [preview(pro_and_extra), subscribe(pro_and_extra)] {
       expect reply.int_at("limits.projects") == 11 and not reply.contains("cancels_booking")
     }
 
@@ -722,7 +723,7 @@ test "an immediate change cancels a booking only if it's to another plan or vers
 }
 
 test "a customer's booking is removed with them" {
-  with_three_plans(() => {
+  with_digest(["blog", "shop"], () => {
     _ = book(free, server_time() + 10s)
     _ = app().delete("/customers/acme")
     expect not join("acme", 2026, pro).contains("booking")
@@ -736,7 +737,7 @@ const booked_downgrade = "1 acme booking -[blog,digest] +[]"
 test "a booking takes effect at its time, with no request to set it off" {
   // A change's time is in whole milliseconds, and a booking's needn't be.
   delay = each(10s, 10s + 500us)
-  with_three_plans(() => {
+  with_digest(["blog", "shop"], () => {
     time = server_time() + delay
     limits = book(free, time).json_at("limits")
     wait(9s)
@@ -754,7 +755,7 @@ test "a booking takes effect at its time, with no request to set it off" {
 
 test "a booking goes by the favorites and the uses of its time" {
   is_by_favorite = each(true, false)
-  with_three_plans(() => {
+  with_digest(["blog", "shop"], () => {
     _ = use_at("shop", "2026-01-01T00:00:00Z")
     if not is_by_favorite { _ = prefer([]) }
     expect ids_in(book(free, server_time() + 10s), "pauses") == ["blog", "digest"]
@@ -766,7 +767,7 @@ test "a booking goes by the favorites and the uses of its time" {
 }
 
 test "only the booking that stands takes effect, and it makes an event even if it pauses nothing" {
-  with_three_plans(() => {
+  with_digest(["blog", "shop"], () => {
     _ = book(free, server_time() + 10s)
     expect app().delete(acme_booking).status() == 204
     wait(15s)
@@ -785,7 +786,7 @@ test "only the booking that stands takes effect, and it makes an event even if i
 }
 
 test "a booking can go straight back" {
-  with_three_plans(() => {
+  with_digest(["blog", "shop"], () => {
     before = shown_of("acme")
     _ = join("bo", 2026, duo)
     projects = ["a", "b", "c"].map(id => Resource { id: Id(id), kind: :project })
@@ -804,7 +805,7 @@ test "a booking can go straight back" {
 }
 
 test "a booking whose time passes while the service is down comes before the first request" {
-  with_three_plans(() => {
+  with_digest(["blog", "shop"], () => {
     _ = book(free, server_time() + 10s)
     kill()
     wait(15s)
@@ -822,7 +823,7 @@ test "a booking whose time passes while the service is down comes before the fir
 }
 
 test "whatever fails, a booking takes effect exactly once" {
-  with_three_plans(() => {
+  with_digest(["blog", "shop"], () => {
     _ = book(free, server_time() + 1s)
     simulate(() => wait(2s))
     power_loss()
@@ -839,7 +840,7 @@ fn skip_unnoticed(time: Duration) {
 }
 
 test "requests that race with a due booking all come after it" {
-  with_three_plans(() => {
+  with_digest(["blog", "shop"], () => {
     _ = book(free, server_time() + 1h)
     wiki = `{"resources":[{"id":"wiki","kind":"project"}]}`
     replies = simulate(only: [], () => {
@@ -861,7 +862,7 @@ test "requests that race with a due booking all come after it" {
 }
 
 test "a booking isn't shown as done while a cancellation that came in time is being saved" {
-  with_three_plans(() => {
+  with_digest(["blog", "shop"], () => {
     _ = book(free, server_time() + 1s)
     set_disk_fault(:slow(2s))
     (cancelled, plan) = tasks.all(
@@ -876,17 +877,6 @@ test "a booking isn't shown as done while a cancellation that came in time is be
   })
 }
 
-// As `with_three_plans`, but with a third project, "wiki", that's registered before "digest".
-fn with_three_projects(scene: fn()) {
-  with_three_plans(() => {
-    _ = app().delete("{acme_resources}/digest")
-    _ = register("wiki", :project)
-    _ = register("digest", :automation, ["blog"])
-    expect running() == ["blog", "shop", "wiki", "digest"] and events().is_empty()
-    scene()
-  })
-}
-
 // Adds the field `favorites` to a request's body.
 fn keeping(body: Str, favorites: List<Text>) -> Text {
   `{"favorites":` + "{json.encode(favorites)},{body[1..]}"
@@ -897,7 +887,7 @@ fn saved_favorites() -> List<Text> {
 }
 
 test "a preview with favorites shows their effect, and saves nothing" {
-  with_three_projects(() => {
+  with_digest(["blog", "shop", "wiki"], () => {
     before = shown_of("acme")
     shown = preview(keeping(free, ["digest"]))
     expect ids_in(shown, "pauses") == ["shop", "wiki"]
@@ -909,7 +899,7 @@ test "a preview with favorites shows their effect, and saves nothing" {
 }
 
 test "a change with favorites does what its preview showed, and saves them" {
-  with_three_projects(() => {
+  with_digest(["blog", "shop", "wiki"], () => {
     shown = preview(keeping(free, ["digest"]))
     agreed = `{"plan":"free","version":1,"expected_pauses":["shop","wiki"]}`
     reply = subscribe(keeping(agreed, ["digest"]))
@@ -923,14 +913,14 @@ test "a change with favorites does what its preview showed, and saves them" {
 }
 
 test "a change with an empty list clears the favorites" {
-  with_three_projects(() => {
+  with_digest(["blog", "shop", "wiki"], () => {
     expect ids_in(subscribe(keeping(free, [])), "pauses") == ["shop", "wiki"]
     expect saved_favorites().is_empty()
   })
 }
 
 test "an upgrade with favorites may pause what was running" {
-  with_three_projects(() => {
+  with_digest(["blog", "shop", "wiki"], () => {
     _ = subscribe(free)
     expect running() == ["shop"]
     reply = subscribe(keeping(duo, ["wiki", "blog"]))
@@ -944,7 +934,7 @@ test "an upgrade with favorites may pause what was running" {
 }
 
 test "the same plan with other favorites makes a swap, and a repeat does nothing" {
-  with_three_projects(() => {
+  with_digest(["blog", "shop", "wiki"], () => {
     _ = subscribe(free)
     reply = subscribe(keeping(free, ["wiki"]))
     expect ids_in(reply, "pauses") == ["shop"] and ids_in(reply, "restores") == ["wiki"]
@@ -955,7 +945,7 @@ test "the same plan with other favorites makes a swap, and a repeat does nothing
 }
 
 test "a refused change saves neither its subscription nor its favorites" {
-  with_three_projects(() => {
+  with_digest(["blog", "shop", "wiki"], () => {
     before = shown_of("acme")
     for (body, status, code) in [
       (keeping(free, ["nope"]), 422, "unknown_resource"),
@@ -987,7 +977,7 @@ test "a refused change saves neither its subscription nor its favorites" {
 }
 
 test "favorites have no bearing on whether a change cancels a booking" {
-  with_three_projects(() => {
+  with_digest(["blog", "shop", "wiki"], () => {
     _ = book(free, server_time() + day * 31)
     stayed = subscribe(keeping(pro, ["wiki"]))
     expect stayed.json_at("pauses") == "[]" and stayed.json_at("restores") == "[]"
@@ -1001,7 +991,7 @@ test "favorites have no bearing on whether a change cancels a booking" {
 }
 
 test "going straight back with favorites restores the old set, and sending them again swaps" {
-  with_three_projects(() => {
+  with_digest(["blog", "shop", "wiki"], () => {
     _ = subscribe(duo)
     expect paused() == ["wiki"]
     _ = subscribe(keeping(free, ["wiki"]))
@@ -1017,7 +1007,7 @@ test "going straight back with favorites restores the old set, and sending them 
 }
 
 test "whatever fails, a subscription and its favorites are saved together" {
-  with_three_projects(() => {
+  with_digest(["blog", "shop", "wiki"], () => {
     before = shown_of("acme")
     reply = simulate(() => subscribe(keeping(free, ["digest"])))
     power_loss()
@@ -1032,7 +1022,7 @@ test "whatever fails, a subscription and its favorites are saved together" {
 }
 
 test "when changes race, nobody sees one's plan with another's favorites" {
-  with_three_projects(() => {
+  with_digest(["blog", "shop", "wiki"], () => {
     replies = simulate(only: [], () => tasks.map_index(4, i => match i {
       0 => subscribe(keeping(free, ["digest"]))
       1 => subscribe(keeping(duo, ["wiki"]))
@@ -1047,24 +1037,6 @@ test "when changes race, nobody sees one's plan with another's favorites" {
     }
   })
 }
-
-// The plan "pro" allows 10 projects, "duo" and "pair" 2, and "free" 1. The add-on "extra" adds one.
-// "acme" starts with the given subscription and projects.
-fn with_projects(subscription: Str, projects: [Id], scene: fn()) {
-  with_server(() => {
-    for (plan, room) in [("pro", 10), ("duo", 2), ("pair", 2), ("free", 1)] {
-      limits = json.object().object("limits", json.object().put("projects", room)).finish()
-      expect staff().put("/plans/{plan}/versions/1", limits).status() == 201
-    }
-
-    expect staff().put("/add-ons/extra", `{"adds":{"projects":1}}`).status() == 201
-    expect join("acme", 2026, subscription).status() == 201
-    for id in projects { expect register(id, :project).status() == 200 }
-    scene()
-  })
-}
-
-const pro_and_extra = `{"plan":"pro","version":1,"add_ons":{"extra":1}}`
 
 // Adds the field `expected_current` to a request's body.
 fn expecting(body: Str, current: Str) -> Text { `{"expected_current":` + "{current},{body[1..]}" }
@@ -1087,7 +1059,7 @@ fn is_outdated(reply: Reply) -> Bool {
 
 test "a confirmation before a booking's time leaves it standing, however that's spelled" {
   is_respelled = each(false, true)
-  with_projects(pro, ["blog", "shop"], () => {
+  with_acme(pro, ["blog", "shop"], () => {
     _ = app().put(acme_booking, `{"plan":"free","version":1,"effective_at":"2030-01-01T00:00:00Z"}`)
     booked = app().get("/customers/acme").json_at("booking")
     respelled = `{"booking":{"effective_at":"2030-01-01T02:00:00+02:00","subscription":`
@@ -1100,7 +1072,7 @@ test "a confirmation before a booking's time leaves it standing, however that's 
 }
 
 test "a confirmation may list the add-ons in any order" {
-  with_projects(pro, [], () => {
+  with_acme(pro, [], () => {
     _ = staff().put("/add-ons/more", `{"adds":{}}`)
     expect subscribe(`{"plan":"pro","version":1,"add_ons":{"extra":1,"more":2}}`).status() == 200
     reordered = `{"subscription":{"add_ons":{"more":2,"extra":1},"version":1,"plan":"pro"}}`
@@ -1109,7 +1081,7 @@ test "a confirmation may list the add-ons in any order" {
 }
 
 test "a confirmation after a booking's time doesn't undo it" {
-  with_projects(pro, ["blog", "shop"], () => {
+  with_acme(pro, ["blog", "shop"], () => {
     _ = book(free, server_time() + 1h)
     seen = current()
     skip_unnoticed(1h)
@@ -1120,7 +1092,7 @@ test "a confirmation after a booking's time doesn't undo it" {
 }
 
 test "a confirmation doesn't cancel a booking that was made since its preview" {
-  with_projects(pro, ["blog", "shop"], () => {
+  with_acme(pro, ["blog", "shop"], () => {
     unbooked = `{"subscription":` + pro + "}"
     booked = book(free, server_time() + 1h)
     expect is_outdated(subscribe(expecting(duo, unbooked)))
@@ -1137,7 +1109,7 @@ test "a confirmation doesn't cancel a booking that was made since its preview" {
 }
 
 test "only an immediate change takes `expected_current`, and no part of it may be null" {
-  with_projects(pro, ["blog", "shop"], () => {
+  with_acme(pro, ["blog", "shop"], () => {
     before = shown_of("acme")
     for malformed in [
       "null",
@@ -1191,8 +1163,8 @@ test "a confirmation goes through just if what it names still stands, whatever c
   wanted: Choice,
 ) {
   set_time_limit(5m)
-  with_projects(pro_and_extra, ["blog", "shop", "wiki"], () => {
-    _ = staff().put("/plans/pro/versions/2", `{"limits":{"projects":10}}`)
+  with_acme(pro_and_extra, ["blog", "shop", "wiki"], () => {
+    _ = staff().put("/plans/pro/versions/2", pro_plan)
     var next_hour = server_time() + 1h
     take_turns(earlier, edit next_hour)
     seen = current()
@@ -1211,7 +1183,7 @@ test "a confirmation goes through just if what it names still stands, whatever c
 }
 
 test "of confirmations that race from the same details, only one goes through" {
-  with_projects(pro, ["blog", "shop"], () => {
+  with_acme(pro, ["blog", "shop"], () => {
     seen = current()
     wanted = [duo, free, pro_and_extra]
     replies =
@@ -1222,12 +1194,9 @@ test "of confirmations that race from the same details, only one goes through" {
   })
 }
 
-const pair = `{"plan":"pair","version":1}`
-const free_and_extra = `{"plan":"free","version":1,"add_ons":{"extra":1}}`
-
 // "acme" had "blog" and "shop" running on "duo", and has moved to "free" to keep only "wiki".
 fn with_ticked_wiki(scene: fn()) {
-  with_projects(duo, ["blog", "shop", "wiki"], () => {
+  with_acme(duo, ["blog", "shop", "wiki"], () => {
     expect paused() == ["wiki"]
     expect subscribe(keeping(free, ["wiki"])).status() == 200 and running() == ["wiki"]
     scene()
@@ -1259,10 +1228,10 @@ test "the old set comes back on the old limits without a list, and on the old pl
 }
 
 test "removing a paused resource tells the feed, so that its id can be used again" {
-  with_projects(duo, ["blog", "shop", "wiki"], () => {
+  with_acme(duo, ["blog", "shop", "wiki"], () => {
     expect events() == ["1 acme registration -[wiki] +[]"]
     expect app().delete("{acme_resources}/wiki").body
-      == `{"limits":{"projects":2,"automations":0,"integrations":0},"pauses":[],"restores":[]}`
+      == `{"limits":{"projects":2,"automations":1,"integrations":0},"pauses":[],"restores":[]}`
     expect app().delete("{acme_resources}/shop").status() == 200
     expect register("wiki", :project).status() == 200 and running() == ["blog", "wiki"]
     expect events("?after=1") == ["2 acme removal -[] +[] x[wiki]"]
@@ -1271,7 +1240,7 @@ test "removing a paused resource tells the feed, so that its id can be used agai
 }
 
 test "removing a customer tells the feed what was paused, with their last limits" {
-  with_projects(duo, ["blog", "shop", "wiki"], () => {
+  with_acme(duo, ["blog", "shop", "wiki"], () => {
     _ = book(free, server_time() + 1h)
     skip_unnoticed(1h)
     expect app().delete("/customers/acme").status() == 204
@@ -1301,7 +1270,7 @@ const acme_reads: List<Route> = [
 ]
 
 test "reads get 503 while a cancellation that came in time takes long to save" {
-  with_projects(pro, ["blog", "shop"], () => {
+  with_acme(pro, ["blog", "shop"], () => {
     _ = join("bo", 2026, pro)
     _ = book(free, server_time() + 1s)
     set_disk_fault(:slow(8s))
@@ -1321,7 +1290,7 @@ test "reads get 503 while a cancellation that came in time takes long to save" {
 }
 
 test "reads get 503 while there's no room to save a due booking, and then find it done" {
-  with_projects(pro, ["blog", "shop"], () => {
+  with_acme(pro, ["blog", "shop"], () => {
     _ = join("bo", 2026, pro)
     _ = book(free, server_time() + 1s)
     set_disk_fault(:full)
@@ -1358,7 +1327,7 @@ test "no read shows a booking that was escaped in time as done, however slow the
   has_other_event: Bool,
 ) {
   set_time_limit(5m)
-  with_projects(pro, ["blog", "shop"], () => {
+  with_acme(pro, ["blog", "shop"], () => {
     _ = join("bo", 2026, free)
     time = server_time() + 1s
     _ = book(free, time)
@@ -1370,7 +1339,7 @@ test "no read shows a booking that was escaped in time as done, however slow the
         wait(1s + 1s * lateness)
         tasks.map_index(acme_reads.size + 1, i => {
           if i < acme_reads.size { return acme_reads[i].send(app()) }
-          kind = if has_other_event { Kind.automation } else { :project }
+          kind = if has_other_event { Kind.integration } else { :project }
           resources: List<Resource> = [Resource { id: "x", kind }]
           app().post("/customers/bo/resources", json.object().put("resources", resources).finish())
         })
@@ -1395,12 +1364,12 @@ data Route { method: Text, path: Text, body: Text = "" }
 
 const catalog_writes: List<Route> = [
   Route { method: "PUT", path: "/plans/team/versions/1", body: `{"limits":{}}` },
-  Route { method: "PUT", path: "/add-ons/extra", body: `{"adds":{}}` },
+  Route { method: "PUT", path: "/add-ons/more", body: `{"adds":{}}` },
 ]
 
 const reads: List<Route> = [
   Route { method: "GET", path: "/plans/pro/versions/1" },
-  Route { method: "GET", path: "/add-ons/pack" },
+  Route { method: "GET", path: "/add-ons/extra" },
   Route { method: "GET", path: "/customers/acme" },
   Route { method: "GET", path: acme_resources },
   Route { method: "GET", path: "/customers/acme/resources/blog" },
@@ -1430,12 +1399,12 @@ const customer_writes: List<Route> = [
   Route { method: "POST", path: "/customers/acme/resources/blog/uses", body: `{}` },
   Route { method: "DELETE", path: "/customers/acme/resources/alerts" },
   Route { method: "PUT", path: "/customers/acme/subscription", body: free },
-  Route { method: "PUT", path: "/customers/acme/subscription", body: keeping(pro, ["shop"]) },
+  Route { method: "PUT", path: "/customers/acme/subscription", body: keeping(trio, ["shop"]) },
   Route { method: "DELETE", path: "/customers/acme" },
   Route {
     method: "PUT",
     path: "/customers/acme",
-    body: `{"joined_at":"2026-01-01T00:00:00Z","subscription":{"plan":"pro","version":1}}`,
+    body: `{"joined_at":"2026-01-01T00:00:00Z","subscription":{"plan":"trio","version":1}}`,
   },
 ]
 
@@ -1448,7 +1417,7 @@ fn shown_of(customer: Str) -> List<Text> {
 
 test "every route refuses a caller who has no token, or a wrong one" {
   with_workspace(() => {
-    _ = book(pro, server_time() + day)
+    _ = book(trio, server_time() + day)
     strangers = [anonymous()]
       + [
         "Bearer",
@@ -1477,14 +1446,14 @@ test "every route refuses a caller who has no token, or a wrong one" {
 test "no request about one customer touches another, even with the same resource ids" {
   with_workspace(() => {
     // The one's id begins with the other's, so that their rows are next to each other.
-    _ = join("acme2", 2026, pro)
+    _ = join("acme2", 2026, trio)
     twins = `{"resources":[{"id":"alerts","kind":"project","last_used_at":"2026-02-01T00:00:00Z"},`
       + `{"id":"blog","kind":"project","last_used_at":"2026-03-01T00:00:00Z"}]}`
     expect app().post("/customers/acme2/resources", twins).status() == 200
     expect app().put("/customers/acme2/subscription", free).int_at("pauses.size") == 1
     expect not app().get("{acme_resources}/blog").contains("last_used_at")
 
-    for customer in ["acme", "acme2"] { _ = book(pro, server_time() + day, customer) }
+    for customer in ["acme", "acme2"] { _ = book(trio, server_time() + day, customer) }
     before = shown_of("acme2")
     for route in reads + customer_writes {
       expect 200 <= route.send(app()).status() <= 204
@@ -1495,10 +1464,10 @@ test "no request about one customer touches another, even with the same resource
 
 test "every route finds a due booking done, even before the job has got to it" {
   route = each(reads.filter(route => route.path.contains("acme")) + customer_writes)
-  with_three_plans(() => {
+  with_acme(trio, [], () => {
     // "twin" is the same as "acme", but makes the change at once.
     for customer in ["acme", "twin"] {
-      _ = join(customer, 2026, pro)
+      _ = join(customer, 2026, trio)
       resources = `{"resources":[{"id":"blog","kind":"project"},{"id":"shop","kind":"project"},`
         + `{"id":"digest","kind":"automation","depends_on":["blog"]},{"id":"alerts","kind":"project"}]}`
       _ = app().post("/customers/{customer}/resources", resources)
@@ -1559,10 +1528,10 @@ test "a key is for one request of one caller, and a refusal doesn't use it up" {
     expect client.put(path, later).text_at("error") == "unknown_plan"
     _ = staff().put("/plans/later/versions/1", `{"limits":{}}`)
     expect client.put(path, later).status() == 200
-    reused = client.put(path, pro)
+    reused = client.put(path, trio)
     expect reused.status() == 409 and reused.text_at("error") == "key_reused"
     expect running().is_empty()
-    expect with_key(staff(), "key").put(path, pro).status() == 200
+    expect with_key(staff(), "key").put(path, trio).status() == 200
     expect running() == whole_workspace
   })
 }
@@ -1573,7 +1542,7 @@ test "whatever fails, a retried downgrade says what it paused, and a late retry 
     shown = preview(free)
     _ = simulate(() => downgrade.send(with_key(app(), "key")))
     expect downgrade.send(with_key(app(), "key")).body == shown.body
-    expect subscribe(pro).status() == 200
+    expect subscribe(trio).status() == 200
     expect downgrade.send(with_key(app(), "key")).body == shown.body
     expect running() == whole_workspace
   })
@@ -1589,16 +1558,18 @@ test "repeats that are sent at the same time all get the one reply" {
   })
 }
 
+fn with_new_acme(scene: fn()) { with_acme(trio, [], scene) }
+
 fn set_up_customer(name: Str) -> access_test.Customer {
   path = "/customers/{name}"
   resources = `{"resources":[{"id":"a","kind":"project"},{"id":"b","kind":"project"},`
     + `{"id":"job","kind":"automation","depends_on":["b"]}]}`
-  expect join(name, 2026, pro).status() == 201
+  expect join(name, 2026, trio).status() == 201
   expect app().post("{path}/resources", resources).status() == 200
   expect app().post("{path}/resources/a/uses", `{}`).status() == 204
   expect app().put("{path}/favorites", `{"favorites":["job"]}`).status() == 200
   expect app().put("{path}/subscription", free).status() == 200
-  expect book(pro, server_time() + 1s, name).status() == 200
+  expect book(trio, server_time() + 1s, name).status() == 200
   access_test.Customer { people: [staff(), app()] }
 }
 
@@ -1606,7 +1577,7 @@ test "no sequence of requests breaks a rule of the store, or gets a 500" (
   seed: request_search.Seed,
 ) {
   set_time_limit(5m)
-  request_search.run(with_acme, seed, set_up_customer)
+  request_search.run(with_new_acme, seed, set_up_customer)
 }
 
 // The rest of this file runs generated requests, and judges the replies by the words of SPEC.md.
@@ -1665,8 +1636,8 @@ data WayBack { subscription: Text, rooms: [Int; 3], active: List<Text> }
 data Model {
   needs: Map<Text, List<Text>> = Map(),
   favorites: List<Text> = [],
-  rooms: [Int; 3] = [3, 3, unlimited],  // as on the plan "pro"
-  subscription: Text = pro,
+  rooms: [Int; 3] = [3, 3, unlimited],  // as on the plan "trio"
+  subscription: Text = trio,
   way_back: WayBack? = none,
   published: Int = 0,
   booking: (Text, [Int; 3])? = none,  // a subscription that's due within an hour, and its limits
@@ -2065,7 +2036,7 @@ fn Model.check(self) {
 
 test "the rules hold after any requests" (needs: [Slots; 7], rooms: Rooms, actions: Actions) {
   set_time_limit(5m)
-  with_acme(() => {
+  with_acme(trio, [], () => {
     var model = Model {}
     for slot in 0..7 { model.put([(slot, [])]) }
     for slot in 0..7 { model.put([(slot, needs[slot])]) }
@@ -2088,7 +2059,7 @@ test "a booked change is like an immediate one, whatever happens before its time
   is_down: Bool,
 ) {
   set_time_limit(5m)
-  with_acme(() => {
+  with_acme(trio, [], () => {
     var model = Model {}
     for slot in 0..7 { model.put([(slot, [])]) }
     for slot in 0..7 { model.put([(slot, needs[slot])]) }
@@ -2132,7 +2103,7 @@ test "the rules hold when favorites come with a change, with the same limits and
   way: Return,
 ) {
   set_time_limit(5m)
-  with_acme(() => {
+  with_acme(trio, [], () => {
     var model = Model {}, first = ""
     for slot in 0..7 { model.put([(slot, [])]) }
     for slot in 0..7 { model.put([(slot, needs[slot])]) }
@@ -2153,7 +2124,7 @@ test "the rules hold when favorites come with a change, with the same limits and
 
 test "a list that wants a paused resource decides on every return but the very same" {
   (way, sends_list) = (each(Return.all), each(true, false))
-  with_acme(() => {
+  with_acme(trio, [], () => {
     var model = Model {}
     model.act(:move([2, 0, 0]))
     model.act(:put([(0, []), (3, []), (6, [])]))
@@ -2169,14 +2140,14 @@ test "limits are what any plan version, kept limits and add-ons give" (
   first: Offer,
   second: Offer,
 ) {
-  with_acme(() => {
+  with_acme(trio, [], () => {
     var model = Model {}
     for offer in [first, second] { model.act_and_check(:buy(offer)) }
   })
 }
 
 test "a favorite that needs a new project with no room is paused, and no other project is" {
-  with_acme(() => {
+  with_acme(trio, [], () => {
     var model = Model {}
     model.act_and_check(:move([2, 1, 0]))
     model.act_and_check(:put([(0, []), (3, [])]))
