@@ -1,4 +1,5 @@
 // These tests run the real server on a simulated network, disk and clock.
+import json { Json }
 import tasks
 import server/access_test
 import server/request_search
@@ -6,8 +7,6 @@ import server/scenarios {
   Reply, TestClient, anonymous, as_user, checkpoint, day, kill, move_clock, power_loss,
   set_disk_fault, start, stored_rows, wait,
 }
-import ./ids { Id }
-import ./inventory { Resource }
 import ./limits { Kind }
 
 with scenarios
@@ -93,15 +92,29 @@ fn publish_catalog() {
   }
 }
 
+// One JSON object, with the fields of `first` and then those of `second`.
+fn merged(first: Str, second: Str) -> Text {
+  var both = json.object()
+  for object in [json.parse(first), json.parse(second)] {
+    for field in object.root().entries() { both = both.raw(field.name, field.value.json()) }
+  }
+
+  both.finish()
+}
+
+fn new_customer(year: Int, subscription: Str) -> Text {
+  json.object()
+    .put("joined_at", "{year}-01-01T00:00:00Z")
+    .raw("subscription", subscription)
+    .finish()
+}
+
 fn join(customer: Str, year: Int, subscription: Str) -> Reply {
-  app().put(
-    "/customers/{customer}",
-    `{"joined_at":"` + "{year}" + `-01-01T00:00:00Z","subscription":` + subscription + "}",
-  )
+  app().put("/customers/{customer}", new_customer(year, subscription))
 }
 
 // Runs a scene with the catalog, and the customer "acme", who has that subscription and projects.
-fn with_acme(subscription: Str, projects: [Id], scene: fn()) {
+fn with_acme(subscription: Str, projects: [Text], scene: fn()) {
   with_server(() => {
     publish_catalog()
     expect join("acme", 2026, subscription).status() == 201
@@ -149,9 +162,46 @@ test "a customer can't be replaced, but can be removed" {
 
 const acme_resources = "/customers/acme/resources"
 
-fn register(id: Id, kind: Kind, take depends_on: List<Id> = []) -> Reply {
-  resources: List<Resource> = [Resource { id, kind, depends_on }]
-  app().post(acme_resources, json.object().put("resources", resources).finish())
+// A resource as a registration lists it. A field that's none is left out.
+data Listed is Json {
+  id: Text,
+  kind: Kind,
+  depends_on: List<Text>? = none,
+  last_used_at: Text? = none,
+}
+
+fn project(
+  id: Str,
+  take depends_on: List<Text>? = none,
+  take last_used_at: Text? = none,
+) -> Listed {
+  Listed { id, kind: :project, depends_on, last_used_at }
+}
+
+fn automation(
+  id: Str,
+  take depends_on: List<Text>? = none,
+  take last_used_at: Text? = none,
+) -> Listed {
+  Listed { id, kind: :automation, depends_on, last_used_at }
+}
+
+fn registration(resources: [Listed]) -> Text {
+  json.object().put("resources", copy resources).finish()
+}
+
+fn register_all(resources: [Listed], customer: Str = "acme") -> Reply {
+  app().post("/customers/{customer}/resources", registration(resources))
+}
+
+// This always sends `depends_on`.
+fn register(
+  id: Str,
+  kind: Kind,
+  take depends_on: List<Text> = [],
+  customer: Str = "acme",
+) -> Reply {
+  register_all([Listed { id, kind, depends_on }], customer)
 }
 
 fn ids_in(reply: Reply, field: Str) -> List<Text> {
@@ -204,8 +254,7 @@ test "customers don't share resources" {
   with_acme(trio, ["site"], () => {
     _ = join("acme2", 2026, trio)
     expect app().get("/customers/acme2/resources/site").status() == 404
-    job = `{"resources":[{"id":"job","kind":"automation","depends_on":["site"]}]}`
-    expect app().post("/customers/acme2/resources", job).status() == 422
+    expect register("job", :automation, ["site"], "acme2").status() == 422
   })
 }
 
@@ -339,9 +388,12 @@ test "a paused resource doesn't take a running one's place just by being used la
 test "a registration gives room to the latest used, counting the uses that it brings" {
   with_acme(trio, [], () => {
     _ = subscribe(free)
-    resources = `{"resources":[{"id":"a","kind":"project","last_used_at":"2026-01-01T00:00:00Z"},`
-      + `{"id":"b","kind":"project","last_used_at":"2026-02-01T00:00:00Z"}]}`
-    expect ids_in(app().post(acme_resources, resources), "pauses") == ["a"]
+    resources = [
+      project("a", last_used_at: "2026-01-01T00:00:00Z"),
+      project("b", last_used_at: "2026-02-01T00:00:00Z"),
+    ]
+
+    expect ids_in(register_all(resources), "pauses") == ["a"]
   })
 }
 
@@ -356,16 +408,11 @@ test "a new favorite takes the place of the resource that was used longest ago" 
 test "an update that leaves out a resource's dependencies and last use keeps both" {
   with_workspace(() => {
     _ = use_at("digest", "2026-01-01T00:00:00Z")
-    _ = app().post(acme_resources, `{"resources":[{"id":"digest","kind":"automation"}]}`)
+    _ = register_all([automation("digest")])
     digest = app().get("{acme_resources}/digest")
     expect digest.json_at("depends_on") == `["blog"]`
     expect digest.text_at("last_used_at") == "2026-01-01T00:00:00.000Z"
   })
-}
-
-// Registers resources that are written out as JSON, to choose which fields are sent.
-fn register_json(resources: [Str]) -> Reply {
-  app().post(acme_resources, `{"resources":[` + resources.join(",") + "]}")
 }
 
 // "digest" depends on "blog", and a downgrade has paused both to keep "shop".
@@ -378,8 +425,7 @@ fn with_paused_digest(scene: fn()) {
 
 test "an update that only reports a use leaves a resource waiting for what it needs" {
   with_paused_digest(() => {
-    reply =
-      register_json([`{"id":"digest","kind":"automation","last_used_at":"2026-01-02T00:00:00Z"}`])
+    reply = register_all([automation("digest", last_used_at: "2026-01-02T00:00:00Z")])
     expect reply.status() == 200
     expect reply.json_at("pauses") == "[]" and reply.json_at("restores") == "[]"
 
@@ -396,7 +442,7 @@ test "an update that only reports a use leaves a resource waiting for what it ne
 
 test "an empty list clears a resource's dependencies" {
   with_paused_digest(() => {
-    reply = register_json([`{"id":"digest","kind":"automation","depends_on":[]}`])
+    reply = register_all([automation("digest", [])])
     expect ids_in(reply, "restores") == ["digest"]
     expect app().get("{acme_resources}/digest").json_at("depends_on") == "[]"
     expect app().delete("{acme_resources}/blog").status() == 200
@@ -405,11 +451,7 @@ test "an empty list clears a resource's dependencies" {
 
 test "a resource keeps its dependencies when the same request adds one that needs it" {
   with_paused_digest(() => {
-    reply = register_json([
-      `{"id":"digest","kind":"automation"}`,
-      `{"id":"alert","kind":"automation","depends_on":["digest"]}`,
-    ])
-
+    reply = register_all([automation("digest"), automation("alert", ["digest"])])
     expect ids_in(reply, "pauses") == ["alert"] and reply.json_at("restores") == "[]"
     expect reply.json_at("pauses.0.reason.waits_for") == `["digest"]`
   })
@@ -418,7 +460,7 @@ test "a resource keeps its dependencies when the same request adds one that need
 test "a resource that's removed and registered again doesn't get its old dependencies" {
   with_paused_digest(() => {
     expect app().delete("{acme_resources}/digest").status() == 200
-    expect register_json([`{"id":"digest","kind":"automation"}`]).status() == 200
+    expect register_all([automation("digest")]).status() == 200
     digest = app().get("{acme_resources}/digest")
     expect digest.text_at("status") == "active" and digest.json_at("depends_on") == "[]"
   })
@@ -426,16 +468,15 @@ test "a resource that's removed and registered again doesn't get its old depende
 
 test "an update's dependencies can't be null, though its last use can" {
   with_paused_digest(() => {
-    refused = register_json([
-      `{"id":"digest","kind":"automation","depends_on":null,"last_used_at":"2026-01-02T00:00:00Z"}`,
-    ])
-
-    expect refused.status() == 400
+    refused = `{"resources":[{"id":"digest","kind":"automation","depends_on":null,`
+      + `"last_used_at":"2026-01-02T00:00:00Z"}]}`
+    expect app().post(acme_resources, refused).status() == 400
     digest = app().get("{acme_resources}/digest")
     expect digest.json_at("depends_on") == `["blog"]` and not digest.contains("last_used_at")
 
     _ = use_at("shop", "2026-01-01T00:00:00Z")
-    expect register_json([`{"id":"shop","kind":"project","last_used_at":null}`]).status() == 200
+    accepted = `{"resources":[{"id":"shop","kind":"project","last_used_at":null}]}`
+    expect app().post(acme_resources, accepted).status() == 200
     expect app().get("{acme_resources}/shop").text_at("last_used_at") == "2026-01-01T00:00:00.000Z"
   })
 }
@@ -443,21 +484,13 @@ test "an update's dependencies can't be null, though its last use can" {
 test "an update that sends no dependencies keeps the way back" {
   with_acme(trio, [], () => {
     expect subscribe(duo).status() == 200
-    first = register_json([
-      `{"id":"a","kind":"project"}`,
-      `{"id":"b","kind":"project"}`,
-      `{"id":"c","kind":"project"}`,
-      `{"id":"digest","kind":"automation","depends_on":["a"]}`,
-    ])
-
+    first = register_all([project("a"), project("b"), project("c"), automation("digest", ["a"])])
     expect ids_in(first, "pauses") == ["c"]
     expect ids_in(subscribe(free), "pauses") == ["b"]
 
     // A fresh choice would now prefer "c".
-    update = register_json([
-      `{"id":"c","kind":"project","last_used_at":"2026-01-02T00:00:00Z"}`,
-      `{"id":"digest","kind":"automation"}`,
-    ])
+    update =
+      register_all([project("c", last_used_at: "2026-01-02T00:00:00Z"), automation("digest")])
 
     expect update.status() == 200
     expect ids_in(subscribe(duo), "restores") == ["b"]
@@ -468,30 +501,23 @@ test "an update that sends no dependencies keeps the way back" {
 test "the dependencies that an update keeps count toward the quota" {
   with_acme(trio, [], () => {
     // That's 200 times 100 dependencies, of which the first resource gives one up to "x".
-    ids = List.filled_by(200, i => Id("r{i}"))
-    resources = List.filled_by(200, i => Resource {
-      id: ids[i],
-      kind: :project,
-      depends_on: copy ids[..if i == 0 { 99 } else { 100 }],
-    })
-
-    expect app().post(acme_resources, json.object().put("resources", resources).finish()).status()
-      == 200
+    ids = List.filled_by(200, i => "r{i}")
+    resources = List.filled_by(200, i => project(ids[i], copy ids[..if i == 0 { 99 } else { 100 }]))
+    expect register_all(resources).status() == 200
     expect register("x", :project, ["r0"]).status() == 200
 
-    y = `{"id":"y","kind":"project","depends_on":["x"]}`
-    refused = register_json([`{"id":"x","kind":"project"}`, y])
+    y = project("y", ["x"])
+    refused = register_all([project("x"), y])
     expect refused.status() == 409 and refused.text_at("error") == "over_quota"
     expect app().get("{acme_resources}/y").status() == 404
-    expect register_json([`{"id":"x","kind":"project","depends_on":[]}`, y]).status() == 200
+    expect register_all([project("x", []), y]).status() == 200
   })
 }
 
 test "a resource shows its last use, which doesn't outlive it" {
   with_acme(trio, [], () => {
-    site =
-      `{"resources":[{"id":"site","kind":"project","last_used_at":"2026-06-01T02:00:00+02:00"}]}`
-    expect app().post(acme_resources, site).status() == 200
+    site = project("site", last_used_at: "2026-06-01T02:00:00+02:00")
+    expect register_all([site]).status() == 200
     expect app().get("{acme_resources}/site").text_at("last_used_at") == "2026-06-01T00:00:00.000Z"
     _ = app().delete("{acme_resources}/site")
     _ = register("site", :project)
@@ -501,11 +527,11 @@ test "a resource shows its last use, which doesn't outlive it" {
 
 // "acme" is on "pro", with the projects and then the automation "digest", which depends on "blog".
 // All of that is running, its favorite is "shop", and the feed is empty.
-fn with_digest(projects: [Id], scene: fn()) {
+fn with_digest(projects: [Text], scene: fn()) {
   with_acme(pro, projects, () => {
     _ = register("digest", :automation, ["blog"])
     expect prefer(["shop"]).status() == 200
-    expect running() == projects.map(id => "{id}") + ["digest"] and events().is_empty()
+    expect running() == projects + ["digest"] and events().is_empty()
     scene()
   })
 }
@@ -589,10 +615,9 @@ test "the feed comes in pages of 100, after a whole number" {
 
 test "a page stops before the event that would take it over 5,000 ids" {
   with_digest(["blog", "shop"], () => {
-    projects = List.filled_by(2_499, i => Resource { id: Id("p{i}"), kind: :project })
     _ = staff().put("/plans/all/versions/1", `{"limits":{"projects":null}}`)
     _ = join("big", 2026, `{"plan":"all","version":1}`)
-    _ = app().post("/customers/big/resources", json.object().put("resources", projects).finish())
+    _ = register_all(List.filled_by(2_499, i => project("p{i}")), "big")
 
     // Each of big's moves lists 2,498 ids, and each of acme's lists two.
     for plan in [free, `{"plan":"all","version":1}`] {
@@ -647,7 +672,7 @@ test "an event is kept for 30 days, is gone a day later, and its seq is never us
 const acme_booking = "/customers/acme/subscription/booking"
 
 fn book(subscription: Str, time: Moment, customer: Str = "acme") -> Reply {
-  body = `{"effective_at":` + "{json.encode(time)},{subscription[1..]}"
+  body = merged(subscription, json.object().put("effective_at", time).finish())
   app().put("/customers/{customer}/subscription/booking", body)
 }
 
@@ -660,19 +685,19 @@ test "a booking shows what a preview would, and changes nothing else" {
     expect book(duo, server_time() + 1m).status() == 200
 
     booked = `{"subscription":{"plan":"free","version":1,"add_ons":{}},`
-      + `"effective_at":"9999-12-31T23:59:59.000Z"`
+      + `"effective_at":"9999-12-31T23:59:59.000Z"}`
     reply =
       app().put(acme_booking, `{"plan":"free","version":1,"effective_at":"9999-12-31T23:59:59Z"}`)
     expect reply.status() == 200 and ids_in(reply, "pauses") == ["blog", "digest"]
     wait(2m)
     expect app().get(acme_booking).body == reply.body
-    expect app().get("/customers/acme").json_at("booking") == booked + "}"
+    expect app().get("/customers/acme").json_at("booking") == booked
     expect present_plan() == "pro" and paused().is_empty() and events().is_empty()
 
     expect app().delete(acme_booking).status() == 204
     expect app().delete(acme_booking).status() == 404
     expect shown_of("acme") == before
-    expect reply.body == "{booked},{preview(free).body[1..]}"
+    expect reply.body == merged(booked, preview(free).body)
   })
 }
 
@@ -789,8 +814,7 @@ test "a booking can go straight back" {
   with_digest(["blog", "shop"], () => {
     before = shown_of("acme")
     _ = join("bo", 2026, duo)
-    projects = ["a", "b", "c"].map(id => Resource { id: Id(id), kind: :project })
-    _ = app().post("/customers/bo/resources", json.object().put("resources", projects).finish())
+    _ = register_all([project("a"), project("b"), project("c")], "bo")
     _ = book(free, server_time() + 10s, "bo")
     wait(15s)
 
@@ -842,7 +866,7 @@ fn skip_unnoticed(time: Duration) {
 test "requests that race with a due booking all come after it" {
   with_digest(["blog", "shop"], () => {
     _ = book(free, server_time() + 1h)
-    wiki = `{"resources":[{"id":"wiki","kind":"project"}]}`
+    wiki = registration([project("wiki")])
     replies = simulate(only: [], () => {
       skip_unnoticed(1h)
       tasks.map_index(3, i => {
@@ -879,7 +903,7 @@ test "a booking isn't shown as done while a cancellation that came in time is be
 
 // Adds the field `favorites` to a request's body.
 fn keeping(body: Str, favorites: List<Text>) -> Text {
-  `{"favorites":` + "{json.encode(favorites)},{body[1..]}"
+  merged(body, json.object().put("favorites", favorites).finish())
 }
 
 fn saved_favorites() -> List<Text> {
@@ -1039,7 +1063,9 @@ test "when changes race, nobody sees one's plan with another's favorites" {
 }
 
 // Adds the field `expected_current` to a request's body.
-fn expecting(body: Str, current: Str) -> Text { `{"expected_current":` + "{current},{body[1..]}" }
+fn expecting(body: Str, current: Str) -> Text {
+  merged(body, json.object().raw("expected_current", current).finish())
+}
 
 // The subscription and any booking, just as acme's details show them.
 fn current() -> Text {
@@ -1340,8 +1366,7 @@ test "no read shows a booking that was escaped in time as done, however slow the
         tasks.map_index(acme_reads.size + 1, i => {
           if i < acme_reads.size { return acme_reads[i].send(app()) }
           kind = if has_other_event { Kind.integration } else { :project }
-          resources: List<Resource> = [Resource { id: "x", kind }]
-          app().post("/customers/bo/resources", json.object().put("resources", resources).finish())
+          register("x", kind, customer: "bo")
         })
       },
     )
@@ -1391,21 +1416,13 @@ const customer_writes: List<Route> = [
   },
   Route { method: "DELETE", path: acme_booking },
   Route { method: "PUT", path: "/customers/acme/favorites", body: `{"favorites":["blog"]}` },
-  Route {
-    method: "POST",
-    path: acme_resources,
-    body: `{"resources":[{"id":"wiki","kind":"project"}]}`,
-  },
+  Route { method: "POST", path: acme_resources, body: registration([project("wiki")]) },
   Route { method: "POST", path: "/customers/acme/resources/blog/uses", body: `{}` },
   Route { method: "DELETE", path: "/customers/acme/resources/alerts" },
   Route { method: "PUT", path: "/customers/acme/subscription", body: free },
   Route { method: "PUT", path: "/customers/acme/subscription", body: keeping(trio, ["shop"]) },
   Route { method: "DELETE", path: "/customers/acme" },
-  Route {
-    method: "PUT",
-    path: "/customers/acme",
-    body: `{"joined_at":"2026-01-01T00:00:00Z","subscription":{"plan":"trio","version":1}}`,
-  },
+  Route { method: "PUT", path: "/customers/acme", body: new_customer(2026, trio) },
 ]
 
 fn Route.send(self, client: TestClient) -> Reply { client.call(@method, @path, @body) }
@@ -1447,9 +1464,12 @@ test "no request about one customer touches another, even with the same resource
   with_workspace(() => {
     // The one's id begins with the other's, so that their rows are next to each other.
     _ = join("acme2", 2026, trio)
-    twins = `{"resources":[{"id":"alerts","kind":"project","last_used_at":"2026-02-01T00:00:00Z"},`
-      + `{"id":"blog","kind":"project","last_used_at":"2026-03-01T00:00:00Z"}]}`
-    expect app().post("/customers/acme2/resources", twins).status() == 200
+    twins = [
+      project("alerts", last_used_at: "2026-02-01T00:00:00Z"),
+      project("blog", last_used_at: "2026-03-01T00:00:00Z"),
+    ]
+
+    expect register_all(twins, "acme2").status() == 200
     expect app().put("/customers/acme2/subscription", free).int_at("pauses.size") == 1
     expect not app().get("{acme_resources}/blog").contains("last_used_at")
 
@@ -1468,9 +1488,13 @@ test "every route finds a due booking done, even before the job has got to it" {
     // "twin" is the same as "acme", but makes the change at once.
     for customer in ["acme", "twin"] {
       _ = join(customer, 2026, trio)
-      resources = `{"resources":[{"id":"blog","kind":"project"},{"id":"shop","kind":"project"},`
-        + `{"id":"digest","kind":"automation","depends_on":["blog"]},{"id":"alerts","kind":"project"}]}`
-      _ = app().post("/customers/{customer}/resources", resources)
+      resources = [
+        project("blog"),
+        project("shop"),
+        automation("digest", ["blog"]),
+        project("alerts"),
+      ]
+      _ = register_all(resources, customer)
       _ = app().put("/customers/{customer}/favorites", `{"favorites":["alerts"]}`)
     }
 
@@ -1483,7 +1507,7 @@ test "every route finds a due booking done, even before the job has got to it" {
 
     // Another customer's event shows a read that no cancellation is still being saved. The job is
     // then kept from saving anything.
-    _ = app().post("/customers/bo/resources", `{"resources":[{"id":"x","kind":"integration"}]}`)
+    _ = register("x", :integration, customer: "bo")
     earlier_events = twin_events + ["{twin_events.size + 1} bo registration -[x] +[]"]
     if reads.has(route) { set_disk_fault(:full) }
     expect events() == earlier_events
@@ -1562,10 +1586,9 @@ fn with_new_acme(scene: fn()) { with_acme(trio, [], scene) }
 
 fn set_up_customer(name: Str) -> access_test.Customer {
   path = "/customers/{name}"
-  resources = `{"resources":[{"id":"a","kind":"project"},{"id":"b","kind":"project"},`
-    + `{"id":"job","kind":"automation","depends_on":["b"]}]}`
+  resources = [project("a"), project("b"), automation("job", ["b"])]
   expect join(name, 2026, trio).status() == 201
-  expect app().post("{path}/resources", resources).status() == 200
+  expect register_all(resources, name).status() == 200
   expect app().post("{path}/resources/a/uses", `{}`).status() == 204
   expect app().put("{path}/favorites", `{"favorites":["job"]}`).status() == 200
   expect app().put("{path}/subscription", free).status() == 200
@@ -1706,13 +1729,13 @@ fn Model.expect_change_recorded(edit self, cause: Str, was_paused: [Text]) {
 }
 
 fn Model.put(edit self, batch: Batch) {
-  resources = batch.map(((slot, needs)) => Resource {
+  resources = batch.map(((slot, needs)) => Listed {
     id: "{slot}",
     kind: Kind.all[slot % 3],
-    depends_on: needs.map(sent => sent.map(need => Id("{need}"))),
+    depends_on: needs.map(sent => sent.map(need => "{need}")),
   })
 
-  listed = resources.map(resource => "{resource.id}")
+  listed = resources.map(resource => copy resource.id)
   is_valid = Set.of(listed).size == listed.size
     and resources.all(
       resource => (resource.depends_on else []).all(id => listed.has(id) or @needs.has(id))
@@ -1720,13 +1743,13 @@ fn Model.put(edit self, batch: Batch) {
   is_mere_mention =
     resources.all(resource => resource.depends_on is none and @needs.has(resource.id))
   (before, was_paused) = (running(), paused())
-  reply = app().post(acme_resources, json.object().put("resources", resources).finish())
+  reply = register_all(resources)
   expect reply.status() == if is_valid { 200 } else { 422 }
   if is_valid {
     @expect_change_shown(reply, "registration", was_paused)
     for resource in resources {
       if resource.depends_on is none and @needs.has(resource.id) { continue }
-      needs = (resource.depends_on else []).map(id => "{id}")
+      needs = resource.depends_on else []
       if @needs.get(resource.id).map(ids => Set.of(ids)) != Set.of(needs) { @way_back = none }
       @needs[resource.id] = needs
     }
@@ -1897,7 +1920,7 @@ fn Model.linger(edit self, meanwhile: Meanwhile) {
     :use(slot) => _ = app().post("{acme_resources}/{slot}/uses", `{}`)
     :resubscribe => expect subscribe(@subscription).status() == 200
     :reregister(slot) => if @needs.get("{slot}") is some(needs) {
-      expect register("{slot}", Kind.all[slot % 3], needs.map(id => Id(id))).status() == 200
+      expect register("{slot}", Kind.all[slot % 3], needs).status() == 200
     }
     :mention(slot) => if @needs.has("{slot}") { @put([(slot, none)]) }
     :look(rooms) => expect preview(@publish(plain_offer(rooms))).status() == 200
