@@ -20,11 +20,6 @@ pub fn with_key(client: TestClient, key: Str) -> TestClient {
   client.with_header("idempotency-key", key)
 }
 
-// A request that's kept as data, for the tests that go through several routes.
-pub data Route { method: Text, path: Text, body: Text = "" }
-
-pub fn Route.send(self, client: TestClient) -> Reply { client.call(@method, @path, @body) }
-
 pub const acme_resources = "/customers/acme/resources"
 pub const acme_booking = "/customers/acme/subscription/booking"
 
