@@ -47,6 +47,7 @@ test "a refused request leaves the booking" {
     for (reply, status, code) in [
       (book(duo, time - day), 422, "not_in_future"),
       (book(duo, server_time()), 422, "not_in_future"),
+      (book(`{"plan":"gold","version":1}`, time - day), 422, "not_in_future"),
       (book(`{"plan":"gold","version":1}`, time), 422, "unknown_plan"),
       (book(`{"plan":"duo","version":1,"add_ons":{"x":1}}`, time), 422, "unknown_add_on"),
       (
@@ -83,6 +84,16 @@ test "an immediate change cancels a booking only if it's to another plan or vers
     before = shown_of("acme")
     wait(15s)
     expect shown_of("acme") == before and events().is_empty()
+  })
+}
+
+test "an immediate change cancels a booking even if it's to the plan that was booked" {
+  with_acme(pro, ["blog", "shop"], () => {
+    expect book(free, server_time() + 10s).status() == 200
+    reply = subscribe(free)
+    expect ids_in(reply, "pauses") == ["shop"] and reply.json_at("cancels_booking") == "true"
+    wait(15s)
+    expect events() == ["1 acme subscription -[shop] +[]"]
   })
 }
 
@@ -143,6 +154,18 @@ test "a booking goes by the favorites and the uses of its time" {
     expect ids_in(app().get(acme_booking), "pauses") == ["shop"]
     wait(15s)
     expect paused() == ["shop"]
+  })
+}
+
+test "a booking drops an add-on that was bought after it was made" {
+  with_acme(pro, ["blog", "shop"], () => {
+    expect book(free, server_time() + 10s).status() == 200
+    expect subscribe(pro_and_extra).int_at("limits.projects") == 11
+    wait(15s)
+    details = app().get("/customers/acme")
+    expect details.json_at("subscription") == `{"plan":"free","version":1,"add_ons":{}}`
+    expect details.int_at("limits.projects") == 1
+    expect events() == ["1 acme booking -[shop] +[]"]
   })
 }
 

@@ -4,7 +4,7 @@ import tasks
 import server/scenarios { Reply }
 import ./client {
   acme_booking, app, book, events, keeping, merged, paused, present_plan, preview, running,
-  saved_favorites, shown_of, staff, subscribe, use_at,
+  saved_favorites, shown_of, staff, subscribe, use_at, with_key,
 }
 import ./setup {
   duo, free, pro, pro_and_extra, pro_plan, server_time, skip_unnoticed, whole_workspace, with_acme,
@@ -112,6 +112,17 @@ test "only an immediate change takes `expected_current`, and no part of it may b
     body = expecting(free, current())
     expect preview(body).status() == 400 and book(body, server_time() + 1h).status() == 400
     expect shown_of("acme") == before
+  })
+}
+
+test "a confirmation that's repeated gets its first reply under its key, and is outdated without it" {
+  with_acme(pro, [], () => {
+    body = expecting(free, `{"subscription":{"plan":"pro","version":1}}`)
+    client = with_key(app(), "key")
+    first = client.put("/customers/acme/subscription", body)
+    again = client.put("/customers/acme/subscription", body)
+    expect first.status() == 200 and again.status() == 200 and again.body == first.body
+    expect is_outdated(subscribe(body))
   })
 }
 

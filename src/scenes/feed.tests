@@ -116,6 +116,13 @@ test "the feed comes in pages of 100, after a whole number" {
   })
 }
 
+test "`after` may be as large as 2^63 - 1" {
+  with_acme(pro, [], () => {
+    expect app().get("/events?after=9223372036854775807").body == `{"events":[]}`
+    expect app().get("/events?after=9223372036854775808").status() == 400
+  })
+}
+
 test "a page stops before the event that would take it over 5,000 ids" {
   with_digest(["blog", "shop"], () => {
     _ = staff().put("/plans/all/versions/1", `{"limits":{"projects":null}}`)

@@ -2,10 +2,10 @@
 import tasks
 import server/scenarios
 import ./client {
-  acme_resources, app, automation, ids_in, project, register, register_all, running, subscribe,
-  use_at,
+  acme_resources, app, automation, events, ids_in, paused, project, register, register_all, running,
+  subscribe, use_at,
 }
-import ./setup { free, trio, with_acme, with_digest, with_workspace }
+import ./setup { duo, free, trio, with_acme, with_digest, with_workspace }
 
 with scenarios
 
@@ -68,6 +68,29 @@ test "a resource shows its last use, which doesn't outlive it" {
     _ = app().delete("{acme_resources}/site")
     _ = register("site", :project)
     expect not app().get("{acme_resources}/site").contains("last_used_at")
+  })
+}
+
+test "a cycle is paused as a whole, and has to be broken before a member is removed" {
+  with_acme(duo, [], () => {
+    expect register_all([project("a", ["b"]), project("b", ["a"])]).json_at("pauses") == "[]"
+    downgrade = subscribe(free)
+    expect ids_in(downgrade, "pauses") == ["a", "b"]
+    expect downgrade.json_at("pauses.0.reason") == `{"at_limit":false,"waits_for":["b"]}`
+    expect downgrade.json_at("pauses.1.reason") == `{"at_limit":false,"waits_for":["a"]}`
+
+    refused = app().delete("{acme_resources}/a")
+    expect refused.status() == 409 and refused.text_at("error") == "still_needed"
+    expect ids_in(register_all([project("b", [])]), "restores") == ["b"]
+    expect app().delete("{acme_resources}/a").status() == 200
+    expect events("?after=2") == ["3 acme removal -[] +[] x[a]"]
+  })
+}
+
+test "ids that differ only in case are two resources, and the capital comes first" {
+  with_acme(free, [], () => {
+    expect register_all([project("blog"), project("Blog")]).status() == 200
+    expect running() == ["Blog"] and paused() == ["blog"]
   })
 }
 

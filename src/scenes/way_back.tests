@@ -1,10 +1,12 @@
 // Going straight back after a downgrade.
 import server/scenarios { kill, power_loss, start }
 import ./client {
-  automation, ids_in, keeping, paused, preview, project, register, register_all, running,
-  saved_favorites, subscribe, use_at,
+  acme_resources, app, automation, events, ids_in, keeping, paused, preview, project, register,
+  register_all, running, saved_favorites, subscribe, use_at,
 }
-import ./setup { duo, free, free_and_extra, pair, trio, with_acme, with_digest, with_workspace }
+import ./setup {
+  duo, free, free_and_extra, pair, pro, trio, with_acme, with_digest, with_workspace,
+}
 
 with scenarios
 
@@ -89,5 +91,24 @@ test "the old set comes back on the old limits without a list, and on the old pl
 
     reply = subscribe(body)
     expect ids_in(reply, "pauses") == ["wiki"] and ids_in(reply, "restores") == ["blog", "shop"]
+  })
+}
+
+test "a list that decides on the old limits uses up the way back" {
+  with_ticked_wiki(() => {
+    expect ids_in(subscribe(keeping(pair, ["wiki"])), "restores") == ["blog"]
+    earlier_events = events()
+    reply = subscribe(duo)
+    expect reply.json_at("pauses") == "[]" and reply.json_at("restores") == "[]"
+    expect events() == earlier_events and paused() == ["shop"]
+  })
+}
+
+test "undoing an upgrade is an ordinary downgrade" {
+  with_acme(duo, ["blog", "shop", "wiki"], () => {
+    expect ids_in(subscribe(pro), "restores") == ["wiki"]
+    expect app().post("{acme_resources}/wiki/uses", `{}`).status() == 204
+    expect ids_in(subscribe(duo), "pauses") == ["shop"]
+    expect running() == ["blog", "wiki"]
   })
 }
