@@ -6,9 +6,13 @@ fn resource(id: Id, kind: Kind, take depends_on: List<Id> = []) -> Resource {
 
 fn Account.running(self) -> List<Text> { @owned.ids_at(positions_of(@active)).sorted() }
 
-// In these tests, each number of projects is a version of the plan "pro".
-fn plan_with(limits: Limits) -> Subscription {
+// In these tests and those of the store, each number of projects is a version of the plan "pro".
+pub fn plan_with(limits: Limits) -> Subscription {
   Subscription { plan: "pro", version: limits.projects else 1 }
+}
+
+pub fn move_between(from: Limits, to: Limits) -> Move {
+  Move { from: plan_with(from), to: plan_with(to), limits: to }
 }
 
 fn Account.moved_to(
@@ -17,7 +21,7 @@ fn Account.moved_to(
   last_uses: LastUses,
   favorites: List<Id>? = none,
 ) -> Account {
-  @under(Move { from: plan_with(@limits), to: plan_with(limits), limits }, last_uses, favorites)
+  @under(move_between(@limits, limits), last_uses, favorites)
 }
 
 const two_projects = Limits { projects: 2, automations: 1 }

@@ -1,4 +1,5 @@
 // Each test breaks a rule in `State.rules` on purpose, so that it's noticed if one is weakened.
+import ./account { move_between, plan_with }
 import ./inventory { Resource }
 
 fn is_allowed(before: State, change: fn(edit State)) -> Bool {
@@ -11,9 +12,9 @@ fn is_allowed(before: State, change: fn(edit State)) -> Bool {
 test "a plan version can be added, but not edited or removed" {
   var before = State {}
   before.plans.insert(("pro", 1), PlanVersion { limits: Limits { projects: 5 } })
-  smaller = PlanVersion { limits: Limits { projects: 4 } }
-  expect is_allowed(before, state => state.plans.put(("pro", 2), smaller))
-  expect not is_allowed(before, state => state.plans.put(("pro", 1), smaller))
+  edited = PlanVersion { limits: Limits { projects: 4 } }
+  expect is_allowed(before, state => state.plans.put(("pro", 2), edited))
+  expect not is_allowed(before, state => state.plans.put(("pro", 1), edited))
   expect not is_allowed(before, state => state.plans.remove(("pro", 1)))
 }
 
@@ -66,19 +67,9 @@ fn fresh(limits: Limits, projects: [Id]) -> Account {
   Account(limits).with_resources(projects.map(id => Resource { id, kind: :project }), Map())
 }
 
-// In these tests, each number of projects is a version of the plan "pro".
-fn plan_with(limits: Limits) -> Subscription {
-  Subscription { plan: "pro", version: limits.projects else 1 }
-}
-
-fn Account.moved_to(
-  self,
-  limits: Limits,
-  last_uses: LastUses,
-  favorites: List<Id>? = none,
-) -> Account {
-  @under(Move { from: plan_with(@limits), to: plan_with(limits), limits }, last_uses, favorites)
-}
+const smaller = Limits { projects: 1 }
+const down = move_between(sample_limits, smaller)
+const up = move_between(smaller, sample_limits)
 
 fn may_become(was: Account, now: Account) -> Bool {
   var before = State {}
@@ -95,42 +86,39 @@ fn holder_of(account: Account) -> Customer {
 }
 
 test "a downgrade has to save the way back, which then can't be lost or ignored" {
-  smaller = Limits { projects: 1 }
   start = fresh(sample_limits, ["a", "b", "c"])
-  downgraded = start.moved_to(smaller, Map())
+  downgraded = start.under(down, Map())
   forgetful = fresh(smaller, ["a", "b", "c"])
   expect may_become(start, downgraded) and not may_become(start, forgetful)
   expect not may_become(downgraded, forgetful)
   expect may_become(downgraded, fresh(smaller, ["a", "b", "c", "d"]))
 
   last_uses: LastUses = Map.of_pairs([("c", Moment.epoch())])
-  expect may_become(downgraded, downgraded.moved_to(sample_limits, last_uses))
-  expect not may_become(downgraded, forgetful.moved_to(sample_limits, last_uses))
+  expect may_become(downgraded, downgraded.under(up, last_uses))
+  expect not may_become(downgraded, forgetful.under(up, last_uses))
 }
 
 test "new limits may come with favorites, but that doesn't excuse them from the way back" {
-  smaller = Limits { projects: 1 }
   start = fresh(sample_limits, ["a", "b", "c"])
-  downgraded = start.moved_to(smaller, Map(), ["c"])
+  downgraded = start.under(down, Map(), ["c"])
   expect may_become(start, downgraded)
-  expect not may_become(start, start.with_favorites(["c"], Map()).moved_to(smaller, Map()))
-  expect not may_become(start, start.moved_to(smaller, Map()).with_favorites(["c"], Map()))
+  expect not may_become(start, start.with_favorites(["c"], Map()).under(down, Map()))
+  expect not may_become(start, start.under(down, Map()).with_favorites(["c"], Map()))
 
-  restored = downgraded.moved_to(sample_limits, Map(), ["c", "b"])
+  restored = downgraded.under(up, Map(), ["c", "b"])
   expect may_become(downgraded, restored)
   expect not may_become(downgraded, restored.with_favorites(["c", "b"], Map()))
 }
 
 test "the way back has to name the subscription that was left" {
-  smaller = Limits { projects: 1 }
   start = fresh(sample_limits, ["a", "b", "c"])
   misnamed = Move { from: plan_with(smaller), to: plan_with(smaller), limits: smaller }
   expect not may_become(start, start.under(misnamed, Map()))
 }
 
 test "new limits can't come with other resources or dependencies" {
-  start = fresh(Limits { projects: 1 }, ["a", "b"])
-  upgraded = start.moved_to(sample_limits, Map())
+  start = fresh(smaller, ["a", "b"])
+  upgraded = start.under(up, Map())
   dependent = Resource { id: "b", kind: :project, depends_on: ["a"] }
   expect may_become(start, upgraded)
   expect not may_become(start, fresh(sample_limits, ["a", "c"]))
