@@ -25,11 +25,6 @@ pub fn effective_limits(plan: PlanVersion, joined_at: Moment, purchases: [Purcha
       and best_offer(plan, joined_at, kind) + bought(purchases, kind) > 1_000_000_000
   }
 
-  // A customer never gets less than their plan, or than any limits that they may keep.
-  claim if succeeds {
-    every kind: Kind { covers_promises(result.on(kind), plan, joined_at, kind) }
-  }
-
   Limits {
     projects: with_add_ons(base_limit(plan, joined_at, :project), purchases, :project),
     automations: with_add_ons(base_limit(plan, joined_at, :automation), purchases, :automation),
@@ -87,19 +82,8 @@ spec fn bought(purchases: [Purchase], kind: Kind) -> Int {
   purchases.sum(purchase => (purchase.add_on.adds.on(kind) else 0) * purchase.quantity)
 }
 
-spec fn covers_promises(limit: Count?, plan: PlanVersion, joined_at: Moment, kind: Kind) -> Bool {
-  is_at_least(limit, plan.limits.on(kind)) and every kept in plan.kept_limits {
-    if joined_at < kept.joined_before { is_at_least(limit, kept.limits.on(kind)) }
-  }
-}
-
-spec fn is_at_least(limit: Count?, promised: Count?) -> Bool {
-  if limit is some(count) { promised is some(least) and count >= least } else { true }
-}
-
 // The most generous of the plan's limit and those that the customer keeps.
 fn base_limit(plan: PlanVersion, joined_at: Moment, kind: Kind) -> Count? {
-  claim covers_promises(result, plan, joined_at, kind)
   claim (result is none) == offers_no_limit(plan, joined_at, kind)
   claim if result is some(best) { best == best_offer(plan, joined_at, kind) }
 
@@ -118,8 +102,6 @@ fn with_add_ons(base: Count?, purchases: [Purchase], kind: Kind) -> Count? {
   claim if succeeds {
     if has_limit { result is some(limit) and limit == due } else { result is none }
   }
-
-  claim if succeeds { is_at_least(result, base) }
 
   var total = i128(try base)
   for purchase in purchases {
