@@ -1,4 +1,5 @@
-// The record of what was paused and restored, for all customers, in the order that it happened.
+// The record of what was paused, restored or removed while paused, and of the bookings that took
+// effect. It covers all customers, in the order that things happened.
 import json { Json }
 import server/store
 import ./account { Account, is_pause, is_removal, is_restore }

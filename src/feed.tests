@@ -1,12 +1,17 @@
-// Drawn sizes add up to 5,000 exactly, or miss it by one, far more often than any others would.
+// Large events list quarters or halves of a full page. So drawn sizes add up to 5,000 exactly, or
+// miss it by one, far more often than any others would.
+const quarter = 1_250
+const half = 2_500
+
 type Quarters = Int where 0 <= it <= 2
+type Halves = Int where 0 <= it <= 2
 type Few = Int where 0 <= it <= 1
 type Repeats = Int where 1 <= it <= 110
 
 type Run =
   | small(Repeats, pauses: Few)
   | large(pauses: Quarters, restores: Quarters)
-  | removal(removed: Quarters)
+  | removal(removed: Halves)
 
 type Runs = List<Run> where it.size <= 8
 
@@ -35,8 +40,8 @@ test "any feed is read to its end, in pages as full as 100 events and 5,000 ids 
   for run in runs {
     match run {
       :small(repeats, pauses) => for _ in 0..repeats { sizes.push(feed.add_sized(pauses, 0)) }
-      :large(pauses, restores) => sizes.push(feed.add_sized(pauses * 1_250, restores * 1_250))
-      :removal(removed) => sizes.push(feed.add_sized(0, 0, removed * 2_500))
+      :large(pauses, restores) => sizes.push(feed.add_sized(pauses * quarter, restores * quarter))
+      :removal(removed) => sizes.push(feed.add_sized(0, 0, removed * half))
     }
   }
 

@@ -9,7 +9,7 @@ import ./setup { duo, free, pro, server_time, skip_unnoticed, with_acme, with_di
 
 with scenarios
 
-test "each change that pauses or restores makes one event, and nothing else does" {
+test "a request makes one event if it pauses, restores or removes something paused, or else none" {
   with_digest(["blog", "shop"], () => {
     _ = preview(free)
     expect subscribe(`{"plan":"free","version":1,"expected_pauses":[]}`).status() == 409
