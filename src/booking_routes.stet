@@ -6,6 +6,7 @@ import server/http { Request, Response, SignedIn }
 import server/verbs { Verbs }
 import ./catalog { Subscription }
 import ./ids { Id }
+import ./outcomes
 import ./state { Booking, Customer, State, read_customer, write_customer }
 import ./views { ChangeView }
 
@@ -26,7 +27,7 @@ fn book(caller: SignedIn<Text>, request: Request, customer: Id, sent: NewBooking
     }
 
     // This checks the subscription too. The catalog never changes, so it's still good at its time.
-    shown = preview(state, owner, before, booking)
+    shown = view_of(state, owner, before, booking)
     state.customers.put(owner, Customer { ..before, booking })
     http.json_of(200, shown)
   })
@@ -34,7 +35,7 @@ fn book(caller: SignedIn<Text>, request: Request, customer: Id, sent: NewBooking
 
 fn show(_: SignedIn<Text>, request: Request, customer: Id) -> BookingView {
   read_customer(request, customer, (state, found) => {
-    preview(state, customer, found, error.found(found.booking))
+    view_of(state, customer, found, error.found(found.booking))
   })
 }
 
@@ -49,9 +50,8 @@ fn cancel(caller: SignedIn<Text>, request: Request, customer: Id) -> Response {
 
 data BookingView is Json { booking: format.Flat<Booking>, outcome: format.Flat<ChangeView> }
 
-fn preview(state: State, id: Str, before: Customer, booking: Booking) -> BookingView {
-  last_uses = state.last_uses_of(id)
-  after = state.resubscribed(before, booking.subscription, last_uses)
-  outcome = views.of_change(before.account, after.account, last_uses)
+// The booking, with what it would do if it took effect now.
+fn view_of(state: State, id: Str, before: Customer, booking: Booking) -> BookingView {
+  (_, outcome) = outcomes.of_subscribing(state, id, before, booking.subscription)
   BookingView { booking: format.Flat(booking), outcome: format.Flat(outcome) }
 }

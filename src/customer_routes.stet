@@ -7,7 +7,8 @@ import server/verbs { Verbs }
 import ./account { Account }
 import ./catalog { Subscription }
 import ./ids { Id }
-import ./state { State, read_customer, write_customer, Booking, Customer }
+import ./outcomes
+import ./state { Booking, Customer, State, read_customer, write_customer }
 import ./views { ChangeView, CustomerView }
 
 pub fn add_routes(edit router: http.Router<Text>) {
@@ -53,7 +54,11 @@ data Proposal { subscription: format.Flat<Subscription>, favorites: List<Id>? = 
 Proposal is Json { null_is_none = false }
 
 fn preview(_: SignedIn<Text>, request: Request, customer: Id, wanted: Proposal) -> ChangeView {
-  read_customer(request, customer, (state, found) => resubscribed(state, customer, found, wanted).1)
+  read_customer(
+    request,
+    customer,
+    (state, found) => immediate_change(state, customer, found, wanted).1,
+  )
 }
 
 // A customer's subscription and any booking, as their details show them.
@@ -82,7 +87,7 @@ fn resubscribe(
   })
 }
 
-// As `resubscribed`, but refuses a change whose preview is out of date.
+// As `immediate_change`, but refuses a change whose preview is out of date.
 fn confirmed(state: State, id: Str, sent: SubscriptionChange) -> (Customer, ChangeView) {
   // It never replaces a subscription or a booking other than the one that it names.
   claim if succeeds and sent.expected_current is some(named) {
@@ -92,7 +97,7 @@ fn confirmed(state: State, id: Str, sent: SubscriptionChange) -> (Customer, Chan
   }
 
   before = state.customer(id)
-  (changed, outcome) = resubscribed(state, id, before, sent.proposal.value)
+  (changed, outcome) = immediate_change(state, id, before, sent.proposal.value)
   current = Current { subscription: before.subscription, booking: before.booking }
   if sent.expected_current is some(expected) and expected != current {
     fail error.conflict("The subscription or its booking has changed.", code: "preview_outdated")
@@ -108,15 +113,14 @@ fn confirmed(state: State, id: Str, sent: SubscriptionChange) -> (Customer, Chan
 }
 
 // The customer after an immediate change, and the reply to it or to its preview.
-fn resubscribed(
+fn immediate_change(
   state: State,
   id: Str,
   before: Customer,
   wanted: Proposal,
 ) -> (Customer, ChangeView) {
-  last_uses = state.last_uses_of(id)
-  after = state.resubscribed(before, wanted.subscription.value, last_uses, wanted.favorites)
-  var outcome = views.of_change(before.account, after.account, last_uses)
-  if before.booking is not none and after.booking is none { outcome.cancels_booking = true }
-  (after, outcome)
+  (after, shown) =
+    outcomes.of_subscribing(state, id, before, wanted.subscription.value, wanted.favorites)
+  is_cancelled = before.booking is not none and after.booking is none
+  (after, ChangeView { ..shown, cancels_booking: if is_cancelled { some(true) } else { none } })
 }
