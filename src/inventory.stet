@@ -1,5 +1,4 @@
 // One customer's resources: their ids, what each depends on, and which are favorites.
-import json { Json }
 import server/store
 import ./ids { Id }
 import ./limits { Kind }
@@ -25,8 +24,9 @@ pub type Inventory {
 
 pub Inventory is store.Row
 
-// `depends_on` is none if it wasn't sent, which isn't the same as an empty list.
-pub data Resource is Json { id: Id, kind: Kind, depends_on: List<Id>? = none }
+// A resource to add or update. `depends_on` is none if it wasn't sent, which isn't the same as an
+// empty list.
+pub data Resource { id: Id, kind: Kind, depends_on: List<Id>? = none }
 
 pub type Refusal =
   | unknown_resource(Text)

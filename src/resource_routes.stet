@@ -21,11 +21,23 @@ pub fn add_routes(edit router: http.Router<Text>) {
   router.write("PUT /customers/:customer/favorites", set_favorites)
 }
 
-// Both optional fields may be left out, but only `last_used_at` may be null.
-data NewResource { id: Id, kind: Kind, depends_on: List<Id>? = none, last_used_at: Moment?? = none }
-NewResource is Json { null_is_none = false }
+// A resource as a request lists it. Both optional fields may be left out, but only `last_used_at`
+// may be null.
+data SentResource {
+  id: Id,
+  kind: Kind,
+  depends_on: List<Id>? = none,
+  last_used_at: Moment?? = none,
+}
 
-data Registration is Json { resources: List<NewResource> }
+SentResource is Json { null_is_none = false }
+
+// Uses are stored apart from the inventory.
+fn SentResource.without_use(self) -> Resource {
+  Resource { id: @id, kind: @kind, depends_on: @depends_on }
+}
+
+data Registration is Json { resources: List<SentResource> }
 
 fn register(
   caller: SignedIn<Text>,
@@ -33,12 +45,11 @@ fn register(
   customer: Id,
   sent: Registration,
 ) -> Response {
-  resources =
-    sent.resources.map(new => Resource { id: new.id, kind: new.kind, depends_on: new.depends_on })
+  resources = sent.resources.map(listed => listed.without_use())
   write_customer(request, caller, customer, (state, owner, now) => {
     before = state.customer(owner).account
-    for new in sent.resources {
-      if new.last_used_at is some(some(at)) { save_use(edit state, owner, new.id, at, now) }
+    for listed in sent.resources {
+      if listed.last_used_at is some(some(at)) { save_use(edit state, owner, listed.id, at, now) }
     }
 
     after = before.with_resources(resources, state.last_uses_of(owner)) catch e {
