@@ -40,7 +40,7 @@ fn show(_: SignedIn<Text>, request: Request, customer: Id) -> BookingView {
 }
 
 fn cancel(caller: SignedIn<Text>, request: Request, customer: Id) -> Response {
-  write_customer(request, caller, customer, (state, owner, _) => {
+  write_customer(request, caller, customer, may_use_reserve: true, (state, owner, _) => {
     before = state.customer(owner)
     if before.booking is none { fail error.not_found() }
     state.customers.put(owner, Customer { ..before, booking: none })

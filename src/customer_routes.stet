@@ -43,7 +43,7 @@ fn show(_: SignedIn<Text>, request: Request, customer: Id) -> CustomerView {
 }
 
 fn remove(caller: SignedIn<Text>, request: Request, customer: Id) -> Response {
-  write_customer(request, caller, customer, (state, owner, now) => {
+  write_customer(request, caller, customer, may_use_reserve: true, (state, owner, now) => {
     state.remove_customer(owner, now)
     http.empty(204)
   })

@@ -80,7 +80,7 @@ fn show(_: SignedIn<Text>, request: Request, customer: Id, resource: Id) -> Reso
 }
 
 fn remove(caller: SignedIn<Text>, request: Request, customer: Id, resource: Id) -> Response {
-  write_customer(request, caller, customer, (state, owner, now) => {
+  write_customer(request, caller, customer, may_use_reserve: true, (state, owner, now) => {
     before = state.customer(owner).account
     position = error.found(before.owned.ids.find(resource))
     after = before.without(position, state.last_uses_of(owner)) catch e { fail error_for(e) }

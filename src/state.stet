@@ -48,10 +48,13 @@ pub const database = saved_state.Database<State>.new()
 // is for a request about one customer, which has to leave the catalog and every other customer
 // alone.
 // `change` is handed the customer's id, since the proof knows nothing of what a closure captures.
+// A route that removes something passes `may_use_reserve`, so that it isn't refused when memory or
+// the disk is full. Removing things is how room is made, even though it may add an event.
 pub inline fn write_customer(
   request: Request,
   caller: SignedIn<Text>,
   customer: Str,
+  may_use_reserve: Bool = false,
   change: fn(edit State, Str, Moment) -> Response fails error.Error,
 ) -> Response {
   loop {
@@ -61,8 +64,7 @@ pub inline fn write_customer(
         fail error.conflict(code: booking_is_due)
       }
 
-      // Removing things is how room is made, so a removal isn't refused for the event that it adds.
-      if request.method == "DELETE" { tx.allow_when_full() }
+      if may_use_reserve { tx.allow_when_full() }
       state.change_customer(customer, edited => change(edit edited, customer, tx.now))
     }) catch e {
       if e.code != booking_is_due { fail e }
