@@ -87,21 +87,26 @@ pub fn Account.under(
 // no more than it then has to, and so does an upgrade that comes with a choice of favorites. Any
 // other upgrade pauses nothing, and gives its room to the favorites first. None of those leaves
 // anything paused that would fit.
-pub spec fn moves_fairly(was: Account, now: Account, to: Subscription, has_choice: Bool) -> Bool {
-  if now.limits == was.limits { return true }
-  if not has_choice and now.owned != was.owned { return false }
-  if was.way_back is some(back) and back.limits == now.limits {
+pub spec fn moves_fairly(
+  before: Account,
+  after: Account,
+  to: Subscription,
+  has_choice: Bool,
+) -> Bool {
+  if after.limits == before.limits { return true }
+  if not has_choice and after.owned != before.owned { return false }
+  if before.way_back is some(back) and back.limits == after.limits {
     is_elsewhere = back.subscription is some(left) and left != to
-    if not (has_choice and is_elsewhere) { return now.active == back.active }
+    if not (has_choice and is_elsewhere) { return after.active == back.active }
   }
 
-  is_maximal(now.owned.nodes, now.limits, now.active)
-    and if has_choice or is_downgrade(was.limits, now.limits) {
-      honors_favorites(now.owned, now.limits, now.active)
-        and yields_only_to_favorites(now.owned, now.limits, was.active, now.active)
+  is_maximal(after.owned.nodes, after.limits, after.active)
+    and if has_choice or is_downgrade(before.limits, after.limits) {
+      honors_favorites(after.owned, after.limits, after.active)
+        and yields_only_to_favorites(after.owned, after.limits, before.active, after.active)
     } else {
-      is_subset(was.active, now.active)
-        and restores_favorites_first(now.owned, now.limits, was.active, now.active)
+      is_subset(before.active, after.active)
+        and restores_favorites_first(after.owned, after.limits, before.active, after.active)
     }
 }
 
@@ -111,15 +116,17 @@ pub proof fn going_back_restores(
   start: Account,
   down: Move,
   back: Move,
-  earlier: LastUses,
-  later: LastUses,
+  uses_down: LastUses,
+  uses_back: LastUses,
   sent_down: List<Id>?,
   sent_back: List<Id>?,
 ) {
   require is_downgrade(start.limits, down.limits), back.limits == start.limits
   require back.to == down.from or sent_back is none
-  claim if start.under(down, earlier, sent_down) returns downgraded {
-    if downgraded.under(back, later, sent_back) returns restored { restored.active == start.active }
+  claim if start.under(down, uses_down, sent_down) returns downgraded {
+    if downgraded.under(back, uses_back, sent_back) returns restored {
+      restored.active == start.active
+    }
   }
 }
 
@@ -285,16 +292,16 @@ pub fn Account.removals_since(self, before: Account) -> List<Text> {
   before.ids_that_are(active: false).filter(id => not kept.has(id))
 }
 
-pub spec fn is_pause(was: Account, now: Account, id: Text) -> Bool {
-  now.has_resource(id, active: false) and not was.has_resource(id, active: false)
+pub spec fn is_pause(before: Account, after: Account, id: Text) -> Bool {
+  after.has_resource(id, active: false) and not before.has_resource(id, active: false)
 }
 
-pub spec fn is_restore(was: Account, now: Account, id: Text) -> Bool {
-  now.has_resource(id, active: true) and was.has_resource(id, active: false)
+pub spec fn is_restore(before: Account, after: Account, id: Text) -> Bool {
+  after.has_resource(id, active: true) and before.has_resource(id, active: false)
 }
 
-pub spec fn is_removal(was: Account, now: Account, id: Text) -> Bool {
-  was.has_resource(id, active: false) and not now.owned.ids.has(id)
+pub spec fn is_removal(before: Account, after: Account, id: Text) -> Bool {
+  before.has_resource(id, active: false) and not after.owned.ids.has(id)
 }
 
 pub spec fn Account.has_resource(self, id: Text, active: Bool) -> Bool {

@@ -27,20 +27,20 @@ pub data Event is Json {
 }
 
 // The event lists all that a change paused, restored and removed while paused, and nothing else.
-pub spec fn Event.describes(self, was: Account, now: Account) -> Bool {
-  @limits == now.limits and every id: Text {
-    @pauses.has(id) == is_pause(was, now, id)
-      and @restores.has(id) == is_restore(was, now, id)
-      and @removed.has(id) == is_removal(was, now, id)
+pub spec fn Event.describes(self, before: Account, after: Account) -> Bool {
+  @limits == after.limits and every id: Text {
+    @pauses.has(id) == is_pause(before, after, id)
+      and @restores.has(id) == is_restore(before, after, id)
+      and @removed.has(id) == is_removal(before, after, id)
   }
 }
 
 // The same, for the removal of a whole customer.
-pub spec fn Event.describes_end_of(self, was: Account) -> Bool {
-  @cause is :removal and @limits == was.limits and every id: Text {
+pub spec fn Event.describes_end_of(self, before: Account) -> Bool {
+  @cause is :removal and @limits == before.limits and every id: Text {
     not @pauses.has(id)
       and not @restores.has(id)
-      and @removed.has(id) == was.has_resource(id, active: false)
+      and @removed.has(id) == before.has_resource(id, active: false)
   }
 }
 

@@ -194,15 +194,15 @@ pub proof fn list_decides_unless_returning(
   start: Customer,
   smaller: Subscription,
   next: Subscription,
-  earlier: LastUses,
-  later: LastUses,
+  uses_down: LastUses,
+  uses_next: LastUses,
   sent_down: List<Id>?,
   chosen: List<Id>,
 ) {
   require next != start.subscription
-  claim if state.resubscribed(start, smaller, earlier, sent_down) returns downgraded {
+  claim if state.resubscribed(start, smaller, uses_down, sent_down) returns downgraded {
     if is_downgrade(start.account.limits, downgraded.account.limits) {
-      if state.resubscribed(downgraded, next, later, chosen) returns moved {
+      if state.resubscribed(downgraded, next, uses_next, chosen) returns moved {
         honors_favorites(moved.account.owned, moved.account.limits, moved.account.active)
       }
     }
@@ -342,15 +342,15 @@ pub State is saved_state.Stored {
     }
 
     // With the two rules above, this leaves a subscription as the only way for limits to change.
-    joined_once = customers.all_changes(before.customers, (_, was, now) => {
-      was is none or now is none or was?.joined_at == now?.joined_at
+    joined_once = customers.all_changes(before.customers, (_, earlier, later) => {
+      earlier is none or later is none or earlier?.joined_at == later?.joined_at
     })
 
     kept_joined_once = tx.keeps_rule("when a customer joined never changes", joined_once)
     proved require kept_joined_once
 
-    has_way_back = customers.all_changes(before.customers, (_, was, now) => {
-      keeps_way_back(was else return true, now else return true)
+    has_way_back = customers.all_changes(before.customers, (_, earlier, later) => {
+      keeps_way_back(earlier else return true, later else return true)
     })
 
     kept_way_back = tx.keeps_rule("the way back is kept until it's used", has_way_back)
@@ -359,9 +359,9 @@ pub State is saved_state.Stored {
     if not tx.skips_proof {
       // The rows don't show whether favorites were sent, since the same list may be sent again.
       proved require every id: Text {
-        if before.customers.row(id) is some(was) and customers.row(id) is some(now) {
-          moves_fairly(was.account, now.account, now.subscription, has_choice: false)
-            or moves_fairly(was.account, now.account, now.subscription, has_choice: true)
+        if before.customers.row(id) is some(earlier) and customers.row(id) is some(later) {
+          moves_fairly(earlier.account, later.account, later.subscription, has_choice: false)
+            or moves_fairly(earlier.account, later.account, later.subscription, has_choice: true)
         }
       }
 
@@ -378,39 +378,39 @@ pub State is saved_state.Stored {
 
 // Making, replacing or cancelling a booking changes nothing else, unless it's cancelled by a move
 // to another plan or version.
-spec fn books_without_effect(before: State, after: State, time: Moment) -> Bool {
+spec fn books_without_effect(before: State, after: State, now: Moment) -> Bool {
   every id: Text {
-    if before.customers.row(id) is some(was)
-        and after.customers.row(id) is some(now)
-        and not is_due(was, time)
-        and not identical(now.booking, was.booking) {
-      if now.subscription.plan == was.subscription.plan
-          and now.subscription.version == was.subscription.version {
-        identical(now.subscription, was.subscription) and now.account == was.account
+    if before.customers.row(id) is some(earlier)
+        and after.customers.row(id) is some(later)
+        and not is_due(earlier, now)
+        and not identical(later.booking, earlier.booking) {
+      if later.subscription.plan == earlier.subscription.plan
+          and later.subscription.version == earlier.subscription.version {
+        identical(later.subscription, earlier.subscription) and later.account == earlier.account
       } else {
-        now.booking is none
+        later.booking is none
       }
     }
   }
 }
 
-spec fn is_due(customer: Customer, time: Moment) -> Bool {
-  customer.booking is some(booking) and booking.effective_at <= time
+spec fn is_due(customer: Customer, now: Moment) -> Bool {
+  customer.booking is some(booking) and booking.effective_at <= now
 }
 
 // Once a booking is due, nothing but that booking changes the customer, and nothing changes their
 // uses.
-spec fn puts_due_bookings_first(before: State, after: State, time: Moment) -> Bool {
+spec fn puts_due_bookings_first(before: State, after: State, now: Moment) -> Bool {
   event = after.feed.added_since(before.feed)
   keeps_customers = every id: Text {
-    if before.customers.row(id) is some(was) and is_due(was, time) {
+    if before.customers.row(id) is some(earlier) and is_due(earlier, now) {
       identical(after.customers.row(id), before.customers.row(id))
         or (event is some(added) and added.customer == id and added.cause is :booking)
     }
   }
 
   keeps_customers and every key: (Text, Text) {
-    if before.customers.row(key.0) is some(was) and is_due(was, time) {
+    if before.customers.row(key.0) is some(earlier) and is_due(earlier, now) {
       after.last_uses.row(key) == before.last_uses.row(key)
     }
   }
@@ -418,15 +418,15 @@ spec fn puts_due_bookings_first(before: State, after: State, time: Moment) -> Bo
 
 // A booking takes effect only when it's due, and is then gone, so it can't do so again. It never
 // brings a choice of favorites.
-spec fn carries_out_as_booked(before: State, after: State, time: Moment) -> Bool {
+spec fn carries_out_as_booked(before: State, after: State, now: Moment) -> Bool {
   if after.feed.added_since(before.feed) is some(event) and event.cause is :booking {
-    before.customers.row(event.customer) is some(was)
-      and was.booking is some(booking)
-      and booking.effective_at <= time
-      and after.customers.row(event.customer) is some(now)
-      and identical(now.subscription, booking.subscription)
-      and now.booking is none
-      and moves_fairly(was.account, now.account, now.subscription, has_choice: false)
+    before.customers.row(event.customer) is some(earlier)
+      and earlier.booking is some(booking)
+      and booking.effective_at <= now
+      and after.customers.row(event.customer) is some(later)
+      and identical(later.subscription, booking.subscription)
+      and later.booking is none
+      and moves_fairly(earlier.account, later.account, later.subscription, has_choice: false)
   } else {
     true
   }
@@ -435,12 +435,12 @@ spec fn carries_out_as_booked(before: State, after: State, time: Moment) -> Bool
 // A change that pauses or restores anything of a customer's adds an event for them.
 spec fn records_every_change(before: State, after: State) -> Bool {
   every id: Text {
-    if before.customers.row(id) is some(was)
-        and after.customers.row(id) is some(now)
-        and now.account != was.account {
+    if before.customers.row(id) is some(earlier)
+        and after.customers.row(id) is some(later)
+        and later.account != earlier.account {
       after.feed.added_since(before.feed)?.customer == id or every resource: Text {
-        not is_pause(was.account, now.account, resource)
-          and not is_restore(was.account, now.account, resource)
+        not is_pause(earlier.account, later.account, resource)
+          and not is_restore(earlier.account, later.account, resource)
       }
     }
   }
@@ -449,13 +449,13 @@ spec fn records_every_change(before: State, after: State) -> Bool {
 // An event says just what its change did, and only a booking's may list nothing.
 spec fn records_only_changes(before: State, after: State) -> Bool {
   event = after.feed.added_since(before.feed) else return true
-  before.customers.row(event.customer) is some(was)
+  before.customers.row(event.customer) is some(earlier)
     and (event.cause is :booking
       or event.pauses.size + event.restores.size + event.removed.size > 0)
-    and if after.customers.row(event.customer) is some(now) {
-      event.describes(was.account, now.account)
+    and if after.customers.row(event.customer) is some(later) {
+      event.describes(earlier.account, later.account)
     } else {
-      event.describes_end_of(was.account)
+      event.describes_end_of(earlier.account)
     }
 }
 
@@ -485,22 +485,27 @@ spec fn State.has_resource(self, customer: Text, id: Text, active: Bool) -> Bool
 // A downgrade saves the way back, and returning to the old subscription follows it. Only an edit to
 // the resources, the favorites or what's active, or another change of limits, ends it before that.
 fn keeps_way_back(before: Customer, after: Customer) -> Bool {
-  was = before.account
-  now = after.account
-  if now.limits == was.limits {
-    is_edited = now.owned != was.owned or now.active != was.active
-    return if is_edited { now.way_back is none } else { now.way_back == was.way_back }
+  earlier = before.account
+  later = after.account
+  if later.limits == earlier.limits {
+    is_edited = later.owned != earlier.owned or later.active != earlier.active
+    return if is_edited { later.way_back is none } else { later.way_back == earlier.way_back }
   }
 
   // New limits may come with new favorites, but not with other resources.
-  if now.owned.ids != was.owned.ids or now.owned.nodes != was.owned.nodes { return false }
-  if was.way_back is some(back) and back.limits == now.limits and now.active != back.active {
+  if later.owned.ids != earlier.owned.ids or later.owned.nodes != earlier.owned.nodes {
+    return false
+  }
+
+  if earlier.way_back is some(back)
+      and back.limits == later.limits
+      and later.active != back.active {
     // On another subscription, a list may have decided. `moves_fairly` judges that.
     if back.subscription is none or back.subscription == after.subscription { return false }
   }
 
-  if not is_downgrade(was.limits, now.limits) { return now.way_back is none }
-  leads_to(now, before)
+  if not is_downgrade(earlier.limits, later.limits) { return later.way_back is none }
+  leads_to(later, before)
 }
 
 fn leads_to(account: Account, earlier: Customer) -> Bool {

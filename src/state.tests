@@ -71,14 +71,14 @@ const smaller = Limits { projects: 1 }
 const down = move_between(sample_limits, smaller)
 const up = move_between(smaller, sample_limits)
 
-fn may_become(was: Account, now: Account) -> Bool {
+fn may_become(earlier: Account, later: Account) -> Bool {
   var before = State {}
   for projects in 1..=2 {
     before.plans.insert(("pro", projects), PlanVersion { limits: Limits { projects } })
   }
 
-  before.customers.insert("acme", holder_of(was))
-  is_allowed(before, state => state.customers.put("acme", holder_of(now)))
+  before.customers.insert("acme", holder_of(earlier))
+  is_allowed(before, state => state.customers.put("acme", holder_of(later)))
 }
 
 fn holder_of(account: Account) -> Customer {
