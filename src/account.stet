@@ -17,7 +17,7 @@ pub type Account {
   pub readonly limits: Limits,
   pub readonly active: List<Bool>,  // a flag for each resource
   // How things stood before the last change, if that was a downgrade.
-  pub readonly way_back: Snapshot?,
+  pub readonly way_back: WayBack?,
 }
   // Every count is within its limit, nothing active depends on something paused, and no paused
   // resource could be restored alone.
@@ -27,14 +27,14 @@ pub type Account {
 pub Account is store.Row
 
 // `subscription` is none if the downgrade was saved by a release that didn't record it.
-pub data Snapshot { limits: Limits, active: List<Bool>, subscription: Subscription? = none }
+pub data WayBack { limits: Limits, active: List<Bool>, subscription: Subscription? = none }
 
 // A change from one subscription to another, which gives these limits.
 pub data Move { from: Subscription, to: Subscription, limits: Limits }
 
 // The old limits are enough to go straight back, but only the old subscription outranks a choice
 // of favorites.
-fn Snapshot.is_return(self, move: Move, has_choice: Bool) -> Bool {
+fn WayBack.is_return(self, move: Move, has_choice: Bool) -> Bool {
   @limits == move.limits and (not has_choice or @subscription is none or @subscription == move.to)
 }
 
@@ -79,7 +79,7 @@ pub fn Account.under(
     pick(owned, limits, protected, @active, last_uses)
   }
 
-  left = Snapshot { limits: @limits, active: @active, subscription: move.from }
+  left = WayBack { limits: @limits, active: @active, subscription: move.from }
   Account { owned, limits, active, way_back: if is_shrinking { some(left) } else { none } }
 }
 
