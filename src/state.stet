@@ -1,4 +1,6 @@
-// The stored data, and the rules that every change to it has to pass.
+// The stored data, and how a customer is changed in it. The rest of this module is in state/.
+part state/requests, state/jobs, state/bookings, state/limits
+
 import error
 import json { Json }
 import server/http { Request, Response, SignedIn, Staff }
@@ -43,117 +45,6 @@ pub type State {
 pub State is store.Tables
 
 pub const database = saved_state.Database<State>.new()
-
-// Routes change the State only through the next two functions, as package.stet requires. This one
-// is for a request about one customer, which has to leave the catalog and every other customer
-// alone.
-// `change` is handed the customer's id, since the proof knows nothing of what a closure captures.
-// A route that removes something passes `may_use_reserve`, so that it isn't refused when memory or
-// the disk is full. Removing things is how room is made, even though it may add an event.
-pub inline fn write_customer(
-  request: Request,
-  caller: SignedIn<Text>,
-  customer: Str,
-  may_use_reserve: Bool = false,
-  change: fn(edit State, Str, Moment) -> Response fails error.Error,
-) -> Response {
-  loop {
-    return database.write(request, caller, (state, tx) => {
-      if state.due_booking(customer, tx.now) is not none {
-        tx.rollback()  // Without this, the request couldn't write again.
-        fail error.conflict(code: booking_is_due)
-      }
-
-      if may_use_reserve { tx.allow_when_full() }
-      state.change_customer(customer, edited => change(edit edited, customer, tx.now))
-    }) catch e {
-      if e.code != booking_is_due { fail e }
-
-      // The booking goes first, in a change of its own. So it stands even if the request is
-      // refused, and `State.rules` judges the two apart.
-      database.change(rules.no_caller(), (state, tx) => state.carry_out_booking(customer, tx.now))
-      continue
-    }
-  }
-}
-
-const booking_is_due = "booking_is_due"  // No caller is ever sent this.
-
-// Only staff change the catalog, and that leaves every customer alone.
-pub inline fn write_catalog(
-  request: Request,
-  caller: Staff<Text>,
-  change: fn(edit State) -> Response fails error.Error,
-) -> Response {
-  database.write(request, caller, (state, _) => state.change_catalog(change))
-}
-
-// A route that reads a customer does so through this, so that it finds a due booking done, or
-// gets 503 if it can't tell whether the booking still stood.
-pub inline fn read_customer<T: Copy + Owned>(
-  request: Request,
-  customer: Str,
-  show: fn(State, Customer) -> T fails error.Error,
-) -> T {
-  now = Clock.now()
-
-  // A read sees only what's on disk, so it could miss a cancellation that came just in time. The
-  // State may change again after the wait, so the test that counts is on the one that's read.
-  _ = store.on_sync.wait_until(5s, () => database.state().is_certain_of(customer, now))
-  database.read(request, state => {
-    if not state.is_certain_of(customer, now) {
-      fail error.unavailable("a booking is due, and what became of it isn't saved yet")
-    }
-
-    show(state, state.customer_at(customer, now))
-  })
-}
-
-// This job and the next run until the server stops.
-pub fn carry_out_bookings() {
-  jobs.when_due(
-    database,
-    state => state.customers.times(it => it.booked_for),
-    (state, tx, customer) => state.carry_out_booking(customer, tx.now),
-  )
-}
-
-pub fn drop_expired_events() {
-  jobs.when_due(
-    database,
-    state => state.feed.events.times(it => it.expires),
-    (state, tx, seq) => state.feed.drop_if_expired(seq, tx.now),
-  )
-}
-
-inline fn State.change_customer(
-  edit self,
-  customer: Str,
-  change: fn(edit State) -> Response fails error.Error,
-) -> Response {
-  spec before = self
-  response = change(edit self)
-  proved require identical(@plans, before.plans) and identical(@add_ons, before.add_ons)
-  proved require every id: Text {
-    id == customer or identical(@customers.row(id), before.customers.row(id))
-  }
-
-  proved require every key: (Text, Text) {
-    key.0 == customer or @last_uses.row(key) == before.last_uses.row(key)
-  }
-
-  response
-}
-
-inline fn State.change_catalog(
-  edit self,
-  change: fn(edit State) -> Response fails error.Error,
-) -> Response {
-  spec before = self
-  response = change(edit self)
-  proved require identical(@customers, before.customers) and identical(@last_uses, before.last_uses)
-  response
-}
 
 pub fn State.customer(self, id: Str) -> Customer { error.found(@customers.get(id)) }
 
@@ -209,55 +100,6 @@ pub proof fn list_decides_unless_returning(
   }
 }
 
-fn State.due_booking(self, id: Str, now: Moment) -> Booking? {
-  some(some(booking)) = @customers.read(id, customer => copy customer.booking) else return none
-  if booking.effective_at <= now { booking } else { none }
-}
-
-// Whether a due booking's outcome can no longer change. Changes are saved in the order of their
-// times, so any event since the booking's time shows that all of those before it are in this State.
-fn State.is_certain_of(self, id: Str, now: Moment) -> Bool {
-  booking = @due_booking(id, now) else return true
-  @feed.has_event_since(booking.effective_at)
-}
-
-// The customer as they are by now. A booking that's due counts, even if it's not carried out yet.
-fn State.customer_at(self, id: Str, now: Moment) -> Customer {
-  claim if succeeds { not is_due(result, now) }
-  claim if @customers.row(id) is some(stored) and not is_due(stored, now) {
-    succeeds and identical(result, stored)
-  }
-
-  // A due booking gives the account that an immediate change would, including the way back.
-  claim if succeeds
-      and @customers.row(id) is some(stored)
-      and stored.booking is some(booking)
-      and booking.effective_at <= now {
-    identical(result.subscription, booking.subscription)
-      and result.account == @resubscribed(stored, booking.subscription, @last_uses_of(id)).account
-  }
-
-  before = @customer(id)
-  booking = @due_booking(id, now) else return before
-  @resubscribed(Customer { ..before, booking: none }, booking.subscription, @last_uses_of(id))
-}
-
-fn State.carry_out_booking(edit self, id: Str, now: Moment) {
-  // It leaves the catalog, the uses and every other customer alone.
-  claim identical(self, State { ..old self, customers: @customers, feed: @feed })
-  claim every other: Text {
-    other == id or identical(@customers.row(other), (old self).customers.row(other))
-  }
-
-  // What's saved is what a read would have shown.
-  claim if succeeds and @customers.row(id) is some(saved) {
-    identical(saved, (old self).customer_at(id, now))
-  }
-
-  if @due_booking(id, now) is none { return }
-  @save_customer(id, @customer_at(id, now), :booking, now)
-}
-
 // Replaces a customer, and tells the feed what that pauses, restores and removes.
 pub fn State.save_customer(edit self, id: Str, take changed: Customer, cause: Cause, now: Moment) {
   before = @customer(id)
@@ -277,35 +119,6 @@ pub fn State.last_uses_of(self, customer: Str) -> LastUses {
   var times = Map<Text, Moment>()
   for row in @last_uses.all().under(customer) { times[row.key().1] = row.value() }
   times
-}
-
-pub fn State.limits_for(self, subscription: Subscription, joined_at: Moment) -> Limits {
-  claim if succeeds { @gives(subscription, joined_at, result) }
-
-  plan = @plans.get((subscription.plan, subscription.version))
-    else fail error.new(422, "There's no such plan version.", code: "unknown_plan")
-
-  purchases = subscription.add_ons.map((id, quantity) => {
-    add_on =
-      @add_ons.get(id) else fail error.new(422, "There's no such add-on.", code: "unknown_add_on")
-    Purchase { add_on, quantity }
-  })
-
-  catalog.effective_limits(plan, joined_at, purchases) catch catalog.LimitTooLarge {} {
-    fail error.new(422, "A limit would be over {max_count}.", code: "limit_too_large")
-  }
-}
-
-// The catalog has all that the subscription names, and these are the limits that it's due.
-spec fn State.gives(self, subscription: Subscription, joined_at: Moment, limits: Limits) -> Bool {
-  purchases = subscription.add_ons.entry_list().map(entry => Purchase {
-    add_on: @add_ons.row(entry.key) else AddOn { adds: Limits {} },
-    quantity: entry.value,
-  })
-
-  @plans.row((subscription.plan, subscription.version)) is some(plan)
-    and every id, _ in subscription.add_ons { @add_ons.row(id) is not none }
-    and catalog.are_due(limits, plan, joined_at, purchases)
 }
 
 spec fn State.has_due_limits(self) -> Bool {
