@@ -1,6 +1,6 @@
 // Each test breaks a rule in `State.rules` on purpose, so that it's noticed if one is weakened.
-import ./account { move_between, plan_with }
-import ./inventory { Resource }
+import ../account { move_between, plan_with }
+import ../inventory { Resource }
 
 fn is_allowed(before: State, change: fn(edit State)) -> Bool {
   var after = copy before, tx = saved_state.fake_tx("", Moment.epoch())
