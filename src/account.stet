@@ -16,8 +16,7 @@ pub type Account {
   pub readonly owned: Inventory,
   pub readonly limits: Limits,
   pub readonly active: List<Bool>,  // a flag for each resource
-  // How things stood before the last change, if that was a downgrade.
-  pub readonly way_back: WayBack?,
+  pub readonly way_back: WayBack?,  // none unless the last change was a downgrade
 }
   // Every count is within its limit, nothing active depends on something paused, and no paused
   // resource could be restored alone.
@@ -26,7 +25,8 @@ pub type Account {
 
 pub Account is store.Row
 
-// `subscription` is none if the downgrade was saved by a release that didn't record it.
+// How things stood before a downgrade. `subscription` is none if that was saved by a release that
+// didn't record it. state/way_back.stet says which check covers what.
 pub data WayBack { limits: Limits, active: List<Bool>, subscription: Subscription? = none }
 
 // A change from one subscription to another, which gives these limits.
@@ -108,26 +108,6 @@ pub spec fn moves_fairly(
       is_subset(before.active, after.active)
         and restores_favorites_first(after.owned, after.limits, before.active, after.active)
     }
-}
-
-// Going straight back after a downgrade restores exactly the same set, whatever was used meanwhile.
-// On the old subscription, that's so whatever favorites are sent with either change.
-pub proof fn going_back_restores(
-  start: Account,
-  down: Move,
-  back: Move,
-  uses_down: LastUses,
-  uses_back: LastUses,
-  sent_down: List<Id>?,
-  sent_back: List<Id>?,
-) {
-  require is_downgrade(start.limits, down.limits), back.limits == start.limits
-  require back.to == down.from or sent_back is none
-  claim if start.under(down, uses_down, sent_down) returns downgraded {
-    if downgraded.under(back, uses_back, sent_back) returns restored {
-      restored.active == start.active
-    }
-  }
 }
 
 // Adds or updates resources. What's active stays so, unless there's no room for what it now needs.

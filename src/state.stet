@@ -1,5 +1,5 @@
 // The stored data, and how a customer is changed in it. The rest of this module is in state/.
-part state/requests, state/jobs, state/bookings, state/limits, state/rules
+part state/requests, state/jobs, state/bookings, state/limits, state/rules, state/way_back
 
 import error
 import json { Json }
@@ -79,27 +79,6 @@ pub fn State.resubscribed(
   }
 }
 
-// After a downgrade, a list that's sent with any subscription but the old one is honored.
-pub proof fn list_decides_unless_returning(
-  state: State,
-  start: Customer,
-  smaller: Subscription,
-  next: Subscription,
-  uses_down: LastUses,
-  uses_next: LastUses,
-  sent_down: List<Id>?,
-  chosen: List<Id>,
-) {
-  require next != start.subscription
-  claim if state.resubscribed(start, smaller, uses_down, sent_down) returns downgraded {
-    if is_downgrade(start.account.limits, downgraded.account.limits) {
-      if state.resubscribed(downgraded, next, uses_next, chosen) returns moved {
-        honors_favorites(moved.account.owned, moved.account.limits, moved.account.active)
-      }
-    }
-  }
-}
-
 // Replaces a customer, and tells the feed what that pauses, restores and removes.
 pub fn State.save_customer(edit self, id: Str, take changed: Customer, cause: Cause, now: Moment) {
   before = @customer(id)
@@ -119,68 +98,4 @@ pub fn State.last_uses_of(self, customer: Str) -> LastUses {
   var times = Map<Text, Moment>()
   for row in @last_uses.all().under(customer) { times[row.key().1] = row.value() }
   times
-}
-
-// A downgrade saves the way back, and returning to the old subscription follows it. Only an edit to
-// the resources, the favorites or what's active, or another change of limits, ends it before that.
-fn keeps_way_back(before: Customer, after: Customer) -> Bool {
-  earlier = before.account
-  later = after.account
-  if later.limits == earlier.limits {
-    is_edited = later.owned != earlier.owned or later.active != earlier.active
-    return if is_edited { later.way_back is none } else { later.way_back == earlier.way_back }
-  }
-
-  // New limits may come with new favorites, but not with other resources.
-  if later.owned.ids != earlier.owned.ids or later.owned.nodes != earlier.owned.nodes {
-    return false
-  }
-
-  if earlier.way_back is some(back)
-      and back.limits == later.limits
-      and later.active != back.active {
-    // On another subscription, a list may have decided. `moves_fairly` judges that.
-    if back.subscription is none or back.subscription == after.subscription { return false }
-  }
-
-  if not is_downgrade(earlier.limits, later.limits) { return later.way_back is none }
-  leads_to(later, before)
-}
-
-fn leads_to(account: Account, earlier: Customer) -> Bool {
-  account.way_back is some(saved)
-    and saved.limits == earlier.account.limits
-    and saved.active == earlier.account.active
-    and saved.subscription == earlier.subscription
-}
-
-// That rule is enough: going straight back restores the same set, however many changes come
-// between.
-pub proof fn way_back_leads_back(start: Customer, between: [Customer], end: Customer) {
-  require between.size > 0,
-    is_downgrade(start.account.limits, between[0].account.limits),
-    end.subscription == start.subscription,
-    end.account.limits == start.account.limits
-  require keeps_way_back(start, between[0]), keeps_way_back(between[between.size - 1], end)
-  require every i in 1..between.size {
-    keeps_way_back(between[i - 1], between[i])
-      and between[i].account.limits == between[0].account.limits
-      and between[i].account.owned == between[0].account.owned
-      and between[i].account.active == between[0].account.active
-  }
-
-  claim end.account.active == start.account.active
-
-  way_back_lasts(start, between, between.size - 1)
-}
-
-proof fn way_back_lasts(start: Customer, between: [Customer], last: Size) {
-  require last < between.size, leads_to(between[0].account, start)
-  require every i in 1..between.size {
-    between[i].account.way_back == between[i - 1].account.way_back
-  }
-
-  claim leads_to(between[last].account, start)
-
-  if last > 0 { way_back_lasts(start, between, last - 1) }
 }

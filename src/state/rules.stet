@@ -1,5 +1,5 @@
 // The rules that every change to the tables has to pass. They're stated apart from the code that
-// makes the changes, so that one slip can't be in both.
+// makes the changes, so that one slip can't be in both. The way back's are in way_back.stet.
 part of state
 
 pub State is saved_state.Stored {
