@@ -1,61 +1,13 @@
 #!/usr/bin/env python3
 """Runs the largest customer through each route of the built server, and through a crash."""
-import datetime
-import json
-import os
 import random
-import subprocess
 import time
-import urllib.error
-import urllib.request
 
-STAFF, APP = "staff-token-for-tests", "application-token-for-tests"
-IDS = [f"{i:064}" for i in range(5000)]
+from service import LONG_IDS as IDS
+from service import Server, booking, call, events_after, join, pages_after, plan, publish
+
 CUSTOMER = "/customers/big"
 BOOKING = f"{CUSTOMER}/subscription/booking"
-
-
-def call(method, path, body=None, status=200, token=APP, key=None):
-    headers = {"authorization": f"Bearer {token}", "content-type": "application/json"}
-    if key:
-        headers["idempotency-key"] = key
-    data = None if body is None else json.dumps(body).encode()
-    request = urllib.request.Request(os.environ["URL"] + path, data, headers, method=method)
-    began = time.monotonic()
-    try:
-        reply = urllib.request.urlopen(request, timeout=60)
-    except urllib.error.HTTPError as refusal:
-        reply = refusal
-    text = reply.read()
-    print(f"{time.monotonic() - began:.3f}s {reply.status} {method} {path[:50]}")
-    assert reply.status == status, text[:300]
-    return json.loads(text) if text.startswith(b"{") else None
-
-
-def with_server(scene):
-    env = dict(os.environ, STAFF_TOKENS=f"pat:{STAFF}", APP_TOKENS=f"app:{APP}")
-    server = subprocess.Popen([os.environ["PROGRAM"]], env=env)
-    try:
-        for _ in range(300):
-            try:
-                call("GET", "/healthz")
-                break
-            except OSError:
-                time.sleep(0.1)
-        scene()
-    finally:
-        server.kill()
-        server.wait()
-
-
-def plan(name):
-    return {"plan": name, "version": 1}
-
-
-def pages_after(seq):
-    while page := call("GET", f"/events?after={seq}")["events"]:
-        yield page
-        seq = page[-1]["seq"]
 
 
 def latest_seq():
@@ -63,9 +15,9 @@ def latest_seq():
 
 
 def downgrade():
-    for name, projects in [("all", None), ("one-short", len(IDS) - 1)]:
-        call("PUT", f"/plans/{name}/versions/1", {"limits": {"projects": projects}}, 201, STAFF)
-    call("PUT", CUSTOMER, {"joined_at": "2020-01-01T00:00:00Z", "subscription": plan("all")}, 201)
+    publish("all", projects=None)
+    publish("one-short", projects=len(IDS) - 1)
+    join(CUSTOMER, "all")
 
     # One cycle, which just fails to fit the smaller plan.
     others = random.Random(1)
@@ -106,7 +58,7 @@ def go_back():
 
 def long_chain():
     # The slowest shape known: each try walks the rest of the chain, and fails at its very end.
-    call("PUT", CUSTOMER, {"joined_at": "2020-01-01T00:00:00Z", "subscription": plan("all")}, 201)
+    join(CUSTOMER, "all")
     chain = [
         {"id": id, "kind": "project", "depends_on": IDS[max(at - 4, 0) : at]}
         for at, id in enumerate(IDS)
@@ -121,7 +73,7 @@ def long_chain():
 def chain_loses_its_root():
     # The slowest registration known: the chain is walked with its places held, and then again.
     call("DELETE", CUSTOMER, status=204)
-    call("PUT", CUSTOMER, {"joined_at": "2020-01-01T00:00:00Z", "subscription": plan("all")}, 201)
+    join(CUSTOMER, "all")
     chain = [
         {"id": id, "kind": "project", "depends_on": IDS[max(at - 4, 1) : at]}
         for at, id in enumerate(IDS)
@@ -135,13 +87,11 @@ def chain_loses_its_root():
 
 
 def book(name, seconds):
-    when = datetime.datetime.now(datetime.timezone.utc) + datetime.timedelta(seconds=seconds)
-    return call("PUT", BOOKING, {**plan(name), "effective_at": when.isoformat()})
+    return call("PUT", BOOKING, booking(name, time.time() + seconds))
 
 
 def book_the_chain_back():
-    limits = {"projects": None, "integrations": 1}
-    call("PUT", "/plans/rooted/versions/1", {"limits": limits}, 201, STAFF)
+    publish("rooted", projects=None, integrations=1)
     booked = book("rooted", 3600)
     assert len(booked["restores"]) == len(IDS) and call("GET", BOOKING) == booked
     call("DELETE", BOOKING, status=204)
@@ -149,13 +99,13 @@ def book_the_chain_back():
     last_seq = latest_seq()
     book("rooted", 2)
     time.sleep(7)
-    [event] = call("GET", f"/events?after={last_seq}")["events"]
+    [event] = events_after(last_seq)
     assert event["cause"] == "booking" and event["restores"] == IDS
 
     # The slowest booking known takes the chain's root away again.
     book("all", 2)
     time.sleep(7)
-    [event] = call("GET", f"/events?after={last_seq + 1}")["events"]
+    [event] = events_after(last_seq + 1)
     assert event["cause"] == "booking" and event["pauses"] == IDS
 
 
@@ -171,10 +121,9 @@ def choose_with_the_plan():
 
 
 def fullest_pages():
-    call("PUT", "/plans/none/versions/1", {"limits": {}}, 201, STAFF)
+    publish("none")
     call("DELETE", CUSTOMER, status=204)
-    call("PUT", CUSTOMER, {"joined_at": "2020-01-01T00:00:00Z", "subscription": plan("all")}, 201)
-    call("POST", f"{CUSTOMER}/resources", {"resources": [{"id": id, "kind": "project"} for id in IDS]})
+    join(CUSTOMER, "all", IDS)
     last_seq = latest_seq()
     for name in ["none", "all"] * 50:
         call("PUT", f"{CUSTOMER}/subscription", plan(name))
@@ -191,11 +140,12 @@ def remove_what_is_paused():
     assert [event["removed"] for event in page] == [IDS[:1], IDS[1:]]
 
 
-with_server(downgrade)
-with_server(go_back)
-with_server(long_chain)
-with_server(chain_loses_its_root)
-with_server(book_the_chain_back)
-with_server(choose_with_the_plan)
-with_server(fullest_pages)
-with_server(remove_what_is_paused)
+with Server() as server:
+    for scene in [
+        downgrade, go_back, long_chain, chain_loses_its_root, book_the_chain_back, choose_with_the_plan,
+        fullest_pages, remove_what_is_paused,
+    ]:
+        began = time.monotonic()
+        scene()
+        print(f"{scene.__name__} took {time.monotonic() - began:.1f}s")
+        server.crash_and_restart()
