@@ -1,5 +1,8 @@
 #!/usr/bin/env python3
-"""Runs the largest customer through each route of the built server, and through a crash."""
+"""Runs the largest customer through each route of the built server, and through crashes.
+
+Each scene starts from fresh data, with only the plans published, so any one can be run alone.
+"""
 import random
 import time
 
@@ -10,13 +13,46 @@ CUSTOMER = "/customers/big"
 BOOKING = f"{CUSTOMER}/subscription/booking"
 
 
-def latest_seq():
-    return max(page[-1]["seq"] for page in pages_after(0))
-
-
-def downgrade():
+def publish_plans():
     publish("all", projects=None)
+    publish("rooted", projects=None, integrations=1)
     publish("one-short", projects=len(IDS) - 1)
+    publish("none")
+
+
+def latest_seq():
+    return max((page[-1]["seq"] for page in pages_after(0)), default=0)
+
+
+def book(name, seconds):
+    return call("PUT", BOOKING, booking(name, time.time() + seconds))
+
+
+def chain(lowest_needed):
+    """Each resource depends on the four before it, down to that position. The first, which is the
+    root, is an integration, so only the plan "rooted" has room for it."""
+    resources = [
+        {"id": id, "kind": "project", "depends_on": IDS[max(at - 4, lowest_needed) : at]}
+        for at, id in enumerate(IDS)
+    ]
+    resources[0]["kind"] = "integration"
+    return resources
+
+
+def join_with_rootless_chain():
+    """Leaves the customer on "all" with the whole chain paused, and its far end as first favorite."""
+    join(CUSTOMER, "all")
+    resources = chain(lowest_needed=1)
+    assert len(call("POST", f"{CUSTOMER}/resources", {"resources": resources})["pauses"]) == 1
+    call("PUT", f"{CUSTOMER}/favorites", {"favorites": IDS[::-1]})
+
+    # The slowest registration known: the chain is walked with its places held, and then again.
+    first_link = {**resources[1], "depends_on": IDS[:1]}
+    paused = call("POST", f"{CUSTOMER}/resources", {"resources": [first_link]})["pauses"]
+    assert [resource["id"] for resource in paused] == IDS[1:]
+
+
+def downgrade_and_go_back(server):
     join(CUSTOMER, "all")
 
     # One cycle, which just fails to fit the smaller plan.
@@ -42,8 +78,7 @@ def downgrade():
     flood = [{**resources[0], "id": str(i), "depends_on": []} for i in range(40_000)]
     assert call("POST", f"{CUSTOMER}/resources", {"resources": flood}, 409)["error"] == "over_quota"
 
-
-def go_back():
+    server.crash_and_restart()
     assert len(call("GET", f"{CUSTOMER}/resources?status=paused")["resources"]) == len(IDS)
     call("POST", f"{CUSTOMER}/resources/{IDS[-1]}/uses", {}, 204)
     uses = [{"id": id, "kind": "project", "last_used_at": "2021-01-01T00:00:00Z"} for id in IDS]
@@ -55,43 +90,25 @@ def go_back():
     call("DELETE", f"{CUSTOMER}/resources/{IDS[0]}", status=409)
     call("DELETE", CUSTOMER, status=204)
 
+    server.crash_and_restart()
+    join(CUSTOMER, "all")
 
-def long_chain():
+
+def long_chain(server):
     # The slowest shape known: each try walks the rest of the chain, and fails at its very end.
     join(CUSTOMER, "all")
-    chain = [
-        {"id": id, "kind": "project", "depends_on": IDS[max(at - 4, 0) : at]}
-        for at, id in enumerate(IDS)
-    ]
-    chain[0]["kind"] = "integration"
-    call("POST", f"{CUSTOMER}/resources", {"resources": chain})
+    call("POST", f"{CUSTOMER}/resources", {"resources": chain(lowest_needed=0)})
     call("PUT", f"{CUSTOMER}/favorites", {"favorites": IDS[::-1]})
     call("DELETE", f"{CUSTOMER}/resources/{IDS[-1]}")
     assert call("GET", CUSTOMER)["usage"]["projects"] == 0
 
-
-def chain_loses_its_root():
-    # The slowest registration known: the chain is walked with its places held, and then again.
+    server.crash_and_restart()
     call("DELETE", CUSTOMER, status=204)
-    join(CUSTOMER, "all")
-    chain = [
-        {"id": id, "kind": "project", "depends_on": IDS[max(at - 4, 1) : at]}
-        for at, id in enumerate(IDS)
-    ]
-    chain[0]["kind"] = "integration"
-    assert len(call("POST", f"{CUSTOMER}/resources", {"resources": chain})["pauses"]) == 1
-    call("PUT", f"{CUSTOMER}/favorites", {"favorites": IDS[::-1]})
-    root = {**chain[1], "depends_on": IDS[:1]}
-    paused = call("POST", f"{CUSTOMER}/resources", {"resources": [root]})["pauses"]
-    assert [resource["id"] for resource in paused] == IDS[1:]
 
 
-def book(name, seconds):
-    return call("PUT", BOOKING, booking(name, time.time() + seconds))
-
-
-def book_the_chain_back():
-    publish("rooted", projects=None, integrations=1)
+def book_the_chain_back(server):
+    join_with_rootless_chain()
+    server.crash_and_restart()
     booked = book("rooted", 3600)
     assert len(booked["restores"]) == len(IDS) and call("GET", BOOKING) == booked
     call("DELETE", BOOKING, status=204)
@@ -108,9 +125,18 @@ def book_the_chain_back():
     [event] = events_after(last_seq + 1)
     assert event["cause"] == "booking" and event["pauses"] == IDS
 
+    server.crash_and_restart()
+    assert call("GET", CUSTOMER)["usage"]["projects"] == 0 and latest_seq() == last_seq + 2
 
-def choose_with_the_plan():
-    # The slowest plan change known: every resource is a favorite, and the chain loses its root.
+
+def choose_with_the_plan(server):
+    # After this trip to "rooted", the first change below goes straight back.
+    join_with_rootless_chain()
+    for name in ["rooted", "all"]:
+        call("PUT", f"{CUSTOMER}/subscription", plan(name))
+    server.crash_and_restart()
+
+    # The second is the slowest known: every resource is a favorite, and the chain loses its root.
     for name, favorites, pauses in [("rooted", IDS, []), ("all", IDS[::-1], IDS)]:
         wanted = {**plan(name), "favorites": favorites}
         shown = call("POST", f"{CUSTOMER}/subscription/preview", wanted)
@@ -119,19 +145,24 @@ def choose_with_the_plan():
         assert call("PUT", f"{CUSTOMER}/subscription", agreed) == shown
         assert call("GET", CUSTOMER)["favorites"] == favorites
 
-
-def fullest_pages():
-    publish("none")
+    server.crash_and_restart()
     call("DELETE", CUSTOMER, status=204)
+
+
+def fullest_pages(server):
     join(CUSTOMER, "all", IDS)
-    last_seq = latest_seq()
     for name in ["none", "all"] * 50:
         call("PUT", f"{CUSTOMER}/subscription", plan(name))
-    pages = pages_after(last_seq)
+    pages = pages_after(0)
     assert [(event["pauses"], event["restores"]) for [event] in pages] == [(IDS, []), ([], IDS)] * 50
 
+    server.crash_and_restart()
+    assert latest_seq() == 100
 
-def remove_what_is_paused():
+
+def remove_what_is_paused(server):
+    join(CUSTOMER, "all", IDS)
+    server.crash_and_restart()
     call("PUT", f"{CUSTOMER}/subscription", plan("none"))
     last_seq = latest_seq()
     call("DELETE", f"{CUSTOMER}/resources/{IDS[0]}")
@@ -140,12 +171,17 @@ def remove_what_is_paused():
     assert [event["removed"] for event in page] == [IDS[:1], IDS[1:]]
 
 
-with Server() as server:
-    for scene in [
-        downgrade, go_back, long_chain, chain_loses_its_root, book_the_chain_back, choose_with_the_plan,
-        fullest_pages, remove_what_is_paused,
-    ]:
+def run(scene):
+    with Server() as server:
+        publish_plans()
         began = time.monotonic()
-        scene()
+        scene(server)
         print(f"{scene.__name__} took {time.monotonic() - began:.1f}s")
-        server.crash_and_restart()
+
+
+run(downgrade_and_go_back)
+run(long_chain)
+run(book_the_chain_back)
+run(choose_with_the_plan)
+run(fullest_pages)
+run(remove_what_is_paused)
