@@ -1,23 +1,37 @@
 # Graceful plan downgrades
 
-An HTTP service that decides which projects, automations and integrations to pause when a customer's
-plan shrinks, following what depends on what.
+When a customer moves to a cheaper plan, they often own more projects, automations and integrations than it
+allows. This HTTP service decides which of those resources to pause, and which to restore when there's room
+again.
 
-It goes down the customer's favorites in their order, and then the other resources: running before
-paused, then the most recently used, and then by id. Each is kept, with all that it depends on, if
-they all fit.
+Your staff publish plans and add-ons. Your application registers each customer's resources, what they depend
+on and when they were last used, and then pauses and restores what the service tells it to.
 
-## Running it
+The service goes down the customer's favorites in their order, and then the other resources. Among those,
+running ones come before paused ones, then the most recently used come first, and ties go by id. Each resource
+is kept, with all that it depends on, if they all fit. A downgrade also saves the *way back*, so that a
+customer who goes straight back to their old plan gets exactly the old set again.
+
+It's proved that every count stays within its limit, that nothing active depends on something paused, that
+nothing stays paused if it could be restored alone, and that going straight back restores the same set. The
+replies, the checking of tokens and what happens in a crash are only tested.
+[The last section](#whats-proved-and-whats-only-tested) says how far each rule is proved.
+
+## A first downgrade
+
+You need `stet`, `openssl` and curl 7.82 or later. From the project's top, build the service and start it on
+an empty folder, with one token for staff and one for the application:
 
     stet build
-    export STAFF=$(openssl rand -hex 16) APP=$(openssl rand -hex 16)
-    STAFF_TOKENS=pat:$STAFF APP_TOKENS=app:$APP tmp/main &
-
-Each of those settings is a list of `name:token`, with commas between. `HOST`, `PORT` and `DATA`
-default to 127.0.0.1, 8080 and the folder data/. When deployed, set `HOSTS` to the server's names.
+    STAFF=$(openssl rand -hex 16) APP=$(openssl rand -hex 16)
+    DATA=$(mktemp -d) STAFF_TOKENS=pat:$STAFF APP_TOKENS=app:$APP tmp/main &
+    curl -sw '\n' --retry 10 --retry-connrefused 127.0.0.1:8080/healthz
 
     staff() { curl -sw '\n' -X "$1" "127.0.0.1:8080$2" --oauth2-bearer "$STAFF" --json "$3"; }
     app() { curl -sw '\n' -X "$1" "127.0.0.1:8080$2" --oauth2-bearer "$APP" --json "$3"; }
+
+Publish two plans. Then add the customer acme, who has two projects and an automation that depends on one of
+them, and whose favorite is shop:
 
     staff PUT /plans/pro/versions/1 '{"limits":{"projects":10,"automations":null}}'
     staff PUT /plans/free/versions/1 '{"limits":{"projects":1,"automations":1}}'
@@ -25,9 +39,29 @@ default to 127.0.0.1, 8080 and the folder data/. When deployed, set `HOSTS` to t
     app POST /customers/acme/resources '{"resources":[{"id":"blog","kind":"project"},
       {"id":"shop","kind":"project"}, {"id":"digest","kind":"automation","depends_on":["blog"]}]}'
     app PUT /customers/acme/favorites '{"favorites":["shop"]}'
+
+Preview the move to free, and then make it:
+
     app POST /customers/acme/subscription/preview '{"plan":"free","version":1}'
     app PUT /customers/acme/subscription '{"plan":"free","version":1,"expected_pauses":["blog","digest"]}'
+
+Both get this reply, on one line. The only place for a project goes to shop, so blog is paused. There's room
+for digest, but it has to wait for blog.
+
+```json
+{"limits":{"projects":1,"automations":1,"integrations":0},
+ "pauses":[
+   {"id":"blog","kind":"project","depends_on":[],"is_favorite":false,"status":"paused",
+    "reason":{"at_limit":true,"waits_for":[]}},
+   {"id":"digest","kind":"automation","depends_on":["blog"],"is_favorite":false,"status":"paused",
+    "reason":{"at_limit":false,"waits_for":["blog"]}}],
+ "restores":[]}
+```
+
+Going back to pro lists the same two under `restores`. The last line stops the service.
+
     app PUT /customers/acme/subscription '{"plan":"pro","version":1}'
+    kill $!
 
 ## Routes
 
@@ -60,7 +94,7 @@ A resource is always listed with its `id` and `kind`. Its other two fields work 
 | `last_used_at` | Keeps its last use | It has no last use | The later use is kept | As if left out |
 
 An update without `depends_on` is answered just as if it had listed the dependencies that it keeps, also
-for the way back and the limit of 20,000. An id that was removed and is registered again is new. A
+for the way back and the limit of 20,000 dependencies. An id that was removed and is registered again is new. A
 subscription, though, is replaced whole, so add-ons that it leaves out are dropped.
 
 A preview, or a change to a subscription, favorites or resources, replies with `limits`, `pauses` and
@@ -69,10 +103,7 @@ resources it `waits_for`. An error is `{error, message}`.
 
 A write that's repeated within a day under the same `idempotency-key` header gets the first reply, and
 isn't done again. If that reply was over 1 MiB, the repeat gets 409 `already_done`. Another request
-under a used key gets 409 `key_reused`. Only memory limits how many keys are kept. A use's takes about
-200 bytes, and another write's holds its reply too. Once 70% of `STET_MEMORY` is in use, a write under
-a new key may get 507 until older keys expire, while writes without one go on. So an application that
-records very many uses can send them without keys.
+under a used key gets 409 `key_reused`.
 
 ## Choosing what to keep
 
@@ -86,10 +117,9 @@ before any of those. A booking doesn't take the field.
 The reply, and the one event if there is one, compare how things stood before the request with how they
 stand after it.
 
-Going straight back to the very plan, version and add-ons from before a downgrade still restores exactly the
-old set, which is called the *way back*. The list is then only saved, and sending it again picks by it. On any other subscription the list
+Going straight back to the very plan, version and add-ons from before a downgrade restores exactly the
+old set. The list is then only saved, and sending it again picks by it. On any other subscription the list
 decides, even if that has the old limits. Without a list, the old limits are enough to restore the old set.
-After a downgrade that a release saved without its subscription, they're enough even with one.
 
 ## Confirming a change
 
@@ -118,13 +148,7 @@ within five seconds of that time, or of the service starting again, or within a 
 together. Every request about the customer finds it done from its time on, so it's too late to cancel.
 
 A read or a preview waits until it's sure that no cancellation is still being saved. If it can't tell within
-five seconds, as on a stalled disk, it gets 503 `unavailable`. While the disk or memory is too full to save
-a due booking, a read of that customer may get that too, and a write may get 507. Reads of customers with no
-booking due go on.
-
-Bookings and the expiry of events trust the machine's clock. One that's ahead, even briefly, carries out
-bookings early and drops events early, and putting it right undoes neither. One that's over 30 days behind
-makes events that expire as soon as it's right, which hides those before them too.
+five seconds, as on a stalled disk, it gets 503 `unavailable`. Reads of customers with no booking due go on.
 
 ## The feed
 
@@ -144,18 +168,46 @@ paused, add each event's `pauses`, and take away its `restores` and `removed`.
 `cause` is `booking`, `subscription`, `favorites`, `registration` or `removal`. Events are kept for 30 days
 and an hour, even a removed customer's. If one above N has expired, the reply is 410 `events_expired`.
 
-An event takes memory for as long as it's kept: about 300 bytes, plus 1.2 bytes for each character of the
-ids that it lists. That's some 43 KB for 1,000 ids of 36 characters, and 390 KB for 5,000 of 64. A customer
-with those 1,000 resources takes about 100 KB. Once three quarters of `STET_MEMORY` is in use, writes that
-add data get 507 and due bookings wait to be saved. The feed can still be read, and removals may use a
-reserve for their events. With a limit under 128M, that's too small to remove a customer who has 5,000 long
-ids paused.
+## Operating it
 
-Data from before bookings and the feed opens with neither, and events from before `removed` show it as `[]`.
-Those releases recorded nothing when a paused resource was removed, and no events are made up for that. So a
-replay of their events can leave a removed id paused. A follower puts that right by reading each customer's
-paused resources once.
-An earlier release refuses the data that this one writes, so take a backup if you may want to go back.
+### Settings
+`STAFF_TOKENS` and `APP_TOKENS` are each a list of `name:token`, with commas between. `HOST`, `PORT` and `DATA`
+default to 127.0.0.1, 8080 and the folder data/. When you deploy the service, set `HOSTS` to the server's
+names. `STET_MEMORY` limits its memory, as in `STET_MEMORY=256M`.
+
+### Memory and disk
+| What's kept | The memory that it takes |
+|-|-|
+| A customer | About 100 KB with 1,000 resources whose ids have 36 characters |
+| An event, for 30 days | About 300 bytes, plus 1.2 bytes for each character of the ids that it lists. That's some 43 KB for 1,000 ids of 36 characters, and 390 KB for 5,000 of 64 |
+| An idempotency key, for a day | About 200 bytes for a use. Any other write's key holds its reply too |
+
+Only memory limits how many keys are kept. Once 70% of `STET_MEMORY` is in use, a write under a new key may get
+507 until older keys expire, while writes without one go on. So an application that records very many uses can
+send them without keys.
+
+Once three quarters is in use, writes that add data get 507. The feed can still be read, and the `DELETE`
+routes may use a reserve. With a limit under 128M, that reserve is too small to remove a customer who has 5,000
+long ids paused.
+
+While the memory or the disk is too full, due bookings wait to be saved. A read of such a customer may then get
+503, and a write may get 507.
+
+### The clock
+Bookings and the expiry of events trust the machine's clock. One that's ahead, even briefly, carries out
+bookings early and drops events early, and putting it right undoes neither. One that's over 30 days behind
+makes events that expire as soon as it's right, which hides those before them too.
+
+### Data from earlier releases
+An earlier release refuses the data that this one writes, so take a backup if you may want to go back. This
+release opens the data of any earlier one, with these differences:
+
+- Data from before bookings and the feed opens with neither.
+- Events from before `removed` show it as `[]`. Those releases recorded nothing when a paused resource was
+  removed, and no events are made up for that, so a replay can leave a removed id paused. A follower puts that
+  right by reading each customer's paused resources once.
+- Some releases saved a downgrade's way back without its subscription. After such a downgrade, any subscription
+  with the old limits restores the old set, even if it comes with `favorites`.
 
 ## What's proved and what's only tested
 
@@ -180,10 +232,11 @@ tables on trust. No change may skip its proof.
 
 ### Rule 4: going straight back restores the same set
 - **Proved everywhere.** Returning to the very subscription from before a downgrade restores exactly what was
-  active then, and so does a booking of any subscription with its limits. The way back lasts until the limits,
-  the resources, the favorites or what's active next change. Favorites that are sent with the downgrade or the
-  return don't end it. Every change is also checked as it runs, for keeping the way back and for following it
-  to the very subscription.
+  active then, and so does a booking of any subscription with its limits. An immediate change to another with
+  those limits either does that too, or picks as a downgrade does under rule 5. The way back lasts until the
+  limits, the resources, the favorites or what's active next change. Favorites that are sent with the downgrade
+  or the return don't end it. Every change is also checked as it runs, for keeping the way back and for
+  following it to the very subscription.
 - **Proved of the decision.** An immediate change to another subscription with the old limits restores the old
   set if it has no `favorites`. If it has some, they decide, unless an earlier release saved the downgrade
   without its subscription.
@@ -191,14 +244,15 @@ tables on trust. No change may skip its proof.
 ### Rule 5: favorites are honored
 A change *honors the favorites* if it leaves one paused only when that can't be active beside the active
 favorites listed before it. It *spares what's running* if it pauses a resource only when that can't be active
-beside the active favorites and the running resources that stay.
+beside the active favorites and the running resources that stay. None of this applies to a change that gets the
+old set by rule 4.
 
-- **Proved everywhere.** Apart from going straight back, a downgrade does both, by the favorites as they are
-  after it. A booked upgrade pauses nothing, and gives its room to the favorites first, in their order. An
-  immediate upgrade does the same as one of those two.
+- **Proved everywhere.** A downgrade does both, by the favorites as they are after it. A booked upgrade pauses
+  nothing, and gives its room to the favorites first, in their order. An immediate upgrade does the same as one
+  of those two.
 - **Proved of the decision.** A choice of favorites honors them and spares what's running. So does a change
-  with `favorites` that isn't going straight back, whether the limits fall, rise or stay. A change without them
-  keeps the old favorites, and if it's an upgrade that isn't going straight back, it pauses nothing.
+  with `favorites`, whether the limits fall, rise or stay. A change without them keeps the old favorites, and if
+  it's an upgrade, it pauses nothing.
 - **Only tested.** Among the other resources, the most recently used come first, and then they go by id.
 
 ### Rule 6: a preview shows what the change would do
@@ -278,8 +332,11 @@ beside the active favorites and the running resources that stay.
   refusal. Replies say what they should, also under idempotency keys, races and crashes.
 
 ### The tests
-src/main.tests judges generated requests, plans, kept limits, add-ons and bookings, and the events that
-they make, by a plain model, and searches for requests that get a 500. test/largest.py runs the largest
-customer through the built server, test/busy_day.py sends it 128,000 writes under idempotency keys,
-test/month_end.py has 10,000 bookings fall due together, and test/full_feed.py reads a feed of large events
-with 256 MB of memory.
+`stet prove` checks the proofs, and `stet test --scripts` runs the tests.
+
+- The files in src/scenes/ run the real server on a simulated network, disk and clock, one subject to a file.
+  Among them, model.tests judges generated requests, plans, kept limits, add-ons and bookings, and the events
+  that they make, by a plain model. every_route.tests searches for requests that get a 500.
+- The scripts in test/ run the built server. largest.py takes the largest customer through it, busy_day.py
+  sends it 128,000 writes under idempotency keys, month_end.py has 10,000 bookings fall due together, and
+  full_feed.py reads a feed of large events with 256 MB of memory.
