@@ -4,8 +4,8 @@ part of state
 
 // A request about one customer has to leave the catalog and every other customer alone.
 // `change` is handed the customer's id, since the proof knows nothing of what a closure captures.
-// A route that removes something passes `may_use_reserve`, so that it isn't refused when memory or
-// the disk is full. Removing things is how room is made, even though it may add an event.
+// A route that removes something passes `may_use_reserve`, to use the room that the store keeps for
+// when it's full. Removing things is how room is made, even though it may add an event.
 pub inline fn write_customer(
   request: Request,
   caller: SignedIn<Text>,
